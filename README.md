@@ -1,0 +1,3 @@
+# tinytables
+
+A Stet package that learns a board evaluation from self-play, using small pattern tables.
