@@ -1,0 +1,87 @@
+// Works out where each group lies on the board, and where its weights are kept.
+//
+// A group's mirror images are its *placements*, and they all read the group's one table. A mirror
+// can also take a group onto its own cells in another order, as it does with a whole row. That
+// isn't another placement. Instead the table keeps a pattern and its reordered *twins* at the same
+// weight, so a score needs only one lookup there, and mirror images still agree.
+
+import ./shape { Shape, StateCount }
+
+// A weight's index is a u32.
+const max_weights = 1 << 32
+
+// The numbers are positions in the list of groups.
+pub type GroupError = outside_board(Int) | repeated_cell(Int) | too_many_weights
+
+GroupError is Shown {
+  fn text(self) -> Text {
+    match self {
+      :outside_board(group) => "group {group} names a cell that isn't on the board"
+      :repeated_cell(group) => "group {group} names a cell twice"
+      :too_many_weights => "the tables would hold more than 2^32 weights"
+    }
+  }
+}
+
+internal data Table {
+  start: Size,  // The index of its first weight.
+  size: Size,
+  state_count: StateCount,
+  placements: List<List<Int>>,  // The first is the group as the caller gave it.
+  orders: List<List<Int>>,      // Each order in which a mirror takes the group onto itself.
+}
+
+internal data Layout { tables: List<Table>, weight_count: Size }
+
+internal fn Layout.new(shape: Shape, groups: [List<Int>]) -> Layout fails GroupError {
+  var tables = List<Table>(), weight_count: Size = 0
+  for index, group in groups {
+    if group.any(cell => not 0 <= cell < shape.cell_count) { fail :outside_board(index) }
+    if Set.of(group).size < group.size { fail :repeated_cell(index) }
+    size = Int(shape.state_count).checked_pow(group.size) else fail :too_many_weights
+    if size > max_weights - weight_count { fail :too_many_weights }
+
+    tables.push(Table.new(shape, group, weight_count, size))
+    weight_count += size
+  }
+
+  Layout { tables, weight_count }
+}
+
+fn Table.new(shape: Shape, group: [Int], start: Size, size: Size) -> Table {
+  own_cells = group.sorted()
+  var placements = List<List<Int>>(), covered = Set<List<Int>>(), orders = List<List<Int>>()
+  for mirror in shape.mirrors {
+    image = group.map(cell => mirror[cell])
+    cells = image.sorted()
+    if cells == own_cells {
+      orders.push_unique(image.map(cell => group.find(cell) else panic("they have the same cells")))
+    }
+
+    if not covered.has(cells) {
+      covered.add(cells)
+      placements.push(image)
+    }
+  }
+
+  Table { start, size, state_count: shape.state_count, placements, orders }
+}
+
+// Returns the index of the weight for the states at these positions. They're packed as the digits
+// of a number, with the highest first.
+internal fn Table.index(self, states: [u8], positions: [Int]) -> Int {
+  var packed = 0
+  for position in positions { packed = packed * @state_count + states[position] }
+  @start + packed
+}
+
+internal fn Table.is_pattern(self, pattern: [u8]) -> Bool {
+  pattern.size == @placements[0].size and pattern.all(state => state < @state_count)
+}
+
+// Returns what this table adds to a position's score.
+internal fn Table.score(self, weights: [i16], cells: [u8]) -> Int {
+  var total = 0
+  for placement in @placements { total += weights[@index(cells, placement)] }
+  total
+}

@@ -1,0 +1,129 @@
+// What the package knows about a game's board: its cells, what they hold, and its mirrors.
+
+pub type StateCount = Int where 2 <= it <= 256
+
+// A position is a list with a number below `state_count` for each cell. A mirror says, for each
+// cell, which cell it's moved to. Rotations count as mirrors too.
+pub type Shape {
+  pub readonly cell_count: Size,
+  pub readonly state_count: StateCount,
+  pub readonly mirrors: List<List<Int>>,  // Every combination, starting with the identity.
+}
+
+// Which reflections of a grid leave a game's rules the same. `full` is both of the others, and on a
+// square grid also the diagonals and the quarter turns.
+pub type Symmetry = asymmetric | left_right | top_bottom | full
+
+pub type ShapeError = not_a_mirror(Int) | too_many_mirrors(Int)
+
+ShapeError is Shown {
+  fn text(self) -> Text {
+    match self {
+      :not_a_mirror(index) => "mirror {index} doesn't name every cell exactly once"
+      :too_many_mirrors(limit) => "the mirrors combine in more than max_mirrors ({limit}) ways"
+    }
+  }
+}
+
+pub type BoardError = wrong_size(Int) | no_such_cell(Int) | no_such_state(u8)
+
+BoardError is Shown {
+  fn text(self) -> Text {
+    match self {
+      :wrong_size(size) => "a position of {size} cells doesn't fit this board"
+      :no_such_cell(cell) => "the board has no cell {cell}"
+      :no_such_state(state) => "no cell of this board can hold {state}"
+    }
+  }
+}
+
+// Describes a board of any form. It's enough to list some mirrors that combine to make the rest.
+// One mistyped mirror can make billions of combinations, which `max_mirrors` guards against.
+pub fn Shape.new(
+  cell_count: Size,
+  state_count: StateCount,
+  mirrors: [List<Int>] = [],
+  max_mirrors: Size = 4096,
+) -> Shape fails ShapeError {
+  identity = List.filled_by(cell_count, cell => Int(cell))
+  if mirrors.find_where(mirror => mirror.sorted() != identity) is some(index) {
+    fail :not_a_mirror(index)
+  }
+
+  var found: List<List<Int>> = [identity], seen = Set.of(found), next = 0
+  while next < found.size {
+    if found.size > max_mirrors { fail :too_many_mirrors(max_mirrors) }
+    for mirror in mirrors {
+      combined = found[next].map(cell => mirror[cell])
+      if seen.has(combined) { continue }
+      seen.add(combined)
+      found.push(combined)
+    }
+
+    next += 1
+  }
+
+  Shape { cell_count, state_count, mirrors: found }
+}
+
+// Describes a grid whose cells are numbered `row * width + column`. Any extra cells come after
+// those, and no mirror moves them, so they can hold facts such as whose turn it is.
+pub fn Shape.grid(
+  width: Size,
+  height: Size,
+  state_count: StateCount,
+  symmetry: Symmetry,
+  extra_cells: Size = 0,
+) -> Shape {
+  var mirrors = List<List<Int>>()
+  if symmetry is :left_right | :full {
+    mirrors.push(grid_mirror(width, height, extra_cells, (x, y) => (width - 1 - x, y)))
+  }
+
+  if symmetry is :top_bottom | :full {
+    mirrors.push(grid_mirror(width, height, extra_cells, (x, y) => (x, height - 1 - y)))
+  }
+
+  if symmetry is :full and width == height {
+    mirrors.push(grid_mirror(width, height, extra_cells, (x, y) => (y, x)))
+  }
+
+  Shape.new(width * height + extra_cells, state_count, mirrors) catch _ {
+    panic("a grid's reflections are mirrors, and combine in at most 8 ways")
+  }
+}
+
+fn grid_mirror(
+  width: Size,
+  height: Size,
+  extra_cells: Size,
+  reflect: fn(Int, Int) -> (Int, Int),
+) -> List<Int> {
+  List.filled_by(width * height + extra_cells, cell => {
+    if cell >= width * height { return cell }
+    (x, y) = reflect(cell % width, cell / width)
+    y * width + x
+  })
+}
+
+// Returns the position with 0 in every cell.
+pub fn Shape.empty_position(self) -> List<u8> { List.filled(@cell_count, u8(0)) }
+
+// Returns the position as each mirror shows it, starting with the position itself.
+pub fn Shape.mirror_images(self, cells: [u8]) -> List<List<u8>> fails BoardError {
+  @check_position(cells)
+  @mirrors.map(mirror => {
+    var image = @empty_position()
+    for cell, state in cells { image[mirror[cell]] = state }
+    image
+  })
+}
+
+internal fn Shape.check_position(self, cells: [u8]) fails BoardError {
+  claim succeeds == (cells.size == @cell_count and cells.all(state => state < @state_count))
+
+  if cells.size != @cell_count { fail :wrong_size(cells.size) }
+  for state in cells {
+    if state >= @state_count { fail :no_such_state(state) }
+  }
+}

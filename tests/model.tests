@@ -1,0 +1,78 @@
+// A slow and plain version of the package, and random cases to compare it on. It keeps a Map from
+// patterns to weights, and packs nothing.
+
+import random { Rng }
+import tinytables { Network, Shape }
+
+pub data Model {
+  mirrors: List<List<Int>>,
+  groups: List<List<Int>>,
+  weights: Map<(Int, List<u8>), Int> = Map(),
+}
+
+// A pattern is known by the least of the ways in which the group's mirror images read those cells.
+pub fn Model.key(self, group: Int, area: [Int], cells: [u8]) -> (Int, List<u8>) {
+  readings = @images(group)
+    .filter(image => image.sorted() == area.sorted())
+    .map(image => image.map(cell => cells[cell]))
+
+  (group, readings.sorted()[0])
+}
+
+fn Model.images(self, group: Int) -> List<List<Int>> {
+  @mirrors.map(mirror => @groups[group].map(cell => mirror[cell]))
+}
+
+// Returns a key for each set of cells that a group or a mirror image of it covers.
+pub fn Model.keys(self, cells: [u8]) -> List<(Int, List<u8>)> {
+  var keys = List<(Int, List<u8>)>()
+  for group in 0..@groups.size {
+    for area in Set.of(@images(group).map(image => image.sorted())) {
+      keys.push(@key(group, area, cells))
+    }
+  }
+
+  keys
+}
+
+pub fn Model.score(self, cells: [u8]) -> Int { @keys(cells).sum(key => @weights.get(key) else 0) }
+
+pub fn any_position(shape: Shape, edit rng: Rng) -> List<u8> {
+  List.filled_by(shape.cell_count, _ => u8(rng.below(shape.state_count)))
+}
+
+fn any_cells(cell_count: Size, count: Size, edit rng: Rng) -> List<Int> {
+  var cells = List.filled_by(cell_count, cell => Int(cell))
+  rng.shuffle(edit cells)
+  cells.truncate(count)
+  cells
+}
+
+fn any_shape(edit rng: Rng) -> Shape {
+  states = rng.between(2, 3)
+  match rng.below(4) {
+    0 => Shape.new(4, states, [any_cells(4, 4, edit rng), any_cells(4, 4, edit rng)])
+    1 => Shape.grid(3, 3, states, :full)
+    else => {
+      symmetry = tinytables.Symmetry.all[rng.below(4)]
+      Shape.grid(rng.between(1, 3), rng.between(1, 3), states, symmetry, rng.below(2))
+    }
+  }
+}
+
+// Makes a small network and its model, with the same random weights. Many are at a limit.
+pub fn any_network(edit rng: Rng) -> (Network, Model) {
+  shape = any_shape(edit rng)
+  groups = List.filled_by(rng.below(5), _ => any_cells(shape.cell_count, rng.below(5), edit rng))
+  var network = Network.new(shape, groups), model = Model { mirrors: shape.mirrors, groups }
+  for group, area in groups {
+    for _ in 0..20 {
+      cells = any_position(shape, edit rng)
+      weight = [-32_768, 32_767, rng.between(-32_768, 32_767), rng.between(-99, 99)][rng.below(4)]
+      network.set_weight(group, area.map(cell => cells[cell]), i16(weight))
+      model.weights[model.key(group, area, cells)] = weight
+    }
+  }
+
+  (network, model)
+}
