@@ -14,6 +14,9 @@ pub type Shape {
 // square grid also the diagonals and the quarter turns.
 pub type Symmetry = asymmetric | left_right | top_bottom | full
 
+// Puts a cell in a state. A move is a list of these.
+pub data Change { cell: Int, state: u8 }
+
 pub type ShapeError = not_a_mirror(Int) | too_many_mirrors(Int)
 
 ShapeError is Shown {
@@ -124,6 +127,16 @@ internal fn Shape.check_position(self, cells: [u8]) fails BoardError {
 
   if cells.size != @cell_count { fail :wrong_size(cells.size) }
   for state in cells {
+    if state >= @state_count { fail :no_such_state(state) }
+  }
+}
+
+internal inline fn Shape.check_move(self, move: [Change]) fails BoardError {
+  claim succeeds
+    == move.all(change => 0 <= change.cell < @cell_count and change.state < @state_count)
+
+  for Change { cell, state } in move {
+    if not 0 <= cell < @cell_count { fail :no_such_cell(cell) }
     if state >= @state_count { fail :no_such_state(state) }
   }
 }

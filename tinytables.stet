@@ -2,25 +2,30 @@
 
 pub module
 
+part board
+
 import ./layout { Layout }
 import ./shape
+import ./wiring { Wiring }
 
 pub type Shape = shape.Shape
 pub type StateCount = shape.StateCount
 pub type Symmetry = shape.Symmetry
+pub type Change = shape.Change
 pub type ShapeError = shape.ShapeError
 pub type BoardError = shape.BoardError
 pub type GroupError = layout.GroupError
 
 // A table of weights for each group of cells. A position's score adds up one weight for each place
 // where a group or one of its mirror images lies.
-pub type Network { pub readonly shape: Shape, layout: Layout, weights: List<i16> }
+pub type Network { pub readonly shape: Shape, layout: Layout, scoring: Wiring, weights: List<i16> }
 
 // Starts with every weight at 0. List each group once, since its mirror images are added for you.
 pub fn Network.new(take shape: Shape, groups: [List<Int>]) -> Network fails GroupError {
   layout = Layout.new(shape, groups)
   weights = List.filled(layout.weight_count, i16(0))
-  Network { shape, layout, weights }
+  scoring = Wiring.for_scoring(layout, shape.cell_count)
+  Network { shape, layout, scoring, weights }
 }
 
 pub fn Network.groups(self) -> List<List<Int>> { @layout.tables.map(table => table.placements[0]) }
@@ -36,7 +41,7 @@ pub fn Network.table(self, group: Int) -> [i16] {
 pub fn Network.group_count(self) -> Size { @layout.tables.size }
 
 // Returns how many weights add up to a score.
-pub fn Network.lookup_count(self) -> Int { @layout.tables.sum(table => table.placements.size) }
+pub fn Network.lookup_count(self) -> Size { @scoring.lookup_count() }
 
 // Sets the weight for a pattern, which has a state for each of the group's cells. If the group is
 // its own mirror image, the mirrored pattern gets that weight too.

@@ -2,7 +2,7 @@
 // patterns to weights, and packs nothing.
 
 import random { Rng }
-import tinytables { Network, Shape }
+import tinytables { Change, Network, Shape }
 
 pub data Model {
   mirrors: List<List<Int>>,
@@ -39,6 +39,19 @@ pub fn Model.score(self, cells: [u8]) -> Int { @keys(cells).sum(key => @weights.
 
 pub fn any_position(shape: Shape, edit rng: Rng) -> List<u8> {
   List.filled_by(shape.cell_count, _ => u8(rng.below(shape.state_count)))
+}
+
+// A move may be empty, change nothing, or change one cell twice.
+pub fn any_move(shape: Shape, edit rng: Rng) -> List<Change> {
+  List.filled_by([0, 1, 1, 2, 4][rng.below(5)], _ => {
+    Change { cell: rng.below(shape.cell_count), state: u8(rng.below(shape.state_count)) }
+  })
+}
+
+pub fn position_after(cells: [u8], move: [Change]) -> List<u8> {
+  var next = copy cells
+  for change in move { next[change.cell] = change.state }
+  next
 }
 
 fn any_cells(cell_count: Size, count: Size, edit rng: Rng) -> List<Int> {

@@ -1,0 +1,62 @@
+// A position with a running score, for a search to make and take back moves on.
+
+part of tinytables
+
+// It borrows its network, so the compiler won't let the weights change under a running score.
+pub type Board {
+  network: read Network,
+  pub readonly cells: List<u8>,
+  pub readonly score: Int,
+  indexes: List<u32>,
+  overwritten: List<Change> = [],  // What each changed cell held before, oldest first.
+  marks: List<Mark> = [],
+}
+
+// How things stood before a move.
+type Mark { overwritten_size: Size, score: Int }
+
+pub fn Network.board(self, cells: [u8]) -> Board fails BoardError {
+  from self
+
+  score = @score(cells)
+  Board { network: self, cells, score, indexes: @scoring.indexes(cells) }
+}
+
+// Makes a move, which is any number of changes, in order. One undo takes back all of them.
+pub fn Board.play(edit self, move: [Change]) fails BoardError {
+  @network.shape.check_move(move)
+  @marks.push(Mark { overwritten_size: @overwritten.size, score: @score })
+  for Change { cell, state } in move {
+    before = replace(edit @cells[cell], state)
+    @overwritten.push(Change { cell, state: before })
+    @score += @network.scoring.shift_with_gain(edit @indexes, @network.weights, cell, before, state)
+  }
+}
+
+// Takes back the last move, or returns false if there's none left.
+pub fn Board.undo(edit self) -> Bool {
+  mark = @marks.pop() else return false
+  for Change { cell, state } in reverse @overwritten[mark.overwritten_size..] {
+    @network.scoring.shift(edit @indexes, cell, replace(edit @cells[cell], state), state)
+  }
+
+  @overwritten.truncate(mark.overwritten_size)
+  @score = mark.score
+  true
+}
+
+// Returns the score that a move would lead to, and leaves the board as it was.
+pub fn Board.score_after(edit self, move: [Change]) -> Int fails BoardError {
+  if move is [Change { cell, state }] {
+    @network.shape.check_move(move)
+    return @score + @network.scoring.gain(@indexes, @network.weights, cell, @cells[cell], state)
+  }
+
+  @play(move)
+  score = @score
+  _ = @undo()
+  score
+}
+
+// Returns how many moves can be undone.
+pub fn Board.move_count(self) -> Size { @marks.size }
