@@ -28,7 +28,7 @@ internal data Table {
   size: Size,
   state_count: StateCount,
   placements: List<List<Int>>,  // The first is the group as the caller gave it.
-  orders: List<List<Int>>,      // Each order in which a mirror takes the group onto itself.
+  orders: List<List<Int>>,  // How mirrors reorder the group's own cells. The first is unchanged.
 }
 
 internal data Layout { tables: List<Table>, weight_count: Size }

@@ -2,9 +2,10 @@
 
 pub module
 
-part board
+part board, learning
 
 import ./layout { Layout }
+import ./nudge as nudging { nudge, sum_at }
 import ./shape
 import ./wiring { Wiring }
 
@@ -15,17 +16,25 @@ pub type Change = shape.Change
 pub type ShapeError = shape.ShapeError
 pub type BoardError = shape.BoardError
 pub type GroupError = layout.GroupError
+pub type Rate = nudging.Rate
 
 // A table of weights for each group of cells. A position's score adds up one weight for each place
 // where a group or one of its mirror images lies.
-pub type Network { pub readonly shape: Shape, layout: Layout, scoring: Wiring, weights: List<i16> }
+pub type Network {
+  pub readonly shape: Shape,
+  layout: Layout,
+  scoring: Wiring,
+  training: Wiring,
+  weights: List<i16>,
+}
 
 // Starts with every weight at 0. List each group once, since its mirror images are added for you.
 pub fn Network.new(take shape: Shape, groups: [List<Int>]) -> Network fails GroupError {
   layout = Layout.new(shape, groups)
   weights = List.filled(layout.weight_count, i16(0))
   scoring = Wiring.for_scoring(layout, shape.cell_count)
-  Network { shape, layout, scoring, weights }
+  training = Wiring.for_training(layout, shape.cell_count)
+  Network { shape, layout, scoring, training, weights }
 }
 
 pub fn Network.groups(self) -> List<List<Int>> { @layout.tables.map(table => table.placements[0]) }

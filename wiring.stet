@@ -21,6 +21,18 @@ internal fn Wiring.for_scoring(layout: Layout, cell_count: Size) -> Wiring {
   wiring
 }
 
+// Has the same lookups first, and then one for each of their twins, which training has to move too.
+internal fn Wiring.for_training(layout: Layout, cell_count: Size) -> Wiring {
+  var wiring = Wiring.for_scoring(layout, cell_count)
+  for table in layout.tables {
+    for placement in table.placements {
+      for order in table.orders[1..] { wiring.add(table, order.map(at => placement[at])) }
+    }
+  }
+
+  wiring
+}
+
 fn Wiring.add(edit self, table: Table, cells: [Int]) {
   lookup = u32(@empty_indexes.size)
   @empty_indexes.push(u32(table.start))

@@ -2,7 +2,7 @@
 // patterns to weights, and packs nothing.
 
 import random { Rng }
-import tinytables { Change, Network, Shape }
+import tinytables { Change, Game, Network, Shape }
 
 pub data Model {
   mirrors: List<List<Int>>,
@@ -36,6 +36,40 @@ pub fn Model.keys(self, cells: [u8]) -> List<(Int, List<u8>)> {
 }
 
 pub fn Model.score(self, cells: [u8]) -> Int { @keys(cells).sum(key => @weights.get(key) else 0) }
+
+pub fn Model.learn(edit self, game: Game, percent: Int) {
+  positions = positions_of(game)
+  if game.outcome is some(outcome) { @nudge(positions[game.moves.size], outcome, percent) }
+  for at in reverse 0..game.moves.size { @nudge(positions[at], @score(positions[at + 1]), percent) }
+}
+
+fn Model.nudge(edit self, cells: [u8], target: Int, percent: Int) {
+  keys = @keys(cells)
+  if keys.is_empty() { return }
+  step = (target - @score(cells)) * percent / 100 / keys.size
+  for key in Set.of(keys) {
+    @weights[key] = max(-32_768, min(32_767, (@weights.get(key) else 0) + step))
+  }
+}
+
+pub fn positions_of(game: Game) -> List<List<u8>> {
+  var positions: List<List<u8>> = [game.start]
+  for at, move in game.moves { positions.push(position_after(positions[at], move)) }
+  positions
+}
+
+pub fn tables_of(network: Network) -> List<List<i16>> {
+  List.filled_by(network.group_count(), group => copy network.table(group))
+}
+
+pub fn any_game(shape: Shape, edit rng: Rng) -> Game {
+  outcomes: List<i32?> = [none, 0, 100_000, -100_000, i32.min_value(), i32.max_value()]
+  Game {
+    start: any_position(shape, edit rng),
+    moves: List.filled_by(rng.below(6), _ => any_move(shape, edit rng)),
+    outcome: outcomes[rng.below(outcomes.size)],
+  }
+}
 
 pub fn any_position(shape: Shape, edit rng: Rng) -> List<u8> {
   List.filled_by(shape.cell_count, _ => u8(rng.below(shape.state_count)))

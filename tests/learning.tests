@@ -1,0 +1,103 @@
+import random
+import tinytables { Change, Game, Network, Rate, Shape }
+import ./model { any_game, any_network, any_position, positions_of, tables_of }
+
+type Percent = Int where 0 <= it <= 100
+
+fn rate_of(percent: Percent) -> Rate { Rate.units(percent * 100) }
+
+// A game on one cell, which counts from 0 to 2.
+fn counting_game(outcome: i32?) -> Game {
+  moves: List<List<Change>> = [[Change { cell: 0, state: 1 }], [Change { cell: 0, state: 2 }]]
+  Game { start: [0], moves, outcome }
+}
+
+test "each position is nudged toward the next, and the last toward the outcome" {
+  var network = Network.new(Shape.new(1, 3), [[0]])
+  network.learn(counting_game(800), rate: 0.5)
+  expect network.table(0) == [100, 200, 400]
+  network.learn(counting_game(-800), rate: 0.5)
+  expect network.table(0) == [50, 0, -200]
+}
+
+test "the last position of an unfinished game is only a target" {
+  var network = Network.new(Shape.new(1, 3), [[0]])
+  network.set_weight(0, [2], 400)
+  network.learn(counting_game(none), rate: 0.5)
+  expect network.table(0) == [100, 200, 400]
+}
+
+test "weights stop at their limits, and can come back" {
+  var network = Network.new(Shape.new(1, 3), [[0]])
+  for _ in 0..3 { network.learn(counting_game(i32.max_value()), rate: 1.0) }
+  expect network.table(0) == [32_767, 32_767, 32_767]
+  for _ in 0..3 { network.learn(counting_game(i32.min_value()), rate: 1.0) }
+  expect network.table(0) == [-32_768, -32_768, -32_768]
+  network.learn(counting_game(5), rate: 1.0)
+  expect network.table(0) == [5, 5, 5]
+}
+
+test "a position that reads one weight four times lands on its target" {
+  var network = Network.new(Shape.grid(3, 3, 3, :full), [[0]])
+  empty = network.shape.empty_position()
+  network.learn(Game { start: empty, moves: [], outcome: 1000 }, rate: 1.0)
+  expect network.score(empty) == 1000
+}
+
+test "a game with a bad move teaches nothing" {
+  var network = Network.new(Shape.new(1, 3), [[0]]), game = counting_game(800)
+  game.moves[0].push(Change { cell: 1, state: 0 })
+  expect network.learn(game) fails :no_such_cell(1)
+  expect network.learn(Game { ..counting_game(800), start: [3] }) fails :no_such_state(3)
+  expect network.table(0) == [0, 0, 0]
+}
+
+test "learning agrees with the model, in every mirror" (seed: u32, percent: Percent) {
+  var rng = random.new(seed)
+  var (network, model) = any_network(edit rng)
+  for _ in 0..2 {
+    game = any_game(network.shape, edit rng)
+    network.learn(game, rate_of(percent))
+    model.learn(game, percent)
+    for cells in positions_of(game) + [any_position(network.shape, edit rng)] {
+      expected = model.score(cells)
+      for image in network.shape.mirror_images(cells) {
+        expect network.board(image).score == expected
+      }
+    }
+  }
+}
+
+fn mirrored(game: Game, mirror: [Int]) -> Game {
+  var image = copy game
+  for cell, state in game.start { image.start[mirror[cell]] = state }
+  for edit move in image.moves {
+    for edit change in move { change.cell = mirror[change.cell] }
+  }
+
+  image
+}
+
+test "the same games give the same tables, and so do their mirror images" (seed: u32) {
+  var rng = random.new(seed)
+  (untrained, _) = any_network(edit rng)
+  mirrors = untrained.shape.mirrors
+  var first = copy untrained, again = copy untrained, from_images = copy untrained
+  for _ in 0..5 {
+    game = any_game(untrained.shape, edit rng)
+    first.learn(game)
+    again.learn(game)
+    from_images.learn(mirrored(game, mirrors[rng.below(mirrors.size)]))
+  }
+
+  expect tables_of(again) == tables_of(first) and tables_of(from_images) == tables_of(first)
+}
+
+test "a nudge never goes the wrong way or too far" (seed: u32, percent: Percent, target: i32) {
+  var rng = random.new(seed)
+  var (network, _) = any_network(edit rng)
+  cells = any_position(network.shape, edit rng)
+  before = network.score(cells)
+  network.learn(Game { start: cells, moves: [], outcome: target }, rate_of(percent))
+  expect min(before, target) <= network.score(cells) <= max(before, target)
+}
