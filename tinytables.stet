@@ -2,9 +2,11 @@
 
 pub module
 
-part board, learning
+part board, learning, self_play
 
+import random { Rng }
 import ./layout { Layout }
+import ./moves as move_lists
 import ./nudge as nudging { nudge, sum_at }
 import ./shape
 import ./wiring { Wiring }
@@ -13,6 +15,7 @@ pub type Shape = shape.Shape
 pub type StateCount = shape.StateCount
 pub type Symmetry = shape.Symmetry
 pub type Change = shape.Change
+pub type Moves = move_lists.Moves
 pub type ShapeError = shape.ShapeError
 pub type BoardError = shape.BoardError
 pub type GroupError = layout.GroupError

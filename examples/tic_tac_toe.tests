@@ -1,0 +1,25 @@
+import tinytables { Board, Player }
+
+// Counts the games that the network loses, over every way in which the other side can play.
+fn count_losses(edit board: Board, side: Player) -> Int fails tinytables.BoardError {
+  var moves = Moves.new(), losses = 0
+  turn = rules(board.cells, edit moves)
+  if turn is :over(outcome) {
+    return Int(outcome == if side is :maximizer { -win } else { win })
+  }
+
+  for index in 0..moves.count() {
+    if turn == :player(side) and board.best_move(moves, side) != index { continue }
+    board.play(moves.at(index))
+    losses += count_losses(edit board, side)
+    _ = board.undo()
+  }
+
+  losses
+}
+
+test "after training, no line of play beats it on either side" {
+  network = train()
+  var board = network.board(network.shape.empty_position())
+  expect Player.all.map(side => count_losses(edit board, side)) == [0, 0]
+}

@@ -1,0 +1,64 @@
+// Games that a network plays against itself, under rules that the caller gives.
+
+part of tinytables
+
+// The maximizer wants a high score, and the minimizer a low one.
+pub type Player = maximizer | minimizer
+
+// What comes next in a position. By `chance`, each listed move is as likely as the others. `over`
+// holds the game's outcome.
+pub type Turn = player(Player) | chance | over(i32)
+
+// The rules said that the game goes on from this position, but listed no move.
+pub data NoMoves { cells: List<u8> }
+
+NoMoves is Shown {
+  fn text(self) -> Text {
+    "the game isn't over, but the rules give no move in {@cells.map(state => Int(state))}"
+  }
+}
+
+// Returns the index of the move with the best score for a player, or none if there are no moves. Of
+// moves that tie, it picks the first.
+pub fn Board.best_move(edit self, moves: Moves, player: Player) -> Int? fails BoardError {
+  sign = if player is :maximizer { 1 } else { -1 }
+  var best: Int? = none, best_score = Int.min_value()
+  for index in 0..moves.count() {
+    score = sign * @score_after(moves.at(index))
+    if score > best_score { (best, best_score) = (index, score) }
+  }
+
+  best
+}
+
+// Plays one game, to be given to `learn`. For each position, `rules` adds the legal moves to an
+// empty list and says whose turn it is. Each player makes its best move, or with a probability of
+// `exploration` a random one. A game that isn't over after `max_moves` has no outcome.
+pub fn Network.self_play<E>(
+  self,
+  start: [u8],
+  rules: fn([u8], edit Moves) -> Turn fails E,
+  edit rng: Rng,
+  exploration: F64 = 0.1,
+  max_moves: Size = 10_000,
+) -> Game fails BoardError | NoMoves | E {
+  require 0.0 <= exploration <= 1.0
+
+  var board = @board(start), moves = Moves.new(), game = Game { start, moves: [], outcome: none }
+  loop {
+    moves.clear()
+    turn = rules(board.cells, edit moves)
+    if turn is :over(outcome) { return Game { ..game, outcome } }
+    if game.moves.size == max_moves { return game }
+    if moves.count() == 0 { fail NoMoves { cells: board.cells } }
+
+    choice = if turn is :player(player) and not rng.chance(exploration) {
+      board.best_move(moves, player) else panic("there's at least one move")
+    } else {
+      rng.below(moves.count())
+    }
+
+    board.play(moves.at(choice))
+    game.moves.push(moves.at(choice))
+  }
+}
