@@ -2,7 +2,7 @@
 
 pub module
 
-part board, learning, self_play
+part board, learning, self_play, report
 
 import random { Rng }
 import ./layout { Layout }
@@ -35,6 +35,12 @@ pub type Network {
 pub fn Network.new(take shape: Shape, groups: [List<Int>]) -> Network fails GroupError {
   layout = Layout.new(shape, groups)
   weights = List.filled(layout.weight_count, i16(0))
+  Network.assemble(shape, layout, weights)
+}
+
+fn Network.assemble(take shape: Shape, take layout: Layout, take weights: List<i16>) -> Network {
+  require weights.size == layout.weight_count
+
   scoring = Wiring.for_scoring(layout, shape.cell_count)
   training = Wiring.for_training(layout, shape.cell_count)
   Network { shape, layout, scoring, training, weights }
