@@ -85,3 +85,27 @@ internal fn Table.score(self, weights: [i16], cells: [u8]) -> Int {
   for placement in @placements { total += weights[@index(cells, placement)] }
   total
 }
+
+internal fn Table.has_equal_twins(self, weights: [i16]) -> Bool {
+  for order in @orders[1..] {
+    var pattern = List.filled(order.size, u8(0))
+    for weight in weights[@start..@start + @size] {
+      if weights[@index(pattern, order)] != weight { return false }
+      advance(edit pattern, @state_count)
+    }
+  }
+
+  true
+}
+
+// Steps to the pattern with the next index, as an odometer does.
+fn advance(edit pattern: [u8], state_count: StateCount) {
+  for at in reverse 0..pattern.size {
+    if pattern[at] < state_count - 1 {
+      pattern[at] += 1
+      return
+    }
+
+    pattern[at] = 0
+  }
+}

@@ -2,8 +2,10 @@
 
 pub module
 
-part board, learning, self_play, report
+part board, learning, self_play, report, saving
 
+import bytes { Bytes }
+import crc
 import random { Rng }
 import ./layout { Layout }
 import ./moves as move_lists

@@ -1,0 +1,53 @@
+import random
+import tinytables { Network, Shape }
+import ./model { any_game, any_network, any_position, tables_of }
+
+fn small_network() -> Network {
+  var network = Network.new(Shape.grid(2, 1, 2, :left_right), [[0, 1], [0]])
+  network.set_weight(0, [0, 1], -32_768)
+  network.set_weight(1, [1], 32_767)
+  network
+}
+
+test "a loaded network scores and learns as the saved one does" (seed: u32) {
+  var rng = random.new(seed)
+  var (network, _) = any_network(edit rng)
+  network.learn(any_game(network.shape, edit rng))
+  var loaded = Network.from_bytes(network.shape, network.to_bytes())
+  expect loaded.groups() == network.groups() and tables_of(loaded) == tables_of(network)
+
+  game = any_game(network.shape, edit rng)
+  network.learn(game)
+  loaded.learn(game)
+  expect loaded.to_bytes() == network.to_bytes()
+}
+
+test "a network only loads for its own shape" {
+  saved = small_network().to_bytes()
+  expect Network.from_bytes(Shape.grid(3, 1, 2, :left_right), saved) fails :other_shape
+  expect Network.from_bytes(Shape.grid(2, 1, 3, :left_right), saved) fails :other_shape
+  expect Network.from_bytes(Shape.grid(2, 1, 2, :asymmetric), saved) fails :other_shape
+}
+
+test "a shape that's described by other mirrors is the same shape" {
+  var network = Network.new(Shape.grid(2, 2, 3, :full), [[0, 1]]), rng = random.new(1)
+  for _ in 0..20 { network.learn(any_game(network.shape, edit rng)) }
+  loaded = Network.from_bytes(Shape.new(4, 3, [[1, 3, 0, 2], [0, 2, 1, 3]]), network.to_bytes())
+  for _ in 0..50 {
+    cells = any_position(network.shape, edit rng)
+    expect loaded.score(cells) == network.score(cells)
+  }
+}
+
+test "bytes that are cut short or have a bit flipped are refused" {
+  network = small_network()
+  saved = network.to_bytes()
+  for at in 0..saved.size {
+    expect Network.from_bytes(network.shape, saved[..at]) fails :damaged
+    for bit in 0..8 {
+      var flipped = copy saved
+      flipped[at] ^= u8(1) << bit
+      expect Network.from_bytes(network.shape, flipped) fails :damaged
+    }
+  }
+}
