@@ -1,0 +1,61 @@
+// The rules of Connect Four, and an opponent to measure a network against.
+
+import random { Rng }
+import tinytables { Change, Moves, Player, Turn, win }
+
+pub const width = 7
+pub const height = 6
+
+// A cell holds 0 if it's empty, 1 for X and 2 for O. Row 0 is the bottom, and X is the maximizer.
+pub fn rules(cells: [u8], edit moves: Moves) -> Turn {
+  if has_four(discs(cells, 1)) { return :over(win) }
+  if has_four(discs(cells, 2)) { return :over(-win) }
+  if not cells.has(0) { return :over(0) }
+
+  is_x = cells.count(state => state == 0) % 2 == 0
+  for column in 0..width {
+    var cell = column
+    while cell < cells.size and cells[cell] != 0 { cell += width }
+    if cell < cells.size {
+      moves.add([Change { cell, state: if is_x { 1 } else { 2 } }])
+    }
+  }
+
+  :player(if is_x { :maximizer } else { :minimizer })
+}
+
+// Wins if it can, blocks if it must, and otherwise plays at random.
+pub fn tactical_move(cells: [u8], moves: Moves, edit rng: Rng) -> Int {
+  own = moves.at(0)[0].state
+  for state in [own, 3 - own] {
+    for index in 0..moves.count() {
+      if has_four(discs(cells, state) | bit_of(moves.at(index)[0].cell)) { return index }
+    }
+  }
+
+  rng.below(moves.count())
+}
+
+pub fn picture(cells: [u8]) -> Text {
+  rows = cells.chunks(width).map(row => row.map(state => [".", "X", "O"][state]).join(" "))
+  rows.reversed().join("\n")
+}
+
+// Each row takes eight bits, so the unused one keeps a line from wrapping into the next row.
+fn bit_of(cell: Int) -> u64 { u64(1) << (cell / width * 8 + cell % width) }
+
+fn discs(cells: [u8], state: u8) -> u64 {
+  var bits: u64 = 0
+  for cell, held in cells {
+    bits |= if held == state { bit_of(cell) } else { 0 }
+  }
+
+  bits
+}
+
+fn has_four(bits: u64) -> Bool {
+  [1, 7, 8, 9].any(step => {
+    pairs = bits & (bits >> step)
+    (pairs & (pairs >> (2 * step))) != 0
+  })
+}
