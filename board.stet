@@ -24,6 +24,9 @@ pub fn Network.board(self, cells: [u8]) -> Board fails BoardError {
 
 // Makes a move, which is any number of changes, in order. One undo takes back all of them.
 pub fn Board.play(edit self, move: [Change]) fails BoardError {
+  claim succeeds == @network.shape.allows(move)
+  claim if fails { identical(self, old self) }
+
   @network.shape.check_move(move)
   @marks.push(Mark { overwritten_size: @overwritten.size, score: @score })
   for Change { cell, state } in move {

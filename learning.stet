@@ -13,6 +13,9 @@ pub data Game { start: List<u8>, moves: List<List<Change>>, outcome: i32? }
 // Nudges the last position's score toward the outcome, and each earlier one's toward that of the
 // position after it. It works backward, so that one game carries its outcome to the opening.
 pub fn Network.learn(edit self, game: Game, rate: Rate = 0.1) fails BoardError uses nothing {
+  claim succeeds == (@shape.fits(game.start) and game.moves.all(move => @shape.allows(move)))
+  claim if fails { identical(self, old self) }
+
   @check_game(game)
 
   var cells = copy game.start, overwritten = List<u8>()

@@ -123,7 +123,7 @@ pub fn Shape.mirror_images(self, cells: [u8]) -> List<List<u8>> fails BoardError
 }
 
 internal fn Shape.check_position(self, cells: [u8]) fails BoardError {
-  claim succeeds == (cells.size == @cell_count and cells.all(state => state < @state_count))
+  claim succeeds == @fits(cells)
 
   if cells.size != @cell_count { fail :wrong_size(cells.size) }
   for state in cells {
@@ -132,11 +132,20 @@ internal fn Shape.check_position(self, cells: [u8]) fails BoardError {
 }
 
 internal inline fn Shape.check_move(self, move: [Change]) fails BoardError {
-  claim succeeds
-    == move.all(change => 0 <= change.cell < @cell_count and change.state < @state_count)
+  claim succeeds == @allows(move)
 
   for Change { cell, state } in move {
     if not 0 <= cell < @cell_count { fail :no_such_cell(cell) }
     if state >= @state_count { fail :no_such_state(state) }
+  }
+}
+
+pub spec fn Shape.fits(self, cells: [u8]) -> Bool {
+  cells.size == @cell_count and every state in cells { state < @state_count }
+}
+
+pub spec fn Shape.allows(self, move: [Change]) -> Bool {
+  every change in move {
+    0 <= change.cell < @cell_count and change.state < @state_count
   }
 }
