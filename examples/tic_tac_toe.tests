@@ -1,3 +1,4 @@
+import system { FakeLog, FakeStdout }
 import tinytables { Board, Player }
 
 // Counts the games that the network loses, over every way in which the other side can play.
@@ -22,4 +23,15 @@ test "after training, no line of play beats it on either side" {
   network = train()
   var board = network.board(network.shape.empty_position())
   expect Player.all.map(side => count_losses(edit board, side)) == [0, 0]
+}
+
+// These exact numbers also pin the tables, on every machine and after any change to the code.
+test "it prints what README.md shows" {
+  var stdout = FakeStdout.new()
+  code = with Console = edit stdout, Log = FakeLog.new() { main() }
+  expect code == 0
+  expect stdout.out.utf8_lossy().lines() == [
+    "X takes the center, and O takes a corner: 26067",
+    "X takes the center, and O takes an edge: 94162",
+  ]
 }
