@@ -6,7 +6,7 @@ part of tinytables
 pub type Board {
   network: read Network,
   pub readonly cells: List<u8>,
-  pub readonly score: Int,
+  running_score: Int,
   indexes: List<u32>,
   overwritten: List<Change> = [],  // What each changed cell held before, oldest first.
   marks: List<Mark> = [],
@@ -18,9 +18,13 @@ type Mark { overwritten_size: Size, score: Int }
 pub fn Network.board(self, cells: [u8]) -> Board fails BoardError {
   from self
 
-  score = @score(cells)
-  Board { network: self, cells, score, indexes: @scoring.indexes(cells) }
+  running_score = @score(cells)
+  Board { network: self, cells, running_score, indexes: @scoring.indexes(cells) }
 }
+
+// This is a method because the compiler would let a public field be read after the network has
+// changed, when it's out of date.
+pub fn Board.score(self) -> Int { @running_score }
 
 // Makes a move, which is any number of changes, in order. One undo takes back all of them.
 pub fn Board.play(edit self, move: [Change]) fails BoardError {
@@ -28,11 +32,17 @@ pub fn Board.play(edit self, move: [Change]) fails BoardError {
   claim if fails { identical(self, old self) }
 
   @network.shape.check_move(move)
-  @marks.push(Mark { overwritten_size: @overwritten.size, score: @score })
+  @marks.push(Mark { overwritten_size: @overwritten.size, score: @running_score })
   for Change { cell, state } in move {
     before = replace(edit @cells[cell], state)
     @overwritten.push(Change { cell, state: before })
-    @score += @network.scoring.shift_with_gain(edit @indexes, @network.weights, cell, before, state)
+    @running_score += @network.scoring.shift_with_gain(
+      edit @indexes,
+      @network.weights,
+      cell,
+      before,
+      state,
+    )
   }
 }
 
@@ -44,7 +54,7 @@ pub fn Board.undo(edit self) -> Bool {
   }
 
   @overwritten.truncate(mark.overwritten_size)
-  @score = mark.score
+  @running_score = mark.score
   true
 }
 
@@ -52,11 +62,12 @@ pub fn Board.undo(edit self) -> Bool {
 pub fn Board.score_after(edit self, move: [Change]) -> Int fails BoardError {
   if move is [Change { cell, state }] {
     @network.shape.check_move(move)
-    return @score + @network.scoring.gain(@indexes, @network.weights, cell, @cells[cell], state)
+    return @running_score
+      + @network.scoring.gain(@indexes, @network.weights, cell, @cells[cell], state)
   }
 
   @play(move)
-  score = @score
+  score = @running_score
   _ = @undo()
   score
 }

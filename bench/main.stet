@@ -60,7 +60,7 @@ fn measure(name: Str, take network: Network, max_changes: Int) {
     var total = 0
     for move in game.moves {
       board.play(move)
-      total += board.score
+      total += board.score()
     }
 
     while board.undo() {}

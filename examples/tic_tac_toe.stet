@@ -48,7 +48,7 @@ fn main() {
   board.play([Change { cell: 4, state: 1 }])
   for (name, cell) in [("a corner", 0), ("an edge", 1)] {
     board.play([Change { cell, state: 2 }])
-    Console.print("X takes the center, and O takes {name}: {board.score}")
+    Console.print("X takes the center, and O takes {name}: {board.score()}")
     _ = board.undo()
   }
 }

@@ -27,7 +27,7 @@ fn main() {
     for move in game.moves {
       board.play(move)
       images = shape.mirror_images(board.cells)
-      require_that(images.all(image => network.score(image) == board.score), "scores agree")
+      require_that(images.all(image => network.score(image) == board.score()), "scores agree")
     }
 
     while board.undo() {}

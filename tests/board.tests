@@ -15,12 +15,12 @@ test "one undo takes back a whole move" {
   var board = network.board(network.shape.empty_position())
   board.play([Change { cell: 0, state: 1 }])
   board.play([Change { cell: 8, state: 2 }, Change { cell: 0, state: 2 }])
-  expect board.score == -6 and board.move_count() == 2
+  expect board.score() == -6 and board.move_count() == 2
   expect board.undo()
-  expect board.score == 10 and board.cells == [1, 0, 0, 0, 0, 0, 0, 0, 0]
+  expect board.score() == 10 and board.cells == [1, 0, 0, 0, 0, 0, 0, 0, 0]
   expect board.undo()
   expect not board.undo()
-  expect board.score == 0 and board.cells == network.shape.empty_position()
+  expect board.score() == 0 and board.cells == network.shape.empty_position()
 }
 
 test "a move with a bad change is refused whole" {
@@ -32,7 +32,7 @@ test "a move with a bad change is refused whole" {
   expect board.play([good, Change { cell: 2, state: 3 }]) fails :no_such_state(3)
   expect board.score_after([Change { cell: 2, state: 3 }]) fails :no_such_state(3)
   expect board.score_after([good, Change { cell: 9, state: 1 }]) fails :no_such_cell(9)
-  expect board.score == 0 and board.move_count() == 0
+  expect board.score() == 0 and board.move_count() == 0
   expect board.cells == network.shape.empty_position()
 }
 
@@ -46,7 +46,7 @@ test "a cell can go from its highest state to its lowest" {
   network.set_weight(0, [0, 255], 5)
   var board = network.board([255, 255])
   board.play([Change { cell: 0, state: 0 }])
-  expect board.score == 5
+  expect board.score() == 5
 }
 
 type Step = play | undo | look_ahead
@@ -73,7 +73,7 @@ test "the running score is the model's fresh sum after every step" (seed: u32, s
 
     expect board.cells == positions[positions.size - 1]
     expect board.move_count() == positions.size - 1
-    expect board.score == model.score(board.cells)
+    expect board.score() == model.score(board.cells)
   }
 }
 
@@ -82,11 +82,11 @@ fn survives_walk(network: Network, seed: Int) -> Bool {
   var rng = random.new(seed), board = network.board(network.shape.empty_position())
   for _ in 0..500 {
     board.play(any_move(network.shape, edit rng))
-    if board.score != network.score(board.cells) { return false }
+    if board.score() != network.score(board.cells) { return false }
   }
 
   while board.undo() {
-    if board.score != network.score(board.cells) { return false }
+    if board.score() != network.score(board.cells) { return false }
   }
 
   board.cells == network.shape.empty_position()

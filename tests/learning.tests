@@ -62,7 +62,7 @@ test "learning agrees with the model, in every mirror" (seed: u32, percent: Perc
     for cells in positions_of(game) + [any_position(network.shape, edit rng)] {
       expected = model.score(cells)
       for image in network.shape.mirror_images(cells) {
-        expect network.board(image).score == expected
+        expect network.board(image).score() == expected
       }
     }
   }
