@@ -14,3 +14,19 @@
 5. The same training games always produce the same tables.
 6. A nudge never takes a score away from its target, or past it.
 7. A move or a game that's refused changes nothing.
+
+## Other rules
+- A group that is its own mirror image counts once on each set of cells, and a pattern there has the
+  same weight as its mirrored pattern.
+- Two groups that are equal, or mirror images of each other, get separate tables.
+- A group with no cells is a constant, and a network with no groups scores every position 0.
+- A weight that a position reads several times moves only once in a nudge.
+- `learn` goes from a game's last position to its first, and treats random moves like any other.
+- A move may be empty, as a pass is. If it changes a cell twice, the later change wins.
+- Of moves that tie, `best_move` and self-play pick the first.
+- A self-played game that reaches `max_moves` (10,000) has no outcome, so its last position isn't
+  nudged.
+- A group that adds the same to every position is weak, however much it adds. Dropping a group
+  shifts scores by its mean, until more training makes up for it.
+- A cell has 2 to 256 states, and all the tables together hold at most 2^32 weights.
+- A saved network loads only for the same cells, states and mirrors.

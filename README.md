@@ -1,3 +1,106 @@
 # tinytables
 
-A Stet package that learns a board evaluation from self-play, using small pattern tables.
+A Stet package that learns a board evaluation from self-play. You pick small groups of cells. Each
+group's contents index a table of 16-bit weights, which its mirror images share, and a position's
+score is the sum of those weights. A move updates the score from only the cells that it changed.
+
+Add it to a project with `stet add PATH_TO_THIS_FOLDER games/tinytables`.
+
+```stet
+import games/tinytables { Change, Moves, Network, Shape, Turn, win }
+import random
+
+const lines = [
+  [0, 1, 2], [3, 4, 5], [6, 7, 8], [0, 3, 6], [1, 4, 7], [2, 5, 8], [0, 4, 8], [2, 4, 6],
+]
+
+// A cell holds 0 if it's empty, 1 for X and 2 for O. Scores are from X's point of view.
+fn rules(cells: [u8], edit moves: Moves) -> Turn {
+  if lines.any(line => line.all(cell => cells[cell] == 1)) { return :over(win) }
+  if lines.any(line => line.all(cell => cells[cell] == 2)) { return :over(-win) }
+  if not cells.has(0) { return :over(0) }
+
+  is_x = cells.count(state => state == 0) % 2 == 1
+  for cell, state in cells {
+    if state == 0 { moves.add([Change { cell, state: if is_x { 1 } else { 2 } }]) }
+  }
+
+  :player(if is_x { :maximizer } else { :minimizer })
+}
+
+fn main() {
+  shape = Shape.grid(3, 3, 3, :full)  // Width, height, states of a cell, and symmetry.
+  var network = Network.new(shape, [[0, 1, 2, 3, 4, 5], [0, 1, 2, 3, 4, 6, 8]])
+  var rng = random.new(1)
+  for _ in 0..50_000 {
+    game = network.self_play(shape.empty_position(), rules, edit rng)
+    network.learn(game)
+  }
+
+  var board = network.board(shape.empty_position())
+  board.play([Change { cell: 4, state: 1 }])
+  board.play([Change { cell: 0, state: 2 }])
+  Console.print("{board.score()}")  // 26067: O has answered the center with a corner, and can draw.
+  _ = board.undo()
+  board.play([Change { cell: 1, state: 2 }])
+  Console.print("{board.score()}")  // 94162: O has taken an edge, and X can force a win.
+}
+```
+
+That's examples/tic_tac_toe.stet. The demo learns Connect Four in about four seconds, until it wins
+87% of its games against a player who takes and blocks every four, and then prunes its groups:
+
+    stet build demo/main.stet -o tmp/demo && tmp/demo
+
+## Calls
+| Call | What it does |
+|-|-|
+| `Shape.grid(width, height, states, symmetry)` | Describes a grid. `extra_cells` adds cells that no mirror moves, for facts such as whose turn it is. |
+| `Shape.new(cells, states, mirrors)` | Describes any other board, such as a hexagon or a torus. |
+| `Network.new(shape, groups)` | Makes a table of `states ^ cells` zeros for each group. Leave out a group's mirror images. |
+| `network.self_play(start, rules, edit rng)` | Plays one game, with some random moves (`exploration`, 0.1). |
+| `network.learn(game)` | Nudges each position's score toward the next one's (`rate`, 0.1). The `Game` can come from anywhere. |
+| `network.score(cells)` | Scores a position by a fresh sum. |
+| `network.board(cells)` | Starts a board with a running score. Many boards and threads can share a network. |
+| `board.play(move)`, `undo()`, `score()` | Make a move, take it back, and read the score. A move is a list of changes. |
+| `board.score_after(move)`, `best_move(moves, player)` | Look one move ahead. |
+| `network.contributions(games)` | Gives each group's mean part of the score, and its spread around that mean. |
+| `network.weak_groups(games, min_spread)`, `without(groups)` | List the groups that contribute too little, and drop them. |
+| `network.to_bytes()`, `Network.from_bytes(shape, bytes)` | Save and load. |
+| `network.table(group)`, `set_weight(group, pattern, weight)` | Read and set weights by hand. |
+
+- **Give outcomes on the scale of `win`,** which is 100,000. A nudge moves each weight by
+  `error * rate / network.lookup_count()`, rounded toward zero, so smaller errors teach nothing. With
+  many hundreds of lookups or a low rate, use larger outcomes.
+- **A board borrows its network.** The compiler refuses to let you score or move on a board after its
+  network has been trained, so make a new one.
+
+## Speed
+Millions of random moves a second, on one core of an AMD EPYC:
+
+| Groups for | Lookups | Cells a move | `score_after` | `play`, `undo` | Fresh `score` | `learn` |
+|-|-:|-:|-:|-:|-:|-:|
+| Connect Four | 38 | 1 | 65 | 34 | 5 | 12 |
+| Othello | 46 | 1 to 6 | 15 | 13 | 4 | 5 |
+| 2048 (134 MB of weights) | 28 | 1 to 8 | 4 | 1.7 | 1 | 1.7 |
+
+    stet build bench/main.stet -o tmp/bench && tmp/bench
+
+## What's proved, and what's tested
+Proved, for calls that return:
+- A nudge moves each weight that it's given by its share of the error, or stops it at -32,768 or
+  32,767. No weight moves the wrong way, and their sum ends up between where it was and the target.
+  That training gives it the right weights and the right target is only tested.
+- `play` and `learn` refuse exactly the moves and games that don't fit the board, and a refusal
+  changes nothing.
+
+The compiler also checks that `learn` uses no clock, randomness or other outside input.
+
+Only tested, mostly on random boards, groups and games against a plain model (tests/model.tests):
+- The running score equals a fresh sum, and undo restores the position and its score.
+- Mirror images get the same score, before and after training.
+- The same games give the same tables, and so do their mirror images.
+- Self-play, the report on groups, and saving and loading.
+
+Indexes and sums are checked at run time where they aren't proved. A group number, a move's index, a
+pattern or an `exploration` that's out of range is the caller's bug, and panics.
