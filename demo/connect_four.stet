@@ -8,6 +8,8 @@ pub const height = 6
 
 // A cell holds 0 if it's empty, 1 for X and 2 for O. Row 0 is the bottom, and X is the maximizer.
 pub fn rules(cells: [u8], edit moves: Moves) -> Turn {
+  require cells.size == width * height
+
   if has_four(discs(cells, 1)) { return :over(win) }
   if has_four(discs(cells, 2)) { return :over(-win) }
   if not cells.has(0) { return :over(0) }
