@@ -2,41 +2,9 @@
 
 import random { Rng }
 import tinytables { Moves, Network, Player, Shape, win }
-import ./connect_four { height, rules, width }
+import ./connect_four { candidate_groups, height, rules, width }
 
 const match_size = 1000
-
-data NamedGroup { name: Text, cells: List<Int> }
-
-// Blocks and diagonals. Only those on the left are listed, since the rest are their mirror images.
-fn candidate_groups() -> List<NamedGroup> {
-  var groups = List<NamedGroup>()
-  for (columns, rows) in [(4, 2), (2, 4)] {
-    for x in 0..=(width - columns) / 2 {
-      for y in 0..=height - rows {
-        cells = List.filled_by(columns * rows, i => (y + i / columns) * width + x + i % columns)
-        groups.push(NamedGroup { name: "{columns}x{rows} block at {square(x, y)}", cells })
-      }
-    }
-  }
-
-  // A diagonal also has the cells below it, which say whether a disc can land there.
-  for x in 0..=width - 4 {
-    for y in 0..=height - 4 {
-      line = List.filled_by(4, i => (y + i) * width + x + i)
-      cells = line + line.filter(cell => cell >= width).map(cell => cell - width)
-      groups.push(NamedGroup { name: "diagonal from {square(x, y)}", cells })
-    }
-  }
-
-  for (x, y) in [(0, 0), (3, 0), (0, height - 1)] {
-    groups.push(NamedGroup { name: "single cell {square(x, y)}", cells: [y * width + x] })
-  }
-
-  groups
-}
-
-fn square(x: Int, y: Int) -> Text { "{Char(u8('a') + u8(x))}{y + 1}" }
 
 // Players this weak fall into a few openings unless they explore a lot.
 fn train(edit network: Network, game_count: Int, edit rng: Rng) {
