@@ -2,7 +2,7 @@
 // patterns to weights, and packs nothing.
 
 import random { Rng }
-import tinytables { Change, Game, Network, Shape }
+import tinytables { Change, Contribution, Game, Network, Shape }
 
 pub data Model {
   mirrors: List<List<Int>>,
@@ -52,6 +52,20 @@ fn Model.nudge(edit self, cells: [u8], target: Int, percent: Int) {
   }
 }
 
+pub fn Model.contributions(self, games: [Game]) -> List<Contribution> {
+  keys = games.flat_map(positions_of).map(cells => @keys(cells))
+  List.filled_by(@groups.size, group => {
+    parts =
+      keys.map(used => used.filter(key => key.0 == group).sum(key => @weights.get(key) else 0))
+    mean = rounded_mean(parts)
+    Contribution { mean, spread: rounded_mean(parts.map(part => (part - mean).abs())) }
+  })
+}
+
+fn rounded_mean(numbers: [Int]) -> Int {
+  numbers.sum().mul_div(1, numbers.size, :half_even) else panic("there are no numbers")
+}
+
 pub fn positions_of(game: Game) -> List<List<u8>> {
   var positions: List<List<u8>> = [game.start]
   for at, move in game.moves { positions.push(position_after(positions[at], move)) }
@@ -88,7 +102,7 @@ pub fn position_after(cells: [u8], move: [Change]) -> List<u8> {
   next
 }
 
-fn any_cells(cell_count: Size, count: Size, edit rng: Rng) -> List<Int> {
+pub fn any_cells(cell_count: Size, count: Size, edit rng: Rng) -> List<Int> {
   var cells = List.filled_by(cell_count, cell => Int(cell))
   rng.shuffle(edit cells)
   cells.truncate(count)
@@ -107,10 +121,14 @@ fn any_shape(edit rng: Rng) -> Shape {
   }
 }
 
-// Makes a small network and its model, with the same random weights. Many are at a limit.
 pub fn any_network(edit rng: Rng) -> (Network, Model) {
   shape = any_shape(edit rng)
   groups = List.filled_by(rng.below(5), _ => any_cells(shape.cell_count, rng.below(5), edit rng))
+  with_any_weights(shape, groups, edit rng)
+}
+
+// Makes a network and its model, with the same random weights. Many are at a limit.
+pub fn with_any_weights(shape: Shape, groups: [List<Int>], edit rng: Rng) -> (Network, Model) {
   var network = Network.new(shape, groups), model = Model { mirrors: shape.mirrors, groups }
   for group, area in groups {
     for _ in 0..20 {
