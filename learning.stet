@@ -12,7 +12,7 @@ pub data Game { start: List<u8>, moves: List<List<Change>>, outcome: i32? }
 
 // Nudges the last position's score toward the outcome, and each earlier one's toward that of the
 // position after it. It works backward, so that one game carries its outcome to the opening.
-pub fn Network.learn(edit self, game: Game, rate: Rate = 0.1) fails BoardError uses nothing {
+pub simd fn Network.learn(edit self, game: Game, rate: Rate = 0.1) fails BoardError uses nothing {
   claim succeeds == (@shape.fits(game.start) and game.moves.all(move => @shape.allows(move)))
   claim if fails { identical(self, old self) }
 
@@ -24,19 +24,22 @@ pub fn Network.learn(edit self, game: Game, rate: Rate = 0.1) fails BoardError u
   }
 
   lookup_count = @lookup_count()
-  var indexes = @training.indexes(cells), scratch = List.filled(indexes.size, i16(0))
+  var indexes = copy @training.empty_indexes
+  @training.shift_from_empty(edit indexes, cells)
+  moved_count = @training.lookup_count
+  var scratch = List.filled(moved_count, i16(0))
   if game.outcome is some(outcome) {
-    nudge(edit @weights, indexes, lookup_count, outcome, rate, edit scratch)
+    nudge(edit @weights, indexes[..moved_count], lookup_count, outcome, rate, edit scratch)
   }
 
   for move in reverse game.moves {
     next_score = sum_at(@weights, indexes[..lookup_count])
     for Change { cell, state } in reverse move {
       before = overwritten.pop() else panic("every change was recorded")
-      @training.shift(edit indexes, cell, state, before)
+      @training.shift(edit indexes, Shift.new(cell, state, before))
     }
 
-    nudge(edit @weights, indexes, lookup_count, next_score, rate, edit scratch)
+    nudge(edit @weights, indexes[..moved_count], lookup_count, next_score, rate, edit scratch)
   }
 }
 

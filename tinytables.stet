@@ -11,7 +11,7 @@ import ./layout { Layout }
 import ./moves as move_lists
 import ./nudge as nudging { nudge, sum_at }
 import ./shape
-import ./wiring { Wiring }
+import ./wiring { Shift, Wiring }
 
 pub type Shape = shape.Shape
 pub type StateCount = shape.StateCount
@@ -61,7 +61,7 @@ pub fn Network.table(self, group: Int) -> [i16] {
 pub fn Network.group_count(self) -> Size { @layout.tables.size }
 
 // Returns how many weights add up to a score.
-pub fn Network.lookup_count(self) -> Size { @scoring.lookup_count() }
+pub fn Network.lookup_count(self) -> Size { @scoring.lookup_count }
 
 // Sets the weight for a pattern, which has a state for each of the group's cells. If the group is
 // its own mirror image, the mirrored pattern gets that weight too.
@@ -74,7 +74,14 @@ pub fn Network.set_weight(edit self, group: Int, pattern: [u8], weight: i16) {
 }
 
 // Scores a position by a fresh sum over the whole board.
-pub fn Network.score(self, cells: [u8]) -> Int fails BoardError {
+pub simd fn Network.score(self, cells: [u8]) -> Int fails BoardError {
   @shape.check_position(cells)
-  @layout.tables.sum(table => table.score(@weights, cells))
+  if not @scoring.has_rows() {
+    return @layout.tables.sum(table => table.score(@weights, cells))
+  }
+
+  var indexes = [u32(0); wiring.max_width]
+  indexes[..@scoring.width()].copy_from(@scoring.empty_indexes)
+  @scoring.shift_from_empty(edit indexes, cells)
+  @scoring.score(indexes, @weights)
 }

@@ -1,76 +1,188 @@
-// The inner loops. Each lookup keeps the index of the weight that it reads, and each cell lists the
-// lookups that include it, so changing a cell takes one multiply and one add for each of those.
+// The inner loops. Each lookup keeps the index of the weight that it reads, and a changed cell adds
+// a multiple of its *stride* to the index of each lookup that includes it.
+//
+// Each cell lists those lookups as links, which suits a move of one cell, or a large network. Where
+// the lookups are few and overlap a lot, each cell also has *rows* of strides, with a 0 for each
+// lookup that leaves it out. A few vector instructions then move every index, with no branch on
+// which cell it is.
 
 import ./layout { Layout, Table }
+
+const row_size = 16
+
+// How many weights `score` adds in each pass of its loop.
+const sum_size = 8
+
+// `shift_all` has code for each of these numbers of rows, which it keeps in registers.
+const row_counts = [2, 3, 4, 5, 6, 8]
+
+internal const max_width = 8 * row_size
+
+// Rows only pay if at least one stride in this many isn't 0.
+const max_sparseness = 32
 
 // The stride is the place value of the cell's digit in the lookup's index.
 type Link { lookup: u32, stride: u32 }
 
-internal type Wiring {
-  empty_indexes: List<u32>,  // Each lookup's index when every cell is 0.
-  links: List<List<Link>>,   // By cell.
+// How far a cell's state rises. A fall is held in two's complement, as are the sums that use it.
+internal data Shift { cell: Int, rise: u32 }
+
+internal inline fn Shift.new(cell: Int, from: u8, to: u8) -> Shift {
+  Shift { cell, rise: u32(to) -% u32(from) }
 }
+
+internal type Wiring {
+  internal readonly lookup_count: Size,
+  summed_count: Size,  // The lookups, and the padding that `score` reads with them.
+  // Each lookup's index when every cell is 0, and then some padding, which stays 0.
+  internal readonly empty_indexes: List<u32>,
+  links: List<List<Link>>,  // By cell.
+  row_count: Size,          // For each cell. It's 0 if there are only links.
+  rows: List<[u32; row_size]>,
+} where links.all(own => own.all(link => link.lookup < empty_indexes.size))
 
 // Has a lookup for each placement, which are the ones that add up to a score.
 internal fn Wiring.for_scoring(layout: Layout, cell_count: Size) -> Wiring {
-  var wiring = Wiring { empty_indexes: [], links: List.filled(cell_count, List<Link>()) }
-  for table in layout.tables {
-    for placement in table.placements { wiring.add(table, placement) }
-  }
-
-  wiring
+  Wiring.new(scored_lookups(layout), cell_count)
 }
 
 // Has the same lookups first, and then one for each of their twins, which training has to move too.
 internal fn Wiring.for_training(layout: Layout, cell_count: Size) -> Wiring {
-  var wiring = Wiring.for_scoring(layout, cell_count)
+  var lookups = scored_lookups(layout)
   for table in layout.tables {
     for placement in table.placements {
-      for order in table.orders[1..] { wiring.add(table, order.map(at => placement[at])) }
+      for order in table.orders[1..] {
+        lookups.push(Lookup { table, cells: order.map(at => placement[at]) })
+      }
     }
   }
 
-  wiring
+  Wiring.new(lookups, cell_count)
 }
 
-fn Wiring.add(edit self, table: Table, cells: [Int]) {
-  lookup = u32(@empty_indexes.size)
-  @empty_indexes.push(u32(table.start))
-  var stride = table.size
-  for cell in cells {
-    stride /= table.state_count
-    @links[cell].push(Link { lookup, stride: u32(stride) })
+type Lookup { table: read Table, cells: List<Int> }
+
+fn scored_lookups(layout: Layout) -> List<Lookup> {
+  var lookups = List<Lookup>()
+  for table in layout.tables {
+    for cells in table.placements { lookups.push(Lookup { table, cells }) }
+  }
+
+  lookups
+}
+
+fn Wiring.new(lookups: [Lookup], cell_count: Size) -> Wiring {
+  var links = List.filled(cell_count, List<Link>())
+  for number, lookup in lookups {
+    var stride = lookup.table.size
+    for cell in lookup.cells {
+      stride /= lookup.table.state_count
+      links[cell].push(Link { lookup: u32(number), stride: u32(stride) })
+    }
+  }
+
+  row_count = row_count_for(lookups.size, cell_count, links.sum(own => own.size))
+  var rows = List.filled(cell_count * row_count, [u32(0); row_size])
+  var empty_indexes = lookups.map(lookup => u32(lookup.table.start))
+  summed_count = lookups.size.round_up(sum_size)
+  empty_indexes.grow_to(max(row_count * row_size, summed_count), 0)
+  if row_count > 0 {
+    for cell, own in links {
+      for Link { lookup, stride } in own {
+        rows[cell * row_count + lookup / row_size][lookup % row_size] = stride
+      }
+    }
+  }
+
+  Wiring { lookup_count: lookups.size, empty_indexes, summed_count, links, row_count, rows }
+}
+
+fn row_count_for(lookup_count: Size, cell_count: Size, link_count: Int) -> Size {
+  if link_count == 0 or link_count * max_sparseness / lookup_count < cell_count { return 0 }
+  row_counts.first_where(count => count * row_size >= lookup_count) else 0
+}
+
+internal inline fn Wiring.has_rows(self) -> Bool { @row_count > 0 }
+
+// Returns how many items a position's indexes take, with their padding.
+internal inline fn Wiring.width(self) -> Size { @empty_indexes.size }
+
+// Changes the indexes of the position with every cell 0 into those of this one.
+internal inline fn Wiring.shift_from_empty(self, edit indexes: [u32], cells: [u8]) {
+  @shift_all(edit indexes, 0, 0, cells.size, cells.size, cell => Shift.new(cell, 0, cells[cell]))
+}
+
+// Takes the indexes that start at `from`, and stores them at `to` after `count` shifts. It asks for
+// each shift once, in order. Call it from a `simd fn`. The caller passes its own `cell_count`, so
+// that one test of a cell serves both.
+internal inline fn Wiring.shift_all<E>(
+  self,
+  edit indexes: [u32],
+  from: Size,
+  to: Size,
+  cell_count: Size,
+  count: Size,
+  shift_at: fn(Int) -> Shift fails E,
+) fails E {
+  match @row_count {
+    2 => @shift_rows<2, E>(edit indexes, from, to, cell_count, count, shift_at)
+    3 => @shift_rows<3, E>(edit indexes, from, to, cell_count, count, shift_at)
+    4 => @shift_rows<4, E>(edit indexes, from, to, cell_count, count, shift_at)
+    5 => @shift_rows<5, E>(edit indexes, from, to, cell_count, count, shift_at)
+    6 => @shift_rows<6, E>(edit indexes, from, to, cell_count, count, shift_at)
+    8 => @shift_rows<8, E>(edit indexes, from, to, cell_count, count, shift_at)
+    else => {
+      if from != to { indexes.copy_items(from, to, @width()) }
+      for at in 0..count { @shift(edit indexes[to..], shift_at(at)) }
+    }
   }
 }
 
-internal fn Wiring.lookup_count(self) -> Size { @empty_indexes.size }
+inline fn Wiring.shift_rows<n, E>(
+  self,
+  edit indexes: [u32],
+  from: Size,
+  to: Size,
+  cell_count: Size,
+  count: Size,
+  shift_at: fn(Int) -> Shift fails E,
+) fails E {
+  var sums = [[u32(0); row_size]; n]
+  before = indexes[from..from + n * row_size]
+  for row in 0..n {
+    for k in 0..row_size { sums[row][k] = before[row * row_size + k] }
+  }
 
-internal fn Wiring.indexes(self, cells: [u8]) -> List<u32> {
-  var indexes = copy @empty_indexes
-  for cell, state in cells { @shift(edit indexes, cell, 0, state) }
-  indexes
+  rows = @rows[..cell_count * n]
+  for at in 0..count {
+    Shift { cell, rise } = shift_at(at)
+    strides = rows[cell * n..cell * n + n]
+    for row in 0..n {
+      for k in 0..row_size { sums[row][k] +%= rise *% strides[row][k] }
+    }
+  }
+
+  edit after = indexes[to..to + n * row_size]
+  for row in 0..n {
+    for k in 0..row_size { after[row * row_size + k] = sums[row][k] }
+  }
 }
 
-// Updates the indexes for a cell that changes from one state to another.
-internal inline fn Wiring.shift(self, edit indexes: [u32], cell: Int, from: u8, to: u8) {
-  for link in @links[cell] {
-    indexes[link.lookup] = link.shifted(indexes[link.lookup], from, to)
-  }
+// Updates the indexes for one cell.
+internal inline fn Wiring.shift(self, edit indexes: [u32], shift: Shift) {
+  require indexes.size >= @empty_indexes.size
+
+  for link in @links[shift.cell] { indexes[link.lookup] +%= shift.rise *% link.stride }
 }
 
 // Returns how much the score would rise by that change, and leaves the indexes alone.
-internal inline fn Wiring.gain(
-  self,
-  indexes: [u32],
-  weights: [i16],
-  cell: Int,
-  from: u8,
-  to: u8,
-) -> Int {
+internal inline fn Wiring.gain(self, indexes: [u32], weights: [i16], shift: Shift) -> Int {
+  require indexes.size >= @empty_indexes.size
+
   var gain = 0
-  for link in @links[cell] {
+  for link in @links[shift.cell] {
     index = indexes[link.lookup]
-    gain += Int(weights[link.shifted(index, from, to)]) - weights[index]
+    gain += Int(weights[index +% shift.rise *% link.stride]) - weights[index]
   }
 
   gain
@@ -81,14 +193,14 @@ internal inline fn Wiring.shift_with_gain(
   self,
   edit indexes: [u32],
   weights: [i16],
-  cell: Int,
-  from: u8,
-  to: u8,
+  shift: Shift,
 ) -> Int {
+  require indexes.size >= @empty_indexes.size
+
   var gain = 0
-  for link in @links[cell] {
+  for link in @links[shift.cell] {
     before = indexes[link.lookup]
-    after = link.shifted(before, from, to)
+    after = before +% shift.rise *% link.stride
     indexes[link.lookup] = after
     gain += Int(weights[after]) - weights[before]
   }
@@ -96,7 +208,17 @@ internal inline fn Wiring.shift_with_gain(
   gain
 }
 
-// A lower state makes the difference negative, which these u32s hold in two's complement.
-inline fn Link.shifted(self, index: u32, from: u8, to: u8) -> u32 {
-  index +% (u32(to) -% u32(from)) *% @stride
+// Returns the score of the position that has these indexes. It reads some of the padding too, to
+// save a loop for the last few, and then takes that off again.
+internal inline fn Wiring.score(self, indexes: [u32], weights: [i16]) -> Int {
+  used = indexes[..@summed_count]
+  var total = 0, at: Size = 0
+  while at + sum_size <= used.size {
+    var part = 0
+    for k in 0..sum_size { part += weights[used[at + k]] }
+    total += part
+    at += sum_size
+  }
+
+  total - (@summed_count - @lookup_count) * (weights.first() else 0)
 }
