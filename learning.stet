@@ -12,34 +12,58 @@ pub data Game { start: List<u8>, moves: List<List<Change>>, outcome: i32? }
 
 // Nudges the last position's score toward the outcome, and each earlier one's toward that of the
 // position after it. It works backward, so that one game carries its outcome to the opening.
-pub simd fn Network.learn(edit self, game: Game, rate: Rate = 0.1) fails BoardError uses nothing {
+pub fn Network.learn(edit self, game: Game, rate: Rate = 0.1) fails BoardError uses nothing {
   claim succeeds == (@shape.fits(game.start) and game.moves.all(move => @shape.allows(move)))
   claim if fails { identical(self, old self) }
 
-  @check_game(game)
-
-  var cells = copy game.start, overwritten = List<u8>()
+  @shape.check_position(game.start)
+  var cells = copy game.start, undoing = List<Shift>()
+  undoing.reserve(game.moves.size)
   for move in game.moves {
-    for Change { cell, state } in move { overwritten.push(replace(edit cells[cell], state)) }
+    for Change { cell, state } in move {
+      @shape.check_move([Change { cell, state }])
+      undoing.push(Shift.new(cell, state, replace(edit cells[cell], state)))
+    }
   }
 
+  @learn_backward(game, cells, undoing, rate)
+}
+
+// Starts from the game's `last` position. `undoing` has a shift that takes back each of its
+// changes.
+simd fn Network.learn_backward(edit self, game: Game, last: [u8], undoing: [Shift], rate: Rate) {
   lookup_count = @lookup_count()
-  var indexes = copy @training.empty_indexes
-  @training.shift_from_empty(edit indexes, cells)
   moved_count = @training.lookup_count
-  var scratch = List.filled(moved_count, i16(0))
-  if game.outcome is some(outcome) {
-    nudge(edit @weights, indexes[..moved_count], lookup_count, outcome, rate, edit scratch)
+  var indexes = @training.empty_indexes.repeat(2), scratch = List.filled(moved_count, i16(0))
+  @training.shift_from_empty(edit indexes, last)
+
+  // With no outcome, the last position's target is its own score, which leaves it alone.
+  var target = if game.outcome is some(outcome) {
+    Int(outcome)
+  } else {
+    indexes[..lookup_count].sum(index => Int(@weights[index]))
   }
 
-  for move in reverse game.moves {
-    next_score = sum_at(@weights, indexes[..lookup_count])
-    for Change { cell, state } in reverse move {
-      before = overwritten.pop() else panic("every change was recorded")
-      @training.shift(edit indexes, Shift.new(cell, state, before))
+  // The two halves of `indexes` take turns. The earlier position's are worked out before this one
+  // is nudged, so that its weights can be on their way from memory meanwhile.
+  var here: Size = 0, earlier = @training.width(), left = undoing.size
+  for ply in reverse 0..=game.moves.size {
+    if ply > 0 {
+      shifts = undoing[left - game.moves[ply - 1].size..left]
+      left -= shifts.size
+      @training.shift_all(edit indexes, here, earlier, last.size, shifts.size, at => shifts[at])
+      prefetch(@weights, indexes[earlier..earlier + moved_count])
     }
 
-    nudge(edit @weights, indexes[..moved_count], lookup_count, next_score, rate, edit scratch)
+    target = nudge(
+      edit @weights,
+      indexes[here..here + moved_count],
+      lookup_count,
+      target,
+      rate,
+      edit scratch,
+    )
+    (here, earlier) = (earlier, here)
   }
 }
 

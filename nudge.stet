@@ -1,25 +1,27 @@
 // The one place where training changes a weight. It uses only integers, so it gives the same tables
 // on every machine.
 
+import ./wiring { batch_size }
+
 // The share of a position's error that one nudge removes.
 pub type Rate = Decimal(4) where 0 <= it <= 1
 
-// Moves a position's score toward a target, by moving every weight that it reads by the same step.
-// The first `lookup_count` indexes are the ones that add up to the score, and the rest are their
-// twins. `scratch` has room for a weight at each index.
-internal fn nudge(
+// Moves a position's score toward a target, by moving every weight that it reads by the same step,
+// and returns the new score. The first `lookup_count` indexes are the ones that add up to the
+// score, and the rest are their twins, or repeats. `scratch` has room for a weight at each index.
+internal inline fn nudge(
   edit weights: [i16],
   indexes: [u32],
   lookup_count: Size,
   target: Int,
   rate: Rate,
   edit scratch: [i16],
-) {
-  require lookup_count <= indexes.size, scratch.size == indexes.size
+) -> Int {
+  require lookup_count <= indexes.size, scratch.size == indexes.size, indexes.size % batch_size == 0
 
   // Each weight moves by its share of the error, or else stops at its limit.
   spec before = exact_sum(old weights, indexes[..lookup_count])
-  claim if lookup_count > 0 {
+  tested claim if lookup_count > 0 {
     share = (target - before) * rate.units / (10_000 * lookup_count)
     every index in indexes {
       weights[index] == within_limits((old weights)[index] + share)
@@ -27,22 +29,28 @@ internal fn nudge(
   }
 
   // The score ends up between where it was and the target.
-  claim min(before, target) <= exact_sum(weights, indexes[..lookup_count]) <= max(before, target)
+  tested claim min(before, target)
+    <= exact_sum(weights, indexes[..lookup_count])
+    <= max(before, target)
+  tested claim result == exact_sum(weights, indexes[..lookup_count])
 
   // No weight goes the wrong way, as one that wrapped around would.
-  claim every i in 0..weights.size {
+  tested claim every i in 0..weights.size {
     if target >= before { weights[i] >= (old weights)[i] } else { weights[i] <= (old weights)[i] }
   }
 
-  if lookup_count == 0 { return }
-  error = target - sum_at(weights, indexes[..lookup_count])
-  move_weights(edit weights, indexes, step_size(error, rate, lookup_count), edit scratch)
-}
+  if lookup_count == 0 { return 0 }
 
-internal fn sum_at(weights: [i16], indexes: [u32]) -> Int {
-  claim result == exact_sum(weights, indexes)
+  // All the weights are read before any is written, so one that's listed twice still moves once.
+  // Otherwise a symmetric position, such as the empty board, would be pushed past its target.
+  gather(weights, indexes, edit scratch)
+  score = sum(scratch[..lookup_count])
+  step = step_size(target - score, rate, lookup_count)
+  if step == 0 { return score }
 
-  indexes.sum(index => Int(weights[index]))
+  add_within_limits(edit scratch, step)
+  scatter(edit weights, indexes, scratch)
+  sum(scratch[..lookup_count])
 }
 
 spec fn within_limits(weight: Int) -> Int { max(-32_768, min(32_767, weight)) }
@@ -52,26 +60,44 @@ spec fn exact_sum(weights: [i16], indexes: [u32]) -> Int {
 }
 
 // Rounds toward zero, so that the steps together are never more than the error.
-fn step_size(error: Int, rate: Rate, lookup_count: Int) -> Int {
+inline fn step_size(error: Int, rate: Rate, lookup_count: Int) -> Int {
   require lookup_count > 0
-  claim min(0, error) <= result * lookup_count <= max(0, error)
+  tested claim min(0, error) <= result * lookup_count <= max(0, error)
 
-  error * rate.units / (Rate(1.0).units * lookup_count)
+  // The division branches on whether its operands fit in 32 bits, which a negative one wouldn't.
+  size = error.abs() * rate.units / (Rate(1.0).units * lookup_count)
+  size * (1 - 2 * Int(error < 0))
 }
 
-// All the weights are read before any is written, so one that's listed twice still moves once.
-// Otherwise a symmetric position, such as the empty board, would be pushed past its target.
-fn move_weights(edit weights: [i16], indexes: [u32], step: Int, edit scratch: [i16]) {
-  require scratch.size == indexes.size
-  claim every index in indexes { weights[index] == within_limits((old weights)[index] + step) }
-  claim every i in 0..weights.size {
-    weights[i] == (old weights)[i] or any index in indexes { index == i }
+inline fn sum(weights: [i16]) -> Int { weights.sum(weight => Int(weight)) }
+
+inline fn add_within_limits(edit weights: [i16], step: Int) {
+  // This much takes any weight to its limit, as a larger step would, and it fits a vector's lane.
+  short_step = i32(step.clamp(-65_535, 65_535))
+  for edit weight in weights {
+    weight = i16((i32(weight) + short_step).clamp(-32_768, 32_767))
   }
-
-  for at, index in indexes { scratch[at] = stepped(weights[index], step) }
-  for at, index in indexes { weights[index] = scratch[at] }
 }
 
-fn stepped(weight: i16, step: Int) -> i16 {
-  i16((Int(weight) + step).clamp(i16.min_value(), i16.max_value()))
+// It stores whole batches, since the vector code that reads them next would stall on single items.
+inline fn gather(weights: [i16], indexes: [u32], edit out: [i16]) {
+  require out.size == indexes.size, indexes.size % batch_size == 0
+
+  var at: Size = 0
+  while at + batch_size <= indexes.size {
+    var batch = [i16(0); batch_size]
+    for k in 0..batch_size { batch[k] = weights[indexes[at + k]] }
+    for k in 0..batch_size { out[at + k] = batch[k] }
+    at += batch_size
+  }
+}
+
+inline fn scatter(edit weights: [i16], indexes: [u32], values: [i16]) {
+  require values.size == indexes.size, indexes.size % batch_size == 0
+
+  var at: Size = 0
+  while at + batch_size <= indexes.size {
+    for k in 0..batch_size { weights[indexes[at + k]] = values[at + k] }
+    at += batch_size
+  }
 }

@@ -9,9 +9,9 @@ import crc
 import random { Rng }
 import ./layout { Layout }
 import ./moves as move_lists
-import ./nudge as nudging { nudge, sum_at }
+import ./nudge as nudging { nudge }
 import ./shape
-import ./wiring { Shift, Wiring }
+import ./wiring { Shift, Wiring, prefetch }
 
 pub type Shape = shape.Shape
 pub type StateCount = shape.StateCount

@@ -10,8 +10,11 @@ import ./layout { Layout, Table }
 
 const row_size = 16
 
-// How many weights `score` adds in each pass of its loop.
-const sum_size = 8
+// How many weights are read or written in each pass of a loop.
+internal const batch_size = 8
+
+// Up to this many weights stay in a core's own cache, and gain nothing from a prefetch.
+const cached_weights = 1 << 19
 
 // `shift_all` has code for each of these numbers of rows, which it keeps in registers.
 const row_counts = [2, 3, 4, 5, 6, 8]
@@ -57,6 +60,8 @@ internal fn Wiring.for_training(layout: Layout, cell_count: Size) -> Wiring {
     }
   }
 
+  // A nudge works in whole batches, and moves a weight that's listed twice only once.
+  while lookups.size % batch_size != 0 { lookups.push(lookups[0]) }
   Wiring.new(lookups, cell_count)
 }
 
@@ -84,7 +89,7 @@ fn Wiring.new(lookups: [Lookup], cell_count: Size) -> Wiring {
   row_count = row_count_for(lookups.size, cell_count, links.sum(own => own.size))
   var rows = List.filled(cell_count * row_count, [u32(0); row_size])
   var empty_indexes = lookups.map(lookup => u32(lookup.table.start))
-  summed_count = lookups.size.round_up(sum_size)
+  summed_count = lookups.size.round_up(batch_size)
   empty_indexes.grow_to(max(row_count * row_size, summed_count), 0)
   if row_count > 0 {
     for cell, own in links {
@@ -213,12 +218,18 @@ internal inline fn Wiring.shift_with_gain(
 internal inline fn Wiring.score(self, indexes: [u32], weights: [i16]) -> Int {
   used = indexes[..@summed_count]
   var total = 0, at: Size = 0
-  while at + sum_size <= used.size {
+  while at + batch_size <= used.size {
     var part = 0
-    for k in 0..sum_size { part += weights[used[at + k]] }
+    for k in 0..batch_size { part += weights[used[at + k]] }
     total += part
-    at += sum_size
+    at += batch_size
   }
 
   total - (@summed_count - @lookup_count) * (weights.first() else 0)
+}
+
+// Starts to fetch these weights from memory.
+internal inline fn prefetch(weights: [i16], indexes: [u32]) {
+  if weights.size <= cached_weights { return }
+  for index in indexes { weights.prefetch(index) }
 }
