@@ -2,14 +2,12 @@
 
 part of tinytables
 
-import hint
-
 // It borrows its network, so the compiler won't let the weights change under a running score.
 pub type Board {
   network: read Network,
   pub readonly cells: List<u8>,
   running_score: Int,
-  indexes: List<u32>,              // The position's, and then room for those of a look-ahead.
+  tracker: Tracker,
   overwritten: List<Change> = [],  // What each changed cell held before, oldest first.
   marks: List<Mark> = [],
 }
@@ -17,13 +15,12 @@ pub type Board {
 // How things stood before a move.
 type Mark { overwritten_size: Size, score: Int }
 
-pub simd fn Network.board(self, cells: [u8]) -> Board fails BoardError {
+pub fn Network.board(self, cells: [u8]) -> Board fails BoardError {
   from self
 
   @shape.check_position(cells)
-  var indexes = @scoring.empty_indexes.repeat(2)
-  @scoring.shift_from_empty(edit indexes, cells)
-  Board { network: self, cells, running_score: @scoring.score(indexes, @weights), indexes }
+  tracker = Tracker.new(@shape, @scoring, @weights, cells)
+  Board { network: self, cells, running_score: tracker.score(), tracker }
 }
 
 // This is a method because the compiler would let a public field be read after the network has
@@ -37,35 +34,14 @@ pub fn Board.play(edit self, move: [Change]) fails BoardError {
 
   @network.shape.check_move(move)
   @marks.push(Mark { overwritten_size: @overwritten.size, score: @running_score })
-  if move.size > 1 and @network.scoring.has_rows() { return @play_by_rows(move) }
-  for Change { cell, state } in move {
-    before = replace(edit @cells[cell], state)
-    @overwritten.push(Change { cell, state: before })
-    shift = Shift.new(cell, before, state)
-    @running_score += @network.scoring.shift_with_gain(edit @indexes, @network.weights, shift)
-  }
-}
-
-simd fn Board.play_by_rows(edit self, move: [Change]) {
-  @network.scoring.shift_all(edit @indexes, 0, 0, @cells.size, move.size, at => {
-    Change { cell, state } = move[at]
-    before = replace(edit @cells[cell], state)
-    @overwritten.push(Change { cell, state: before })
-    Shift.new(cell, before, state)
-  })
-
-  @running_score = @network.scoring.score(@indexes, @network.weights)
+  @running_score = @tracker.play(edit @cells, @running_score, move, edit @overwritten)
 }
 
 // Takes back the last move, or returns false if there's none left.
 pub simd fn Board.undo(edit self) -> Bool {
   mark = @marks.pop() else return false
   undone = @overwritten[mark.overwritten_size..]
-  @network.scoring.shift_all(edit @indexes, 0, 0, @cells.size, undone.size, at => {
-    Change { cell, state } = undone[undone.size - 1 - at]
-    Shift.new(cell, replace(edit @cells[cell], state), state)
-  })
-
+  @tracker.follow(edit @cells, undone.size, at => undone[undone.size - 1 - at])
   @overwritten.truncate(mark.overwritten_size)
   @running_score = mark.score
   true
@@ -73,38 +49,7 @@ pub simd fn Board.undo(edit self) -> Bool {
 
 // Returns the score that a move would lead to, and leaves the board as it was.
 pub inline fn Board.score_after(edit self, move: [Change]) -> Int fails BoardError {
-  if move is [Change { cell, state }] {
-    @network.shape.check_move(move)
-    shift = Shift.new(cell, @cells[cell], state)
-    return @running_score + @network.scoring.gain(@indexes, @network.weights, shift)
-  }
-
-  if @network.scoring.has_rows() { @score_by_rows(move) } else { @score_by_playing(move) }
-}
-
-simd fn Board.score_by_rows(edit self, move: [Change]) -> Int fails BoardError {
-  width = @network.scoring.width()
-  state_count = @network.shape.state_count
-  var seen: u64 = 0
-  @network.scoring.shift_all(edit @indexes, 0, width, @cells.size, move.size, at => {
-    Change { cell, state } = move[at]
-    before = @cells.get(cell) else fail BoardError.no_such_cell(cell)
-    if state >= state_count { fail BoardError.no_such_state(state) }
-    seen |= u64(1) << (cell % 64)
-    Shift.new(cell, before, state)
-  })
-
-  // Each shift was from the cell's present state, which is wrong if the move changes a cell twice.
-  if seen.count_ones() != move.size { return @score_by_playing(move) }
-  @network.scoring.score(@indexes[width..], @network.weights)
-}
-
-fn Board.score_by_playing(edit self, move: [Change]) -> Int fails BoardError {
-  hint.no_inline()
-  @play(move)
-  score = @running_score
-  _ = @undo()
-  score
+  @tracker.score_after(edit @cells, @running_score, move)
 }
 
 // Returns how many moves can be undone.

@@ -21,15 +21,10 @@ NoMoves is Shown {
 // Returns the index of the move with the best score for a player, or none if there are no moves. Of
 // moves that tie, it picks the first.
 pub fn Board.best_move(edit self, moves: Moves, player: Player) -> Int? fails BoardError {
-  sign = if player is :maximizer { 1 } else { -1 }
-  var best: Int? = none, best_score = Int.min_value()
-  for index in 0..moves.count() {
-    score = sign * @score_after(moves.at(index))
-    if score > best_score { (best, best_score) = (index, score) }
-  }
-
-  best
+  @tracker.best_move(edit @cells, moves, player.sign())
 }
+
+inline fn Player.sign(self) -> Int { 1 - 2 * Int(self is :minimizer) }
 
 // Plays one game, to be given to `learn`. For each position, `rules` adds the legal moves to an
 // empty list and says whose turn it is. Each player makes its best move, or with a probability of
@@ -44,21 +39,34 @@ pub fn Network.self_play<E>(
 ) -> Game fails BoardError | NoMoves | E {
   require 0.0 <= exploration <= 1.0
 
-  var board = @board(start), moves = Moves.new(), game = Game { start, moves: [], outcome: none }
+  // Nothing here needs an undo or a running score, so there's no Board.
+  @shape.check_position(start)
+  var cells = copy start, tracker = Tracker.new(@shape, @scoring, @weights, start)
+  var moves = Moves.new(), game = Game { start, moves: [], outcome: none }
+  game.moves.reserve(64)
   loop {
     moves.clear()
-    turn = rules(board.cells, edit moves)
-    if turn is :over(outcome) { return Game { ..game, outcome } }
-    if game.moves.size == max_moves { return game }
-    if moves.count() == 0 { fail NoMoves { cells: board.cells } }
+    turn = rules(cells, edit moves)
+    if turn is :over(outcome) { game.outcome = outcome }
+    if turn is :over(_) or game.moves.size == max_moves { break }
+    if moves.count() == 0 { fail NoMoves { cells } }
 
     choice = if turn is :player(player) and not rng.chance(exploration) {
-      board.best_move(moves, player) else panic("there's at least one move")
+      tracker.best_move(edit cells, moves, player.sign()) else panic("there's at least one move")
     } else {
       rng.below(moves.count())
     }
 
-    board.play(moves.at(choice))
-    game.moves.push(moves.at(choice))
+    move = moves.at(choice)
+    @shape.check_move(move)
+    follow(edit tracker, edit cells, move)
+    game.moves.push(move)
   }
+
+  game.moves.shrink_to_fit()  // Callers keep thousands of games for a report.
+  game
+}
+
+simd fn follow(edit tracker: Tracker, edit cells: [u8], move: [Change]) {
+  tracker.follow(edit cells, move.size, at => move[at])
 }

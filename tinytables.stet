@@ -11,6 +11,7 @@ import ./layout { Layout }
 import ./moves as move_lists
 import ./nudge as nudging { nudge }
 import ./shape
+import ./tracker { Tracker }
 import ./wiring { Shift, Wiring, prefetch }
 
 pub type Shape = shape.Shape

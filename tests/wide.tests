@@ -77,3 +77,60 @@ test "it agrees with the model where twins outnumber the lookups" {
     with_any_weights(Shape.grid(3, 3, 3, :full), rings.repeat(each(1, 2, 4, 5)), edit rng)
   check_against_model(network, model, long_game(network.shape, edit rng), edit rng)
 }
+
+test "the best of many moves is found wherever it's listed" {
+  var network = Network.new(Shape.new(2, 3), [[0, 1]]), moves = Moves.new()
+  network.set_weight(0, [2, 2], 1)
+  best = each(0..40)
+  for index in 0..40 {
+    state: u8 = if index == best or index == 39 { 2 } else { 1 }
+    moves.add([Change { cell: 0, state: 2 }, Change { cell: 1, state }])
+  }
+
+  var board = network.board([0, 0])
+  expect board.best_move(moves, :maximizer) == best
+}
+
+test "a pass and a move of two cells aren't taken for two moves of one" {
+  var network = Network.new(Shape.new(2, 2), [[0, 1]]), moves = Moves.new()
+  network.set_weight(0, [1, 0], 9)
+  network.set_weight(0, [1, 1], 1)
+  moves.add([])
+  moves.add([Change { cell: 0, state: 1 }, Change { cell: 1, state: 1 }])
+  var board = network.board([0, 0])
+  expect board.best_move(moves, :maximizer) == 1
+}
+
+test "a look-ahead reports the first bad change, and leaves the board as it was" {
+  var rng = random.new(1), moves = Moves.new()
+  (network, _) = wide_network(each(20, 140), 12, edit rng)
+  cells = any_position(network.shape, edit rng)
+  good = List.filled(each(0, 1, 2), Change { cell: 3, state: 1 })
+  moves.add([Change { cell: 4, state: 2 }])
+  moves.add(good + [Change { cell: 5, state: 3 }])
+  moves.add([Change { cell: -1, state: 3 }])
+
+  var board = network.board(cells)
+  expect board.best_move(moves, :maximizer) fails :no_such_state(3)
+  expect board.score_after(good + moves.at(2)) fails :no_such_cell(-1)
+  expect board.cells == cells
+  expect board.score_after(good) == network.score(position_after(cells, good))
+}
+
+test "self-play makes the model's best moves, with rows and without" {
+  var rng = random.new(each(0..4))
+  (network, model) = wide_network(each(20, 140), 12, edit rng)
+  choices = List.filled_by(5, _ => List.filled_by(3, _ => long_move(network.shape, edit rng)))
+  var ply = 0
+  game = network.self_play(network.shape.empty_position(), (_, edit moves) => {
+    if ply == choices.size { return :over(0) }
+    for move in choices[ply] { moves.add(move) }
+    ply += 1
+    :player(:maximizer)
+  }, edit rng, exploration: 0.0)
+
+  positions = positions_of(game)
+  for at, listed in choices {
+    expect listed.max_by(move => model.score(position_after(positions[at], move))) == game.moves[at]
+  }
+}
