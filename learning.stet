@@ -66,8 +66,3 @@ simd fn Network.learn_backward(edit self, game: Game, last: [u8], undoing: [Shif
     (here, earlier) = (earlier, here)
   }
 }
-
-fn Network.check_game(self, game: Game) fails BoardError {
-  @shape.check_position(game.start)
-  for move in game.moves { @shape.check_move(move) }
-}

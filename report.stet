@@ -17,8 +17,15 @@ NoGames is Shown {
 // Measures each group over every position of these games.
 pub fn Network.contributions(self, games: [Game]) -> List<Contribution> fails BoardError | NoGames {
   if games.is_empty() { fail NoGames {} }
-  for game in games { @check_game(game) }
-  @layout.tables.map(table => summarize(table_scores(table, @weights, games)))
+
+  // A spread needs the mean. Playing the games twice saves keeping a score for every position.
+  count = games.sum(game => game.moves.size + 1)
+  means = @tally(games, List.filled(@group_count(), 0)).map(tally => average(tally.sum, count))
+  tallies = @tally(games, means)
+  List.filled_by(means.size, group => Contribution {
+    mean: means[group],
+    spread: average(tallies[group].distance, count),
+  })
 }
 
 // Returns the groups whose spread over these games is less than `min_spread`, weakest first.
@@ -49,23 +56,62 @@ pub fn Network.without(self, dropped: [Int]) -> Network {
   Network.assemble(@shape, layout, weights)
 }
 
-fn table_scores(table: layout.Table, weights: [i16], games: [Game]) -> List<Int> {
-  var scores = List<Int>()
-  for game in games {
-    var cells = copy game.start
-    scores.push(table.score(weights, cells))
-    for move in game.moves {
-      for Change { cell, state } in move { cells[cell] = state }
-      scores.push(table.score(weights, cells))
-    }
-  }
+// What a group adds to some positions, and how far that is from a given center, in total.
+type Tally { sum: Int = 0, distance: Int = 0 }
 
-  scores
+// A thread is only worth having for this many games.
+const games_in_a_part = 32
+const max_parts = 256
+
+fn Network.tally(self, games: [Game], centers: [Int]) -> List<Tally> fails BoardError {
+  parallel.fold(
+    games.size,
+    min(games.size.ceil_div(games_in_a_part), max_parts),
+    List.filled(centers.size, Tally {}),
+    (edit tallies, at) => @tally_game(games[at], centers, edit tallies),
+    (edit tallies, take more) => {
+      for group, edit tally in tallies {
+        tally.sum += more[group].sum
+        tally.distance += more[group].distance
+      }
+    },
+  )
 }
 
-fn summarize(scores: [Int]) -> Contribution {
-  mean = average(scores.sum(), scores.size)
-  Contribution { mean, spread: average(scores.sum(score => (score - mean).abs()), scores.size) }
+simd fn Network.tally_game(self, game: Game, centers: [Int], edit tallies: [Tally])
+    fails BoardError {
+  require centers.size == @layout.tables.size, tallies.size == centers.size
+
+  @shape.check_position(game.start)
+  var cells = copy game.start, indexes = @scoring.empty_indexes.repeat(2)
+  @scoring.shift_from_empty(edit indexes, cells)
+
+  // As in `learn_backward`, the next position's weights are fetched while this one is counted.
+  var here: Size = 0, next = @scoring.width()
+  for ply in 0..=game.moves.size {
+    if game.moves.get(ply + 8) is some(later) { later.prefetch(0) }
+    if game.moves.get(ply) is some(move) {
+      @scoring.shift_all(edit indexes, here, next, cells.size, move.size, at => {
+        Change { cell, state } = move[at]
+        @shape.check_move([Change { cell, state }])
+        Shift.new(cell, replace(edit cells[cell], state), state)
+      })
+
+      prefetch(@weights, indexes[next..next + @lookup_count()])
+    }
+
+    var from = here
+    for group, table in @layout.tables {
+      to = from + table.placements.size
+      var part = 0
+      for index in indexes[from..to] { part += @weights[index] }
+      tallies[group].sum += part
+      tallies[group].distance += (part - centers[group]).abs()
+      from = to
+    }
+
+    (here, next) = (next, here)
+  }
 }
 
 fn average(total: Int, count: Int) -> Int {

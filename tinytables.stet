@@ -6,6 +6,7 @@ part board, learning, self_play, report, saving
 
 import bytes { Bytes }
 import crc
+import parallel
 import random { Rng }
 import ./layout { Layout }
 import ./moves as move_lists

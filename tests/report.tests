@@ -69,3 +69,17 @@ test "the groups that are kept have their weights still" {
   expect tables_of(network.without([1])) == [[0, -1000], [30_000, 0]]
   expect network.without([2, 0, 1]).score([1, 1, 0]) == 0
 }
+
+test "a report on enough games for several threads agrees with the model" {
+  var rng = random.new(each(0..6))
+  (network, model) = any_network(edit rng)
+  games = List.filled_by(100, _ => any_game(network.shape, edit rng))
+  expect network.contributions(games) == model.contributions(games)
+}
+
+test "of several bad games, the first is reported" {
+  var games = sample().repeat(100)
+  games[each(3, 70)].moves[0][1].state = 7
+  games[80].start = [0]
+  expect three_groups().contributions(games) fails :no_such_state(7)
+}
