@@ -86,26 +86,35 @@ internal fn Table.score(self, weights: [i16], cells: [u8]) -> Int {
   total
 }
 
+// It's enough to check the weights that aren't 0, since being twins goes both ways.
 internal fn Table.has_equal_twins(self, weights: [i16]) -> Bool {
+  own = weights[@start..@start + @size]
   for order in @orders[1..] {
-    var pattern = List.filled(order.size, u8(0))
-    for weight in weights[@start..@start + @size] {
-      if weights[@index(pattern, order)] != weight { return false }
-      advance(edit pattern, @state_count)
+    // Each half of a pattern's digits adds its own part to the twin's index.
+    half = order.size / 2
+    lows = @twin_offsets(order, half, order.size)
+    for block, high in @twin_offsets(order, 0, half) {
+      run = own.chunk(block, lows.size)
+      if run.all(weight => weight == 0) { continue }
+      for at, weight in run {
+        if weight != 0 and own[high + lows[at]] != weight { return false }
+      }
     }
   }
 
   true
 }
 
-// Steps to the pattern with the next index, as an odometer does.
-fn advance(edit pattern: [u8], state_count: StateCount) {
-  for at in reverse 0..pattern.size {
-    if pattern[at] < state_count - 1 {
-      pattern[at] += 1
-      return
-    }
-
-    pattern[at] = 0
+// For each value of a pattern's digits from `first` up to `end`, returns what they add to the index
+// of its twin in this order.
+fn Table.twin_offsets(self, order: [Int], first: Int, end: Int) -> List<Int> {
+  var offsets: List<Int> = [0]
+  for digit in first..end {
+    place = order.find(digit) else panic("an order has every digit")
+    stride = Int(@state_count).pow(order.size - 1 - place)
+    offsets =
+      offsets.flat_map(offset => List.filled_by(@state_count, state => offset + state * stride))
   }
+
+  offsets
 }

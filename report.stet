@@ -45,14 +45,17 @@ pub fn Network.weak_groups(self, games: [Game], min_spread: Int) -> List<Int>
 pub fn Network.without(self, dropped: [Int]) -> Network {
   require dropped.all(group => 0 <= group < @group_count())
 
-  var groups = List<List<Int>>(), weights = List<i16>()
-  for group, cells in @groups() {
-    if dropped.has(group) { continue }
-    groups.push(cells)
-    weights.extend(@table(group))
+  kept = List.filled_by(@group_count(), group => group).filter(group => not dropped.has(group))
+  groups = @groups()
+  layout = Layout.new(@shape, kept.map(group => groups[group])) catch _ {
+    panic("these groups were accepted before")
   }
 
-  layout = Layout.new(@shape, groups) catch _ { panic("these groups were accepted before") }
+  var weights = List.filled(layout.weight_count, i16(0))
+  for at, table in layout.tables {
+    copy_into_zeros(@table(kept[at]), edit weights[table.start..table.start + table.size])
+  }
+
   Network.assemble(@shape, layout, weights)
 }
 

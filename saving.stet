@@ -24,17 +24,65 @@ LoadError is Shown {
   }
 }
 
+// The weights are nearly all of the bytes, so they're written and read here, without the copies
+// that `bytes` would make, and spliced into what it makes of the rest. The result is the same, as
+// `stet doc BYTES.binary` describes it: a header that names the fields, and then the weights.
+const header_size = 11
+
+const header: List<u8> = copy bytes.encode(SavedNetwork {
+  cell_count: 0,
+  state_count: 0,
+  mirrors: [],
+  groups: [],
+  weights: [],
+})[..header_size]
+
+const empty_list_tag: u8 = 64
+const i16_list_tag: u8 = 237
+
 pub fn Network.to_bytes(self) -> List<u8> {
-  var out = bytes.encode(SavedNetwork {
+  // Without such a weight, the format may call for narrower or unsigned numbers.
+  if not @weights.any(weight => weight < -128) {
+    var out = bytes.encode(@saved_with(@weights))
+    out.put_le32(crc.crc32(0, out))
+    return out
+  }
+
+  front = concat([header, [i16_list_tag], bytes.encode(Int(@weights.size))])
+  back = bytes.encode(@saved_with([]))[header_size + 1..]
+  weights_end = front.size + 2 * @weights.size
+  body_size = weights_end + back.size
+
+  var out = List.filled(body_size + 4, u8(0))
+  out[..front.size].copy_from(front)
+  pack_into_zeros(@weights, edit out[front.size..weights_end])
+  out[weights_end..body_size].copy_from(back)
+  out.store_le32(body_size, crc.crc32(0, out[..body_size]))
+  out
+}
+
+fn Network.saved_with(self, weights: [i16]) -> SavedNetwork {
+  SavedNetwork {
     cell_count: @shape.cell_count,
     state_count: @shape.state_count,
     mirrors: @shape.mirrors.sorted(),
     groups: @groups(),
-    weights: @weights,
-  })
+    weights,
+  }
+}
 
-  out.put_le32(crc.crc32(0, out))
-  out
+// Gives the same answer as `bytes.try_decode`.
+fn decode(body: [u8]) -> SavedNetwork? {
+  if not body.starts_with(header) or body.get(header_size) != i16_list_tag {
+    return bytes.try_decode<SavedNetwork>(body)
+  }
+
+  var start = header_size + 1
+  count = try bytes.try_decode_at<Int>(body, edit start)
+  if not 0 <= count <= (body.size - start) / 2 { return none }
+  end = start + 2 * count
+  rest = try bytes.try_decode<SavedNetwork>(concat([header, [empty_list_tag], body[end..]]))
+  SavedNetwork { ..rest, weights: unpack(body[start..end]) }
 }
 
 // Reads the groups and weights that `to_bytes` wrote for a board of this shape.
@@ -42,7 +90,7 @@ pub fn Network.from_bytes(take shape: Shape, input: [u8]) -> Network fails LoadE
   checksum = input.le32(input.size - 4) else fail :damaged
   body = input[..input.size - 4]
   if crc.crc32(0, body) != checksum { fail :damaged }
-  saved = bytes.try_decode<SavedNetwork>(body) else fail :damaged
+  saved = decode(body) else fail :damaged
 
   if saved.cell_count != shape.cell_count
       or saved.state_count != shape.state_count

@@ -13,6 +13,7 @@ import ./moves as move_lists
 import ./nudge as nudging { nudge }
 import ./shape
 import ./tracker { Tracker }
+import ./weights as copying { copy_into_zeros, pack_into_zeros, unpack }
 import ./wiring { Shift, Wiring, prefetch }
 
 pub type Shape = shape.Shape

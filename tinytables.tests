@@ -22,3 +22,49 @@ test "a correct checksum doesn't get bad tables loaded" {
   expect load_forged([[0, 1]], [1, 2, 2, 3, 4]) fails :damaged
   expect load_forged([[0, 2]], [1, 2, 2, 3]) fails :damaged
 }
+
+fn plain_bytes(network: Network) -> List<u8> {
+  var out = bytes.encode(network.saved_with(network.weights))
+  out.put_le32(crc.crc32(0, out))
+  out
+}
+
+test "the bytes are those of the plain encoder, whatever the weights' range and number" {
+  cell_count = each(1, 4, 5, 8, 13)
+  var network = Network.new(Shape.new(13, 2), [List.filled_by(cell_count, cell => cell), [0]])
+  network.set_weight(0, List.filled(cell_count, u8(1)), each(0, -1, -128, -129, -32_768))
+  network.set_weight(1, [1], each(0, 127, 128, 256, 32_767))
+  expect network.to_bytes() == plain_bytes(network)
+  expect Network.from_bytes(network.shape, network.to_bytes()).weights == network.weights
+  expect network.without([]).weights == network.weights
+}
+
+test "decoding agrees with the plain decoder on damaged bytes" {
+  var network = Network.new(Shape.grid(2, 1, 2, :left_right), [[0, 1], [0]])
+  network.set_weight(0, [0, 1], -300)
+  body = bytes.encode(network.saved_with(network.weights))
+  for at in 0..body.size {
+    expect decode(body[..at]) == bytes.try_decode<SavedNetwork>(body[..at])
+    for byte in 0..256 {
+      var changed = copy body
+      changed[at] = u8(byte)
+      expect decode(changed) == bytes.try_decode<SavedNetwork>(changed)
+    }
+  }
+}
+
+test "one weight that differs from its twins is always found" {
+  var network = Network.new(Shape.grid(3, 3, 3, :full), [[0], [4, 0, 2, 8, 6]])
+  table = network.layout.tables[1]
+  for index in 0..table.size {
+    pattern = List.filled_by(5, digit => u8(index / 3.pow(4 - digit) % 3))
+    has_twin = pattern[1..].any(state => state != pattern[1])
+    network.set_weight(1, pattern, 7)
+    expect table.has_equal_twins(network.weights)
+    for wrong in [0, 8] {
+      var weights = copy network.weights
+      weights[table.start + index] = i16(wrong)
+      expect table.has_equal_twins(weights) != has_twin
+    }
+  }
+}

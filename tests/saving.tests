@@ -1,3 +1,4 @@
+import codec
 import random
 import tinytables { Network, Shape }
 import ./model { any_game, any_network, any_position, tables_of }
@@ -50,4 +51,12 @@ test "bytes that are cut short or have a bit flipped are refused" {
       expect Network.from_bytes(network.shape, flipped) fails :damaged
     }
   }
+}
+
+test "the bytes are the same as the first version's" {
+  first = codec.from_hex(
+    "852741066471831c9c60b4ed0600000080008000000000ff7f6242000141006242000142010002024a3db560"
+  ) else panic("it's hex")
+  expect small_network().to_bytes() == first
+  expect tables_of(Network.from_bytes(small_network().shape, first)) == tables_of(small_network())
 }
