@@ -38,10 +38,9 @@ pub fn Board.play(edit self, move: [Change]) fails BoardError {
 }
 
 // Takes back the last move, or returns false if there's none left.
-pub simd fn Board.undo(edit self) -> Bool {
+pub fn Board.undo(edit self) -> Bool {
   mark = @marks.pop() else return false
-  undone = @overwritten[mark.overwritten_size..]
-  @tracker.follow(edit @cells, undone.size, at => undone[undone.size - 1 - at])
+  @tracker.undo(edit @cells, @overwritten[mark.overwritten_size..])
   @overwritten.truncate(mark.overwritten_size)
   @running_score = mark.score
   true

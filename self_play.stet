@@ -59,14 +59,10 @@ pub fn Network.self_play<E>(
 
     move = moves.at(choice)
     @shape.check_move(move)
-    follow(edit tracker, edit cells, move)
+    tracker.follow(edit cells, move)
     game.moves.push(move)
   }
 
   game.moves.shrink_to_fit()  // Callers keep thousands of games for a report.
   game
-}
-
-simd fn follow(edit tracker: Tracker, edit cells: [u8], move: [Change]) {
-  tracker.follow(edit cells, move.size, at => move[at])
 }

@@ -126,6 +126,12 @@ internal fn Shape.check_position(self, cells: [u8]) fails BoardError {
   claim succeeds == @fits(cells)
 
   if cells.size != @cell_count { fail :wrong_size(cells.size) }
+
+  // Finding the highest state takes only a few vector instructions.
+  var highest: u8 = 0
+  for state in cells { highest = max(highest, state) }
+  if highest < @state_count { return }
+
   for state in cells {
     if state >= @state_count { fail :no_such_state(state) }
   }

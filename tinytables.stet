@@ -77,14 +77,8 @@ pub fn Network.set_weight(edit self, group: Int, pattern: [u8], weight: i16) {
 }
 
 // Scores a position by a fresh sum over the whole board.
-pub simd fn Network.score(self, cells: [u8]) -> Int fails BoardError {
+pub fn Network.score(self, cells: [u8]) -> Int fails BoardError {
   @shape.check_position(cells)
-  if not @scoring.has_rows() {
-    return @layout.tables.sum(table => table.score(@weights, cells))
-  }
-
-  var indexes = [u32(0); wiring.max_width]
-  indexes[..@scoring.width()].copy_from(@scoring.empty_indexes)
-  @scoring.shift_from_empty(edit indexes, cells)
-  @scoring.score(indexes, @weights)
+  if @scoring.has_rows() { return @scoring.fresh_score(cells, @weights) }
+  @layout.tables.sum(table => table.score(@weights, cells))
 }

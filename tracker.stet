@@ -28,18 +28,30 @@ internal simd fn Tracker.new(shape: Shape, wiring: Wiring, weights: [i16], cells
 
 internal inline fn Tracker.score(self) -> Int { @wiring.score(@indexes, @weights) }
 
-// Makes changes that fit the board, and reads no weights. `change_at` gives each of them, in order.
-internal inline fn Tracker.follow(
-  edit self,
-  edit cells: [u8],
-  count: Size,
-  change_at: fn(Int) -> Change,
-) {
-  @wiring.shift_all(edit @indexes, 0, 0, cells.size, count, at => {
-    Change { cell, state } = change_at(at)
+// Makes a move that fits the board, and reads no weights.
+internal simd fn Tracker.follow(edit self, edit cells: [u8], move: [Change]) {
+  @wiring.shift_all(edit @indexes, 0, 0, cells.size, move.size, at => {
+    Change { cell, state } = move[at]
     Shift.new(cell, replace(edit cells[cell], state), state)
   })
 }
+
+// Puts back what `play` overwrote.
+internal inline fn Tracker.undo(edit self, edit cells: [u8], overwritten: [Change]) {
+  if @suits_rows(overwritten) { return @undo_by_rows(edit cells, overwritten) }
+  for Change { cell, state } in reverse overwritten {
+    @wiring.shift(edit @indexes, Shift.new(cell, replace(edit cells[cell], state), state))
+  }
+}
+
+simd fn Tracker.undo_by_rows(edit self, edit cells: [u8], overwritten: [Change]) {
+  @wiring.shift_all(edit @indexes, 0, 0, cells.size, overwritten.size, at => {
+    Change { cell, state } = overwritten[overwritten.size - 1 - at]
+    Shift.new(cell, replace(edit cells[cell], state), state)
+  })
+}
+
+inline fn Tracker.suits_rows(self, move: [Change]) -> Bool { move.size > 1 and @wiring.has_rows() }
 
 // Makes a move that fits the board, and returns the new score. What each changed cell held is added
 // to `overwritten`.
@@ -50,9 +62,7 @@ internal inline fn Tracker.play(
   move: [Change],
   edit overwritten: List<Change>,
 ) -> Int {
-  if move.size > 1 and @wiring.has_rows() {
-    return @play_by_rows(edit cells, move, edit overwritten)
-  }
+  if @suits_rows(move) { return @play_by_rows(edit cells, move, edit overwritten) }
 
   var total = score
   for Change { cell, state } in move {

@@ -19,10 +19,11 @@ const cached_weights = 1 << 19
 // `shift_all` has code for each of these numbers of rows, which it keeps in registers.
 const row_counts = [2, 3, 4, 5, 6, 8]
 
-internal const max_width = 8 * row_size
+const max_width = 8 * row_size
 
-// Rows only pay if at least one stride in this many isn't 0.
-const max_sparseness = 32
+// Rows only pay with this many lookups, and if at least one stride in `max_sparseness` isn't 0.
+const min_lookups = 8
+const max_sparseness = 16
 
 // The stride is the place value of the cell's digit in the lookup's index.
 type Link { lookup: u32, stride: u32 }
@@ -103,7 +104,10 @@ fn Wiring.new(lookups: [Lookup], cell_count: Size) -> Wiring {
 }
 
 fn row_count_for(lookup_count: Size, cell_count: Size, link_count: Int) -> Size {
-  if link_count == 0 or link_count * max_sparseness / lookup_count < cell_count { return 0 }
+  if lookup_count < min_lookups or link_count * max_sparseness / lookup_count < cell_count {
+    return 0
+  }
+
   row_counts.first_where(count => count * row_size >= lookup_count) else 0
 }
 
@@ -226,6 +230,15 @@ internal inline fn Wiring.score(self, indexes: [u32], weights: [i16]) -> Int {
   }
 
   total - (@summed_count - @lookup_count) * (weights.first() else 0)
+}
+
+internal simd fn Wiring.fresh_score(self, cells: [u8], weights: [i16]) -> Int {
+  require @has_rows()
+
+  var indexes = [u32(0); max_width]
+  @shift_from_empty(edit indexes, cells)
+  for at, start in @empty_indexes { indexes[at] +%= start }
+  @score(indexes, weights)
 }
 
 // Starts to fetch these weights from memory.

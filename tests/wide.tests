@@ -79,7 +79,8 @@ test "it agrees with the model where twins outnumber the lookups" {
 }
 
 test "the best of many moves is found wherever it's listed" {
-  var network = Network.new(Shape.new(2, 3), [[0, 1]]), moves = Moves.new()
+  var network = Network.new(Shape.new(2, 3), List.filled(each(1, 20), [0, 1].list()))
+  var moves = Moves.new()
   network.set_weight(0, [2, 2], 1)
   best = each(0..40)
   for index in 0..40 {
