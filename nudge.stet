@@ -21,7 +21,7 @@ internal inline fn nudge(
 
   // Each weight moves by its share of the error, or else stops at its limit.
   spec before = exact_sum(old weights, indexes[..lookup_count])
-  tested claim if lookup_count > 0 {
+  claim if lookup_count > 0 {
     share = (target - before) * rate.units / (10_000 * lookup_count)
     every index in indexes {
       weights[index] == within_limits((old weights)[index] + share)
@@ -29,13 +29,11 @@ internal inline fn nudge(
   }
 
   // The score ends up between where it was and the target.
-  tested claim min(before, target)
-    <= exact_sum(weights, indexes[..lookup_count])
-    <= max(before, target)
-  tested claim result == exact_sum(weights, indexes[..lookup_count])
+  claim min(before, target) <= exact_sum(weights, indexes[..lookup_count]) <= max(before, target)
+  claim result == exact_sum(weights, indexes[..lookup_count])
 
   // No weight goes the wrong way, as one that wrapped around would.
-  tested claim every i in 0..weights.size {
+  claim every i in 0..weights.size {
     if target >= before { weights[i] >= (old weights)[i] } else { weights[i] <= (old weights)[i] }
   }
 
@@ -45,12 +43,33 @@ internal inline fn nudge(
   // Otherwise a symmetric position, such as the empty board, would be pushed past its target.
   gather(weights, indexes, edit scratch)
   score = sum(scratch[..lookup_count])
+  proof sums_agree(weights, indexes[..lookup_count], scratch[..lookup_count])
   step = step_size(target - score, rate, lookup_count)
   if step == 0 { return score }
 
-  add_within_limits(edit scratch, step)
-  scatter(edit weights, indexes, scratch)
+  move_weights(edit weights, indexes, step, edit scratch)
+  proof sums_agree(weights, indexes[..lookup_count], scratch[..lookup_count])
+  proof sum_moves_at_most(old weights, weights, indexes[..lookup_count], step)
   sum(scratch[..lookup_count])
+}
+
+inline fn move_weights(edit weights: [i16], indexes: [u32], step: Int, edit gathered: [i16]) {
+  require gathered.size == indexes.size, indexes.size % batch_size == 0
+  proved require is_gathered(weights, indexes, gathered)
+  claim is_gathered(weights, indexes, gathered)
+  claim every index in indexes { weights[index] == within_limits((old weights)[index] + step) }
+  claim every i in 0..weights.size {
+    weights[i] == (old weights)[i] or any index in indexes { index == i }
+  }
+
+  add_within_limits(edit gathered, step)
+  scatter(edit weights, indexes, gathered)
+}
+
+spec fn is_gathered(weights: [i16], indexes: [u32], gathered: [i16]) -> Bool {
+  gathered.size == indexes.size and every at in 0..indexes.size {
+    indexes[at] < weights.size and gathered[at] == weights[indexes[at]]
+  }
 }
 
 spec fn within_limits(weight: Int) -> Int { max(-32_768, min(32_767, weight)) }
@@ -62,16 +81,24 @@ spec fn exact_sum(weights: [i16], indexes: [u32]) -> Int {
 // Rounds toward zero, so that the steps together are never more than the error.
 inline fn step_size(error: Int, rate: Rate, lookup_count: Int) -> Int {
   require lookup_count > 0
-  tested claim min(0, error) <= result * lookup_count <= max(0, error)
+  claim result == error * rate.units / (10_000 * lookup_count)
+  claim min(0, error) <= result * lookup_count <= max(0, error)
 
   // The division branches on whether its operands fit in 32 bits, which a negative one wouldn't.
   size = error.abs() * rate.units / (Rate(1.0).units * lookup_count)
   size * (1 - 2 * Int(error < 0))
 }
 
-inline fn sum(weights: [i16]) -> Int { weights.sum(weight => Int(weight)) }
+inline fn sum(gathered: [i16]) -> Int { gathered.sum(weight => Int(weight)) }
+
+proof fn sums_agree(weights: [i16], indexes: [u32], gathered: [i16]) {
+  require is_gathered(weights, indexes, gathered)
+  claim gathered.sum(weight => Int(weight)) == exact_sum(weights, indexes)
+}
 
 inline fn add_within_limits(edit weights: [i16], step: Int) {
+  claim every at in 0..weights.size { weights[at] == within_limits((old weights)[at] + step) }
+
   // This much takes any weight to its limit, as a larger step would, and it fits a vector's lane.
   short_step = i32(step.clamp(-65_535, 65_535))
   for edit weight in weights {
@@ -82,9 +109,13 @@ inline fn add_within_limits(edit weights: [i16], step: Int) {
 // It stores whole batches, since the vector code that reads them next would stall on single items.
 inline fn gather(weights: [i16], indexes: [u32], edit out: [i16]) {
   require out.size == indexes.size, indexes.size % batch_size == 0
+  claim is_gathered(weights, indexes, out)
 
   var at: Size = 0
   while at + batch_size <= indexes.size {
+    invariant at % batch_size == 0 and at <= indexes.size
+    invariant every i in 0..at { indexes[i] < weights.size and out[i] == weights[indexes[i]] }
+
     var batch = [i16(0); batch_size]
     for k in 0..batch_size { batch[k] = weights[indexes[at + k]] }
     for k in 0..batch_size { out[at + k] = batch[k] }
@@ -94,10 +125,55 @@ inline fn gather(weights: [i16], indexes: [u32], edit out: [i16]) {
 
 inline fn scatter(edit weights: [i16], indexes: [u32], values: [i16]) {
   require values.size == indexes.size, indexes.size % batch_size == 0
+  proved require every i in 0..indexes.size {
+    every j in 0..indexes.size {
+      if indexes[i] == indexes[j] { values[i] == values[j] }
+    }
+  }
+
+  claim is_gathered(weights, indexes, values)
+  claim every i in 0..weights.size {
+    weights[i] == (old weights)[i] or any index in indexes { index == i }
+  }
 
   var at: Size = 0
   while at + batch_size <= indexes.size {
-    for k in 0..batch_size { weights[indexes[at + k]] = values[at + k] }
+    invariant at % batch_size == 0 and at <= indexes.size
+    invariant every i in 0..at {
+      indexes[i] < weights.size and values[i] == weights[indexes[i]]
+    }
+
+    invariant every i in 0..weights.size {
+      weights[i] == (old weights)[i] or any index in indexes { index == i }
+    }
+
+    for k in 0..batch_size {
+      invariant every i in 0..at + k {
+        indexes[i] < weights.size and values[i] == weights[indexes[i]]
+      }
+
+      invariant every i in 0..weights.size {
+        weights[i] == (old weights)[i] or any index in indexes { index == i }
+      }
+
+      weights[indexes[at + k]] = values[at + k]
+    }
+
     at += batch_size
+  }
+}
+
+proof fn sum_moves_at_most(before: [i16], after: [i16], indexes: [u32], step: Int) {
+  require after.size == before.size
+  require every index in indexes {
+    index < before.size and after[index] == within_limits(before[index] + step)
+  }
+
+  claim min(0, step * indexes.size)
+    <= exact_sum(after, indexes) - exact_sum(before, indexes)
+    <= max(0, step * indexes.size)
+
+  if indexes.size > 0 {
+    sum_moves_at_most(before, after, indexes[..indexes.size - 1], step)
   }
 }

@@ -166,6 +166,7 @@ fn search_games(network: Network, plan: Plan, games: [Game]) {
 }
 
 // Returns a position's expectimax value. There's a list of moves for each level that's left.
+// allow(deep-input): a plan's depth is a small constant.
 fn Search.value(edit self, edit board: Board, edit move_lists: [Moves], ply: Int) -> Int
     fails tinytables.BoardError {
   decreases move_lists.size
