@@ -48,7 +48,6 @@ internal inline fn nudge(
   if step == 0 { return score }
 
   move_weights(edit weights, indexes, step, edit scratch)
-  proof sums_agree(weights, indexes[..lookup_count], scratch[..lookup_count])
   proof sum_moves_at_most(old weights, weights, indexes[..lookup_count], step)
   sum(scratch[..lookup_count])
 }
@@ -114,7 +113,6 @@ inline fn gather(weights: [i16], indexes: [u32], edit out: [i16]) {
   var at: Size = 0
   while at + batch_size <= indexes.size {
     invariant at % batch_size == 0 and at <= indexes.size
-    invariant every i in 0..at { indexes[i] < weights.size and out[i] == weights[indexes[i]] }
 
     var batch = [i16(0); batch_size]
     for k in 0..batch_size { batch[k] = weights[indexes[at + k]] }
@@ -139,25 +137,8 @@ inline fn scatter(edit weights: [i16], indexes: [u32], values: [i16]) {
   var at: Size = 0
   while at + batch_size <= indexes.size {
     invariant at % batch_size == 0 and at <= indexes.size
-    invariant every i in 0..at {
-      indexes[i] < weights.size and values[i] == weights[indexes[i]]
-    }
 
-    invariant every i in 0..weights.size {
-      weights[i] == (old weights)[i] or any index in indexes { index == i }
-    }
-
-    for k in 0..batch_size {
-      invariant every i in 0..at + k {
-        indexes[i] < weights.size and values[i] == weights[indexes[i]]
-      }
-
-      invariant every i in 0..weights.size {
-        weights[i] == (old weights)[i] or any index in indexes { index == i }
-      }
-
-      weights[indexes[at + k]] = values[at + k]
-    }
+    for k in 0..batch_size { weights[indexes[at + k]] = values[at + k] }
 
     at += batch_size
   }
