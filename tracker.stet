@@ -3,7 +3,7 @@
 
 import hint
 import ./moves { Moves }
-import ./shape { BoardError, Change, Shape }
+import ./shape { BoardError, Change, Shape, StateCount }
 import ./wiring { Shift, Wiring, prefetch }
 
 // How many moves have their indexes worked out before any of them is scored, so that all their
@@ -134,15 +134,16 @@ inline fn Best.offer(edit self, index: Int, merit: Int) {
 }
 
 // Checks a change, as `Shape.check_move` does, and returns its shift.
-inline fn Tracker.shift_for(self, cells: [u8], change: Change) -> Shift fails BoardError {
+inline fn checked_shift(cells: [u8], state_count: StateCount, change: Change) -> Shift
+    fails BoardError {
   Change { cell, state } = change
   before = cells.get(cell) else fail :no_such_cell(cell)
-  if state >= @shape.state_count { fail :no_such_state(state) }
+  if state >= state_count { fail :no_such_state(state) }
   Shift.new(cell, before, state)
 }
 
 inline fn Tracker.gain(self, cells: [u8], change: Change) -> Int fails BoardError {
-  @wiring.gain(@indexes, @weights, @shift_for(cells, change))
+  @wiring.gain(@indexes, @weights, checked_shift(cells, @shape.state_count, change))
 }
 
 // Makes the move and takes it back.
@@ -198,14 +199,13 @@ inline fn Tracker.look_at(edit self, cells: [u8], move: [Change], to: Size) fail
   var seen: u64 = 0
   state_count = @shape.state_count
   @wiring.shift_all(edit @indexes, 0, to, cells.size, move.size, at => {
-    Change { cell, state } = move[at]
-    before = cells.get(cell) else fail BoardError.no_such_cell(cell)
-    if state >= state_count { fail BoardError.no_such_state(state) }
-    seen |= u64(1) << (cell % 64)
-    Shift.new(cell, before, state)
+    shift = checked_shift(cells, state_count, move[at])
+    seen |= u64(1) << (shift.cell % 64)
+    shift
   })
 
   // Each shift was from the cell's present state, which is wrong if the move changes a cell twice.
+  // Cells that are 64 apart look like that too, and only lose time by it.
   if seen.count_ones() != move.size { @look_at_repeats(cells, move, to) }
 }
 
