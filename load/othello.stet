@@ -27,7 +27,7 @@ pub fn groups() -> List<List<Int>> {
 }
 
 pub fn rules(cells: [u8], edit moves: Moves) -> Turn {
-  require cells.size == 65
+  require cells.size == 65, cells[turn_cell] <= 1
 
   turn = cells[turn_cell]
   own = discs(cells, 1 + turn)
