@@ -38,7 +38,7 @@ internal simd fn Tracker.follow(edit self, edit cells: [u8], move: [Change]) {
 
 // Puts back what `play` overwrote.
 internal inline fn Tracker.undo(edit self, edit cells: [u8], overwritten: [Change]) {
-  if @suits_rows(overwritten) { return @undo_by_rows(edit cells, overwritten) }
+  if @wiring.has_rows() { return @undo_by_rows(edit cells, overwritten) }
   for Change { cell, state } in reverse overwritten {
     @wiring.shift(edit @indexes, Shift.new(cell, replace(edit cells[cell], state), state))
   }
@@ -51,8 +51,6 @@ simd fn Tracker.undo_by_rows(edit self, edit cells: [u8], overwritten: [Change])
   })
 }
 
-inline fn Tracker.suits_rows(self, move: [Change]) -> Bool { move.size > 1 and @wiring.has_rows() }
-
 // Makes a move that fits the board, and returns the new score. What each changed cell held is added
 // to `overwritten`.
 internal inline fn Tracker.play(
@@ -62,7 +60,9 @@ internal inline fn Tracker.play(
   move: [Change],
   edit overwritten: List<Change>,
 ) -> Int {
-  if @suits_rows(move) { return @play_by_rows(edit cells, move, edit overwritten) }
+  if move.size > 1 and @wiring.has_rows() {
+    return @play_by_rows(edit cells, move, edit overwritten)
+  }
 
   var total = score
   for Change { cell, state } in move {
