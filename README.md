@@ -80,11 +80,31 @@ Millions of random moves a second, on one core of an AMD EPYC:
 
 | Groups for | Lookups | Cells a move | `score_after` | `play`, `undo` | Fresh `score` | `learn` |
 |-|-:|-:|-:|-:|-:|-:|
-| Connect Four | 38 | 1 | 65 | 34 | 5 | 12 |
-| Othello | 46 | 1 to 6 | 15 | 13 | 4 | 5 |
-| 2048 (134 MB of weights) | 28 | 1 to 8 | 4 | 1.7 | 1 | 1.7 |
+| Connect Four | 38 | 1 | 50 | 28 | 12 | 15 |
+| Othello | 46 | 1 to 6 | 24 | 15 | 8 | 9 |
+| 2048 (134 MB of weights) | 28 | 1 to 8 | 8 | 3.6 | 4 | 5 |
 
     stet build bench/main.stet -o tmp/bench && tmp/bench
+
+load/ is a whole game program. For each game it trains by self-play, searches 50 million positions,
+scores a million afresh, reports on 10,000 games, and drops a group, saves and loads. In seconds:
+
+| Game | Trained on | Training | Search | The rest | Peak memory |
+|-|-|-:|-:|-:|-:|
+| Connect Four | 500,000 games | 3.2 | 1.7 | 0.2 | 14 MB |
+| Othello | 50,000 games | 2.9 | 4.9 | 0.2 | 49 MB |
+| 2048 | 5 million slides | 3.9 | 2.6 | 0.9 | 620 MB |
+
+    stet build load/main.stet -o tmp/load && tmp/load
+
+The games' own rules take about a quarter of that time, and half of Othello's. Most of 2048's memory
+is the games that are kept for the report.
+
+- **Moves of several cells are fastest with 8 to 128 lookups that overlap well,** as these do. Vector
+  instructions then update all the lookups' indexes from the changed cells, and their weights are
+  added up again. Otherwise only the lookups that include a changed cell are read.
+- **A report on more than 32 games uses several cores.** Everything else stays on the caller's
+  thread.
 
 ## What's proved, and what's tested
 Proved, for calls that return:
@@ -96,11 +116,14 @@ Proved, for calls that return:
 
 The compiler also checks that `learn` uses no clock, randomness or other outside input.
 
-Only tested, mostly on random boards, groups and games against a plain model (tests/model.tests):
+Only tested, mostly against a plain model (tests/model.tests), on random boards, groups and games and
+on the three games in load/:
 - The running score equals a fresh sum, and undo restores the position and its score.
 - Mirror images get the same score, before and after training.
 - The same games give the same tables, and so do their mirror images.
-- Self-play, the report on groups, and saving and loading.
+- Look-aheads, self-play, the report on groups, and saving and loading.
+- The whole of load/ gives the same answers and saved checksums as before the package was tuned
+  (test/load.sh).
 
 Indexes and sums are checked at run time where they aren't proved. A group number, a move's index, a
 pattern or an `exploration` that's out of range is the caller's bug, and panics.
