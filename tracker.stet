@@ -1,7 +1,6 @@
 // Keeps the indexes of one position as it changes, and looks ahead from it. The position's cells
 // stay with the caller, who passes them in.
 
-import hint
 import ./moves { Moves }
 import ./shape { BoardError, Change, Shape, StateCount }
 import ./wiring { Shift, Wiring, prefetch }
@@ -148,7 +147,6 @@ inline fn Tracker.gain(self, cells: [u8], change: Change) -> Int fails BoardErro
 
 // Makes the move and takes it back.
 fn Tracker.gain_by_links(edit self, edit cells: [u8], move: [Change]) -> Int fails BoardError {
-  hint.no_inline()
   @shape.check_move(move)
 
   var gain = 0
@@ -210,7 +208,6 @@ inline fn Tracker.look_at(edit self, cells: [u8], move: [Change], to: Size) fail
 }
 
 simd fn Tracker.look_at_repeats(edit self, cells: [u8], move: [Change], to: Size) {
-  hint.no_inline()
   var changed = copy cells
   @wiring.shift_all(edit @indexes, 0, to, cells.size, move.size, at => {
     Change { cell, state } = move[at]
