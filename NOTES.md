@@ -5,6 +5,9 @@
   its part of the score varies over sample games, and the caller gives the threshold.
 - "Mirror images" is taken to mean rearranged cells, which includes rotations. Swapping the players'
   colors isn't one.
+- "Updates the score from only the cells that a move changed" is taken to mean that no other cell is
+  read. In a small network, a move of several cells updates the indexes from those cells and then
+  adds up all the weights again, which is faster than picking out the ones that changed.
 
 ## Rules that always hold
 1. The running score equals a fresh sum over the board, after any moves and undos.
