@@ -28,6 +28,11 @@ internal inline fn nudge(
     }
   }
 
+  // No other weight moves, and with no lookups none does.
+  claim every i in 0..weights.size {
+    weights[i] == (old weights)[i] or lookup_count > 0 and any index in indexes { index == i }
+  }
+
   // The score ends up between where it was and the target.
   claim min(before, target) <= exact_sum(weights, indexes[..lookup_count]) <= max(before, target)
   claim result == exact_sum(weights, indexes[..lookup_count])
