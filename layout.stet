@@ -5,6 +5,7 @@
 // isn't another placement. Instead the table keeps a pattern and its reordered *twins* at the same
 // weight, so a score needs only one lookup there, and mirror images still agree.
 
+import ./patterns { packed, pick, weight_at }
 import ./shape { Shape, StateCount }
 
 // A weight's index is a u32.
@@ -32,6 +33,19 @@ internal data Table {
 }
 
 internal data Layout { tables: List<Table>, weight_count: Size }
+
+// The fresh sum, as claims know it. It shares no code with the scores that they compare it to.
+internal spec fn Layout.fresh_sum(self, weights: [i16], cells: [Int]) -> Int {
+  @tables.sum(table => table.fresh_sum(weights, cells))
+}
+
+internal spec fn Table.fresh_sum(self, weights: [i16], cells: [Int]) -> Int {
+  @placements.sum(placement => weight_at(weights, @index_of(pick(cells, placement))))
+}
+
+internal spec fn Table.index_of(self, pattern: [Int]) -> Int {
+  @start + packed(pattern, @state_count)
+}
 
 internal fn Layout.new(shape: Shape, groups: [List<Int>]) -> Layout fails GroupError {
   var tables = List<Table>(), weight_count: Size = 0
@@ -70,9 +84,16 @@ fn Table.new(shape: Shape, group: [Int], start: Size, size: Size) -> Table {
 // Returns the index of the weight for the states at these positions. They're packed as the digits
 // of a number, with the highest first.
 internal fn Table.index(self, states: [u8], positions: [Int]) -> Int {
-  var packed = 0
-  for position in positions { packed = packed * @state_count + states[position] }
-  @start + packed
+  claim result == @index_of(pick(states, positions))
+
+  var offset = 0
+  for at, position in positions {
+    invariant offset == packed(pick(states, positions)[..at], @state_count)
+
+    offset = offset * @state_count + states[position]
+  }
+
+  @start + offset
 }
 
 internal fn Table.is_pattern(self, pattern: [u8]) -> Bool {
@@ -81,6 +102,8 @@ internal fn Table.is_pattern(self, pattern: [u8]) -> Bool {
 
 // Returns what this table adds to a position's score.
 internal fn Table.score(self, weights: [i16], cells: [u8]) -> Int {
+  claim result == @fresh_sum(weights, cells)
+
   var total = 0
   for placement in @placements { total += weights[@index(cells, placement)] }
   total
