@@ -1,5 +1,12 @@
 // What the package knows about a game's board: its cells, what they hold, and its mirrors.
 
+part proofs/shape
+
+import ./patterns {
+  are_all_combinations, has_inverse, is_listed, is_rearrangement, pick, picks_all, picks_cancel,
+  picks_combine, picks_places,
+}
+
 pub type StateCount = Int where 2 <= it <= 256
 
 // A position is a list with a number below `state_count` for each cell. A mirror says, for each
@@ -9,6 +16,7 @@ pub type Shape {
   pub readonly state_count: StateCount,
   pub readonly mirrors: List<List<Int>>,  // Every combination, starting with the identity.
 }
+  claim are_all_combinations(@mirrors, @cell_count)
 
 // Which reflections of a grid leave a game's rules the same. `full` is both of the others, and on a
 // square grid also the diagonals and the quarter turns.
@@ -48,17 +56,41 @@ pub fn Shape.new(
   mirrors: [List<Int>] = [],
   max_mirrors: Size = 4096,
 ) -> Shape fails ShapeError {
+  claim if succeeds {
+    result.cell_count == cell_count and result.state_count == state_count
+  }
+
+  claim if succeeds {
+    every mirror in mirrors { result.mirrors.has(mirror) }
+  }
+
   identity = List.filled_by(cell_count, cell => Int(cell))
   if mirrors.find_where(mirror => mirror.sorted() != identity) is some(index) {
     fail :not_a_mirror(index)
   }
 
+  prove identity == range_list(0, cell_count)
+  prove every mirror in mirrors { is_rearrangement(mirror, cell_count) } by {
+    sorts_to_identity(mirror, mirror.sorted(), cell_count)
+  }
+
   var found: List<List<Int>> = [identity], seen = Set.of(found), next = 0
   while next < found.size {
+    invariant next >= 0 and is_found_so_far(found, mirrors, cell_count)
+    invariant is_searched(found, mirrors, next)
+    invariant every list: List<Int> { seen.has(list) == is_listed(found, list) }
+
     if found.size > max_mirrors { fail :too_many_mirrors(max_mirrors) }
-    for mirror in mirrors {
+    for at, mirror in mirrors {
+      invariant next < found.size and is_found_so_far(found, mirrors, cell_count)
+      invariant is_searched(found, mirrors, next)
+      invariant every done in 0..at { is_listed(found, pick(mirrors[done], found[next])) }
+      invariant every list: List<Int> { seen.has(list) == is_listed(found, list) }
+
       combined = found[next].map(cell => mirror[cell])
+      prove combined == pick(mirror, found[next])
       if seen.has(combined) { continue }
+      proof finds_one_more(found, mirrors, cell_count, next, mirror)
       seen.add(combined)
       found.push(combined)
     }
@@ -66,6 +98,7 @@ pub fn Shape.new(
     next += 1
   }
 
+  proof search_is_complete(found, mirrors, cell_count)
   Shape { cell_count, state_count, mirrors: found }
 }
 
@@ -114,12 +147,29 @@ pub fn Shape.empty_position(self) -> List<u8> { List.filled(@cell_count, u8(0)) 
 
 // Returns the position as each mirror shows it, starting with the position itself.
 pub fn Shape.mirror_images(self, cells: [u8]) -> List<List<u8>> fails BoardError {
+  claim succeeds == @fits(cells)
+  claim if succeeds {
+    result.size == @mirrors.size
+      and every at, image in result { is_image(image, cells, @mirrors[at]) }
+  }
+
   @check_position(cells)
-  @mirrors.map(mirror => {
-    var image = @empty_position()
-    for cell, state in cells { image[mirror[cell]] = state }
-    image
-  })
+  proof unfold are_all_combinations(@mirrors, @cell_count)
+  @mirrors.map(mirror => image_in(mirror, cells))
+}
+
+fn image_in(mirror: [Int], cells: [u8]) -> List<u8> {
+  claim if is_rearrangement(mirror, cells.size) { is_image(result, cells, mirror) }
+
+  var image = List.filled(cells.size, u8(0))
+  for cell, state in cells { image[mirror[cell]] = state }
+  image
+}
+
+// Says that the image has each cell's state in the cell that the mirror moves it to.
+pub spec fn is_image(image: [u8], cells: [u8], mirror: [Int]) -> Bool {
+  image.size == cells.size == mirror.size
+    and every cell, state in cells { image.get(mirror[cell]) == state }
 }
 
 internal fn Shape.check_position(self, cells: [u8]) fails BoardError {

@@ -1,0 +1,128 @@
+// Why the search in `Shape.new` finds every combination of the mirrors, and the way back from each.
+
+part of shape
+
+// Each mirror after the first was found by adding a given mirror to an earlier one.
+spec fn is_built_from(found: [List<Int>], given: [List<Int>]) -> Bool {
+  every at in 1..found.size { has_source(found, given, at) }
+}
+
+spec fn has_source(found: [List<Int>], given: [List<Int>], at: Int) -> Bool {
+  0 <= at < found.size and any earlier in 0..at {
+    any mirror in given { found[at] == pick(mirror, found[earlier]) }
+  }
+}
+
+spec fn is_found_so_far(found: [List<Int>], given: [List<Int>], cell_count: Int) -> Bool {
+  found.size > 0
+    and found[0] == range_list(0, cell_count)
+    and (every mirror in found { is_rearrangement(mirror, cell_count) })
+    and found.all_distinct(mirror => mirror)
+    and is_built_from(found, given)
+}
+
+// Each of the given mirrors has been added to the first `count`.
+spec fn is_searched(found: [List<Int>], given: [List<Int>], count: Int) -> Bool {
+  count <= found.size and every at in 0..count {
+    every mirror in given { is_listed(found, pick(mirror, found[at])) }
+  }
+}
+
+proof fn sorts_to_identity(mirror: [Int], sorted: [Int], cell_count: Int) {
+  require cell_count >= 0, is_permutation(sorted, mirror), sorted == range_list(0, cell_count)
+  claim is_rearrangement(mirror, cell_count)
+
+  permutation_size(sorted, mirror)
+  permutation_has_same_items(sorted, mirror)
+  permutation_distinct(sorted, mirror, cell => cell)
+}
+
+proof fn finds_one_more(
+  found: [List<Int>],
+  given: [List<Int>],
+  cell_count: Int,
+  next: Int,
+  mirror: [Int],
+) {
+  require is_found_so_far(found, given, cell_count), 0 <= next < found.size
+  require is_listed(given, mirror), is_rearrangement(mirror, cell_count)
+  require not is_listed(found, pick(mirror, found[next]))
+  claim is_found_so_far(found + [pick(mirror, found[next])], given, cell_count)
+
+  longer = found + [pick(mirror, found[next])]
+  picks_places(mirror, found[next], cell_count)
+  prove every at in 0..found.size { longer[at] == found[at] }
+  prove every at in 1..found.size { has_source(longer, given, at) } by {
+    prove has_source(found, given, at)
+  }
+
+  prove has_source(longer, given, found.size)
+}
+
+proof fn search_is_complete(found: [List<Int>], given: [List<Int>], cell_count: Int) {
+  require is_found_so_far(found, given, cell_count), is_searched(found, given, found.size)
+  require every mirror in given { is_rearrangement(mirror, cell_count) }
+  claim are_all_combinations(found, cell_count)
+  claim every mirror in given { is_listed(found, mirror) } by { picks_all(mirror) }
+
+  prove every a in 0..found.size {
+    every b in 0..found.size { is_listed(found, pick(found[a], found[b])) }
+  } by {
+    combination_is_found(found, given, cell_count, a, b)
+  }
+
+  prove every mirror in found { has_inverse(found, mirror) } by {
+    inverse_is_found(found, cell_count, mirror)
+  }
+
+  unfold are_all_combinations(found, cell_count)
+}
+
+proof fn combination_is_found(
+  found: [List<Int>],
+  given: [List<Int>],
+  cell_count: Int,
+  a: Int,
+  b: Int,
+) {
+  require is_found_so_far(found, given, cell_count), is_searched(found, given, found.size)
+  require 0 <= a < found.size, 0 <= b < found.size
+  decreases a
+  claim is_listed(found, pick(found[a], found[b]))
+
+  if a == 0 {
+    prove pick(found[a], found[b]) == found[b]
+    return
+  }
+
+  prove has_source(found, given, a)
+  prove every earlier in 0..a {
+    every mirror in given {
+      if found[a] == pick(mirror, found[earlier]) { is_listed(found, pick(found[a], found[b])) }
+    }
+  } by {
+    combination_is_found(found, given, cell_count, earlier, b)
+    picks_combine(mirror, found[earlier], found[b])
+  }
+}
+
+// Adding one mirror to each of them gives as many different ones, so the identity is among those.
+proof fn inverse_is_found(found: [List<Int>], cell_count: Int, mirror: [Int]) {
+  require found.size > 0,
+    found[0] == range_list(0, cell_count),
+    is_rearrangement(mirror, cell_count)
+  require found.all_distinct(other => other)
+  require every other in found {
+    is_rearrangement(other, cell_count) and is_listed(found, pick(mirror, other))
+  }
+
+  claim has_inverse(found, mirror)
+
+  prove every j in 0..found.size {
+    every i in 0..j { pick(mirror, found[i]) != pick(mirror, found[j]) }
+  } by {
+    picks_cancel(mirror, found[i], found[j])
+  }
+
+  pigeonhole(found, other => pick(mirror, other), found)
+}
