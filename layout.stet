@@ -5,7 +5,13 @@
 // isn't another placement. Instead the table keeps a pattern and its reordered *twins* at the same
 // weight, so a score needs only one lookup there, and mirror images still agree.
 
-import ./patterns { packed, pick, weight_at }
+part proofs/layout
+
+import ./patterns {
+  all_below, are_all_combinations, are_places, combine, has_no_repeats, inverses_follow, is_listed,
+  is_member, is_rearrangement, packed, pick, picks_all, picks_cancel, picks_combine, picks_permute,
+  picks_places, weight_at,
+}
 import ./shape { Shape, StateCount }
 
 // A weight's index is a u32.
@@ -24,15 +30,73 @@ GroupError is Shown {
   }
 }
 
-internal data Table {
-  start: Size,  // The index of its first weight.
-  size: Size,
-  state_count: StateCount,
-  placements: List<List<Int>>,  // The first is the group as the caller gave it.
-  orders: List<List<Int>>,  // How mirrors reorder the group's own cells. The first is unchanged.
+internal type Table {
+  internal readonly start: Size,  // The index of its first weight.
+  internal readonly size: Size,
+  internal readonly state_count: StateCount,
+  internal readonly placements: List<List<Int>>,  // The first is the group as the caller gave it.
+  // How mirrors reorder the group's own cells. The first is unchanged.
+  internal readonly orders: List<List<Int>>,
+}
+  claim @placements.size > 0 and @orders.size > 0
+  claim every placement in @placements {
+    placement.size == @placements[0].size and has_no_repeats(placement)
+  }
+  claim @size == Int(@state_count).power(@placements[0].size)
+  claim are_all_combinations(@orders, @placements[0].size)
+
+internal type Layout { internal readonly tables: List<Table>, internal readonly weight_count: Size }
+  // No two tables share a weight.
+  claim every j in 0..@tables.size {
+    every i in 0..j { @tables[i].start + @tables[i].size <= @tables[j].start }
+  }
+  claim every table in @tables { table.start + table.size <= @weight_count }
+  claim @weight_count <= max_weights
+
+// Says that the table has a placement on each set of cells that a mirror takes its group to, just
+// once, and an order for each way that one takes the group onto itself.
+internal spec fn Table.suits(self, shape: Shape) -> Bool {
+  opaque
+  group = @placements[0]
+  @state_count == shape.state_count
+    and are_places(group, shape.cell_count)
+    and are_placements(@placements, group, shape.mirrors)
+    and are_orders(@orders, group, shape.mirrors)
 }
 
-internal data Layout { tables: List<Table>, weight_count: Size }
+spec fn are_placements(placements: [List<Int>], group: [Int], mirrors: [List<Int>]) -> Bool {
+  (every placement in placements { is_mirrored(placement, group, mirrors) })
+    and (every mirror in mirrors { is_covered(pick(mirror, group), placements) })
+    and every j in 0..placements.size {
+      every i in 0..j { not is_permutation(placements[i], placements[j]) }
+    }
+}
+
+spec fn are_orders(orders: [List<Int>], group: [Int], mirrors: [List<Int>]) -> Bool {
+  (every order in orders { is_order(order, group, mirrors) }) and every mirror in mirrors {
+    if is_permutation(pick(mirror, group), group) {
+      is_reordered(pick(mirror, group), group, orders)
+    }
+  }
+}
+
+spec fn is_order(order: [Int], group: [Int], mirrors: [List<Int>]) -> Bool {
+  all_below(order, group.size)
+    and is_permutation(pick(group, order), group)
+    and is_mirrored(pick(group, order), group, mirrors)
+}
+
+spec fn is_mirrored(cells: [Int], group: [Int], mirrors: [List<Int>]) -> Bool {
+  any mirror in mirrors { cells == pick(mirror, group) }
+}
+
+spec fn is_reordered(cells: [Int], group: [Int], orders: [List<Int>]) -> Bool {
+  any order in orders { cells == pick(group, order) }
+}
+
+spec fn is_covered(cells: [Int], placements: [List<Int>]) -> Bool {
+  any placement in placements { is_permutation(cells, placement) }
+}
 
 // The fresh sum, as claims know it. It shares no code with the scores that they compare it to.
 internal spec fn Layout.fresh_sum(self, weights: [i16], cells: [Int]) -> Int {
@@ -48,8 +112,25 @@ internal spec fn Table.index_of(self, pattern: [Int]) -> Int {
 }
 
 internal fn Layout.new(shape: Shape, groups: [List<Int>]) -> Layout fails GroupError {
+  claim if succeeds {
+    result.tables.size == groups.size and every at, table in result.tables {
+      table.placements[0] == groups[at] and table.suits(shape)
+    }
+  }
+
   var tables = List<Table>(), weight_count: Size = 0
   for index, group in groups {
+    invariant tables.size == index and weight_count <= max_weights
+    invariant every at, table in tables {
+      table.placements[0] == groups[at]
+        and table.suits(shape)
+        and table.start + table.size <= weight_count
+    }
+
+    invariant every j in 0..tables.size {
+      every i in 0..j { tables[i].start + tables[i].size <= tables[j].start }
+    }
+
     if group.any(cell => not 0 <= cell < shape.cell_count) { fail :outside_board(index) }
     if Set.of(group).size < group.size { fail :repeated_cell(index) }
     size = Int(shape.state_count).checked_pow(group.size) else fail :too_many_weights
@@ -63,22 +144,97 @@ internal fn Layout.new(shape: Shape, groups: [List<Int>]) -> Layout fails GroupE
 }
 
 fn Table.new(shape: Shape, group: [Int], start: Size, size: Size) -> Table {
-  own_cells = group.sorted()
-  var placements = List<List<Int>>(), covered = Set<List<Int>>(), orders = List<List<Int>>()
-  for mirror in shape.mirrors {
-    image = group.map(cell => mirror[cell])
-    cells = image.sorted()
-    if cells == own_cells {
-      orders.push_unique(image.map(cell => group.find(cell) else panic("they have the same cells")))
+  proved require are_places(group, shape.cell_count),
+    size == Int(shape.state_count).power(group.size)
+  claim result.start == start and result.size == size and result.placements[0] == group
+  claim result.suits(shape)
+
+  placements = placements_of(group, shape)
+  orders = orders_of(group, shape)
+  proof orders_combine(orders, group, shape)
+  proof placements_are_places(placements, group, shape)
+  table = Table { start, size, state_count: shape.state_count, placements, orders }
+  proof unfold table.suits(shape)
+  table
+}
+
+fn placements_of(group: [Int], shape: Shape) -> List<List<Int>> {
+  proved require are_places(group, shape.cell_count)
+  claim result.size > 0 and result[0] == group and are_placements(result, group, shape.mirrors)
+
+  proof first_mirror_moves_nothing(group, shape)
+  var placements = List<List<Int>>(), covered = Set<List<Int>>()
+  for at, mirror in shape.mirrors {
+    invariant if at > 0 {
+      placements.size > 0 and placements[0] == group
+    } else {
+      placements.size == 0
     }
 
+    invariant are_placements(placements, group, shape.mirrors[..at])
+    invariant every cells: List<Int> {
+      covered.has(cells) == any placement in placements { placement.sorted() == cells }
+    }
+
+    image = group.map(cell => mirror[cell])
+    cells = image.sorted()
+    prove image == pick(mirror, group)
+    prove every placement in placements {
+      (placement.sorted() == cells) == is_permutation(image, placement)
+    } by {
+      sort_alike(image, placement)
+    }
+
+    prove covered.has(cells) == is_covered(image, placements)
+    proof places_one_more(placements, group, shape.mirrors[..at], mirror)
+    prove shape.mirrors[..at + 1] == shape.mirrors[..at] + [mirror]
     if not covered.has(cells) {
       covered.add(cells)
       placements.push(image)
     }
   }
 
-  Table { start, size, state_count: shape.state_count, placements, orders }
+  placements
+}
+
+fn orders_of(group: [Int], shape: Shape) -> List<List<Int>> {
+  proved require are_places(group, shape.cell_count)
+  claim result.size > 0
+    and result[0] == range_list(0, group.size)
+    and result.all_distinct(order => order)
+  claim are_orders(result, group, shape.mirrors)
+
+  proof first_mirror_moves_nothing(group, shape)
+  own_cells = group.sorted()
+  var orders = List<List<Int>>()
+  for at, mirror in shape.mirrors {
+    invariant if at > 0 {
+      orders.size > 0 and orders[0] == range_list(0, group.size)
+    } else {
+      orders.size == 0
+    }
+
+    invariant orders.all_distinct(order => order)
+    invariant every order in orders { is_order(order, group, shape.mirrors) }
+    invariant every done in 0..at {
+      seen = pick(shape.mirrors[done], group)
+      if is_permutation(seen, group) { is_reordered(seen, group, orders) }
+    }
+
+    image = group.map(cell => mirror[cell])
+    prove image == pick(mirror, group)
+    proof sort_alike(image, group)
+    if image.sorted() == own_cells {
+      order = image.map(cell => group.find(cell) else panic("they have the same cells"))
+      prove all_below(order, group.size) and pick(group, order) == image
+      prove if at == 0 { order == range_list(0, group.size) }
+      prove is_order(order, group, shape.mirrors)
+      orders.push_unique(order)
+      prove is_reordered(image, group, orders)
+    }
+  }
+
+  orders
 }
 
 // Returns the index of the weight for the states at these positions. They're packed as the digits

@@ -64,7 +64,7 @@ internal spec fn is_listed(lists: [List<Int>], list: [Int]) -> Bool {
   any listed in lists { listed == list }
 }
 
-internal spec fn has_inverse(all: [List<Int>], one: [Int]) -> Bool {
+spec fn has_inverse(all: [List<Int>], one: [Int]) -> Bool {
   any other in all { pick(one, other) == range_list(0, one.size) }
 }
 
@@ -78,4 +78,75 @@ internal spec fn are_all_combinations(all: [List<Int>], count: Int) -> Bool {
     and every a in all {
       every b in all { is_listed(all, pick(a, b)) }
     }
+}
+
+// Adding one of them to each gives as many different ones, so the identity is among those.
+internal proof fn inverses_follow(all: [List<Int>], count: Int) {
+  require all.size > 0, all[0] == range_list(0, count), all.all_distinct(one => one)
+  require every one in all { is_rearrangement(one, count) }
+  require every a in all {
+    every b in all { is_listed(all, pick(a, b)) }
+  }
+
+  claim are_all_combinations(all, count)
+
+  prove every one in all { has_inverse(all, one) } by {
+    prove every j in 0..all.size {
+      every i in 0..j { pick(one, all[i]) != pick(one, all[j]) }
+    } by {
+      picks_cancel(one, all[i], all[j])
+    }
+
+    pigeonhole(all, other => pick(one, other), all)
+  }
+
+  unfold are_all_combinations(all, count)
+}
+
+internal proof fn is_member(all: [List<Int>], count: Int, one: [Int]) {
+  require are_all_combinations(all, count), is_listed(all, one)
+  claim is_rearrangement(one, count)
+
+  unfold are_all_combinations(all, count)
+}
+
+internal proof fn combine(all: [List<Int>], count: Int, a: [Int], b: [Int]) {
+  require are_all_combinations(all, count), is_listed(all, a), is_listed(all, b)
+  claim is_listed(all, pick(a, b)) and is_rearrangement(a, count) and is_rearrangement(b, count)
+
+  unfold are_all_combinations(all, count)
+}
+
+// Returns the rearrangement that undoes this one.
+internal spec fn inverse(all: [List<Int>], one: [Int]) -> [Int] {
+  opaque
+  all.first_where(other => pick(one, other) == range_list(0, one.size)) else []
+}
+
+internal proof fn inverse_undoes(all: [List<Int>], count: Int, one: [Int]) {
+  require are_all_combinations(all, count), is_listed(all, one)
+  claim is_listed(all, inverse(all, one))
+  claim pick(one, inverse(all, one)) == range_list(0, count)
+  claim pick(inverse(all, one), one) == range_list(0, count)
+
+  back = inverse(all, one)
+  unfold are_all_combinations(all, count)
+  unfold inverse(all, one)
+  prove has_inverse(all, one)
+  prove is_listed(all, back) and pick(one, back) == range_list(0, count)
+  is_member(all, count, back)
+  picks_combine(one, back, one)
+  picks_places(back, one, count)
+  picks_all(one)
+  prove pick(range_list(0, count), one) == one
+  picks_cancel(one, pick(back, one), range_list(0, count))
+}
+
+internal proof fn picks_permute(items: [Int], a: [Int], b: [Int]) {
+  require is_permutation(a, b)
+  claim is_permutation(pick(items, a), pick(items, b))
+
+  unfold pick(items, a)
+  unfold pick(items, b)
+  permutation_map(a, b, place => items.get(place) else 0)
 }

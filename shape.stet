@@ -3,7 +3,7 @@
 part proofs/shape
 
 import ./patterns {
-  are_all_combinations, has_inverse, is_listed, is_rearrangement, pick, picks_all, picks_cancel,
+  are_all_combinations, inverses_follow, is_listed, is_rearrangement, pick, picks_all,
   picks_combine, picks_places,
 }
 

@@ -1,4 +1,4 @@
-// Why the search in `Shape.new` finds every combination of the mirrors, and the way back from each.
+// Why the search in `Shape.new` finds every combination of the mirrors.
 
 part of shape
 
@@ -71,11 +71,7 @@ proof fn search_is_complete(found: [List<Int>], given: [List<Int>], cell_count: 
     combination_is_found(found, given, cell_count, a, b)
   }
 
-  prove every mirror in found { has_inverse(found, mirror) } by {
-    inverse_is_found(found, cell_count, mirror)
-  }
-
-  unfold are_all_combinations(found, cell_count)
+  inverses_follow(found, cell_count)
 }
 
 proof fn combination_is_found(
@@ -104,25 +100,4 @@ proof fn combination_is_found(
     combination_is_found(found, given, cell_count, earlier, b)
     picks_combine(mirror, found[earlier], found[b])
   }
-}
-
-// Adding one mirror to each of them gives as many different ones, so the identity is among those.
-proof fn inverse_is_found(found: [List<Int>], cell_count: Int, mirror: [Int]) {
-  require found.size > 0,
-    found[0] == range_list(0, cell_count),
-    is_rearrangement(mirror, cell_count)
-  require found.all_distinct(other => other)
-  require every other in found {
-    is_rearrangement(other, cell_count) and is_listed(found, pick(mirror, other))
-  }
-
-  claim has_inverse(found, mirror)
-
-  prove every j in 0..found.size {
-    every i in 0..j { pick(mirror, found[i]) != pick(mirror, found[j]) }
-  } by {
-    picks_cancel(mirror, found[i], found[j])
-  }
-
-  pigeonhole(found, other => pick(mirror, other), found)
 }

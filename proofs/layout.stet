@@ -1,0 +1,105 @@
+// Why a table's placements and orders are the right ones.
+
+part of layout
+
+proof fn first_mirror_moves_nothing(group: [Int], shape: Shape) {
+  require are_places(group, shape.cell_count)
+  claim shape.mirrors.size > 0 and pick(shape.mirrors[0], group) == group
+
+  unfold are_all_combinations(shape.mirrors, shape.cell_count)
+}
+
+proof fn sort_alike(a: [Int], b: [Int]) { claim (a.sorted() == b.sorted()) == is_permutation(a, b) }
+
+proof fn places_one_more(
+  placements: [List<Int>],
+  group: [Int],
+  mirrors: [List<Int>],
+  mirror: [Int],
+) {
+  require are_placements(placements, group, mirrors)
+  claim if is_covered(pick(mirror, group), placements) {
+    are_placements(placements, group, mirrors + [mirror])
+  } else {
+    are_placements(placements + [pick(mirror, group)], group, mirrors + [mirror])
+  }
+}
+
+proof fn placements_are_places(placements: [List<Int>], group: [Int], shape: Shape) {
+  require are_places(group, shape.cell_count), are_placements(placements, group, shape.mirrors)
+  claim every placement in placements {
+    placement.size == group.size and are_places(placement, shape.cell_count)
+  }
+
+  prove every mirror in shape.mirrors { are_places(pick(mirror, group), shape.cell_count) } by {
+    is_member(shape.mirrors, shape.cell_count, mirror)
+    picks_places(mirror, group, shape.cell_count)
+  }
+}
+
+// Returns a mirror that takes the group to these cells.
+spec fn mirror_to(cells: [Int], group: [Int], mirrors: [List<Int>]) -> [Int] {
+  opaque
+
+  claim if is_mirrored(cells, group, mirrors) {
+    is_listed(mirrors, result) and cells == pick(result, group)
+  }
+
+  mirrors.first_where(mirror => cells == pick(mirror, group)) else []
+}
+
+proof fn order_rearranges(order: [Int], group: [Int], mirrors: [List<Int>]) {
+  require has_no_repeats(group), is_order(order, group, mirrors)
+  claim is_rearrangement(order, group.size)
+
+  permutation_size(pick(group, order), group)
+  permutation_distinct(pick(group, order), group, cell => cell)
+  prove has_no_repeats(pick(group, order))
+  prove every at in 0..order.size { pick(group, order)[at] == group[order[at]] }
+}
+
+proof fn two_orders_combine(orders: [List<Int>], group: [Int], shape: Shape, a: [Int], b: [Int]) {
+  require are_places(group, shape.cell_count), are_orders(orders, group, shape.mirrors)
+  require is_order(a, group, shape.mirrors), is_order(b, group, shape.mirrors)
+  claim is_listed(orders, pick(a, b))
+
+  order_rearranges(a, group, shape.mirrors)
+  order_rearranges(b, group, shape.mirrors)
+  first = mirror_to(pick(group, a), group, shape.mirrors)
+  second = mirror_to(pick(group, b), group, shape.mirrors)
+  combine(shape.mirrors, shape.cell_count, first, second)
+  both = pick(pick(first, second), group)
+  picks_combine(first, second, group)
+  picks_combine(first, group, b)
+  picks_combine(group, a, b)
+  prove both == pick(group, pick(a, b))
+  picks_permute(first, pick(group, b), group)
+  permutation_transitive(both, pick(group, a), group)
+  prove is_reordered(both, group, orders)
+  picks_places(a, b, group.size)
+  prove every order in orders {
+    if both == pick(group, order) { order == pick(a, b) }
+  } by {
+    picks_cancel(group, order, pick(a, b))
+  }
+}
+
+proof fn orders_combine(orders: [List<Int>], group: [Int], shape: Shape) {
+  require are_places(group, shape.cell_count), are_orders(orders, group, shape.mirrors)
+  require orders.size > 0,
+    orders[0] == range_list(0, group.size),
+    orders.all_distinct(order => order)
+  claim are_all_combinations(orders, group.size)
+
+  prove every order in orders { is_rearrangement(order, group.size) } by {
+    order_rearranges(order, group, shape.mirrors)
+  }
+
+  prove every a in orders {
+    every b in orders { is_listed(orders, pick(a, b)) }
+  } by {
+    two_orders_combine(orders, group, shape, a, b)
+  }
+
+  inverses_follow(orders, group.size)
+}
