@@ -107,6 +107,12 @@ internal spec fn Table.fresh_sum(self, weights: [i16], cells: [Int]) -> Int {
   @placements.sum(placement => weight_at(weights, @index_of(pick(cells, placement))))
 }
 
+internal spec fn Layout.lookup_count(self) -> Int {
+  claim result >= 0
+
+  @tables.sum(table => table.placements.size)
+}
+
 internal spec fn Table.index_of(self, pattern: [Int]) -> Int {
   @start + packed(pattern, @state_count)
 }

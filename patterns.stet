@@ -150,3 +150,48 @@ internal proof fn picks_permute(items: [Int], a: [Int], b: [Int]) {
   unfold pick(items, b)
   permutation_map(a, b, place => items.get(place) else 0)
 }
+
+// Returns how much a packed pattern rises when the state of one cell rises by 1.
+internal spec fn stride_of(places: [Int], base: Int, cell: Int) -> Int {
+  last = places.last() else return 0
+  stride_of(places[..places.size - 1], base, cell) * base + Int(last == cell)
+}
+
+internal proof fn packed_moves(cells: [Int], places: [Int], base: Int, cell: Int, state: Int) {
+  require 0 <= cell < cells.size
+  claim packed(pick(cells.with_item_at(cell, state), places), base)
+    == packed(pick(cells, places), base) + (state - cells[cell]) * stride_of(places, base, cell)
+
+  if places.size == 0 { return }
+  front = places[..places.size - 1]
+  changed = cells.with_item_at(cell, state)
+  packed_moves(cells, front, base, cell, state)
+  prove pick(cells, places)[..front.size] == pick(cells, front)
+  prove pick(changed, places)[..front.size] == pick(changed, front)
+}
+
+internal proof fn stride_is_zero(places: [Int], base: Int, cell: Int) {
+  require not places.has(cell)
+  claim stride_of(places, base, cell) == 0
+
+  if places.size > 0 { stride_is_zero(places[..places.size - 1], base, cell) }
+}
+
+internal proof fn stride_is_place_value(places: [Int], base: Int, at: Int) {
+  require has_no_repeats(places), 0 <= at < places.size
+  claim stride_of(places, base, places[at]) == base.power(places.size - 1 - at)
+
+  front = places[..places.size - 1]
+  if at == front.size {
+    stride_is_zero(front, base, places[at])
+  } else {
+    stride_is_place_value(front, base, at)
+  }
+}
+
+internal proof fn zeros_pack_to_zero(digits: [Int], base: Int) {
+  require every digit in digits { digit == 0 }
+  claim packed(digits, base) == 0
+
+  if digits.size > 0 { zeros_pack_to_zero(digits[..digits.size - 1], base) }
+}

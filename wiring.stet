@@ -6,7 +6,13 @@
 // lookup that leaves it out. A few vector instructions then move every index, with no branch on
 // which cell it is.
 
+part proofs/wiring
+
 import ./layout { Layout, Table }
+import ./patterns {
+  has_no_repeats, packed, packed_moves, pick, stride_is_place_value, stride_is_zero, stride_of,
+  weight_at, zeros_pack_to_zero,
+}
 
 const row_size = 16
 
@@ -43,10 +49,30 @@ internal type Wiring {
   links: List<List<Link>>,  // By cell.
   row_count: Size,          // For each cell. It's 0 if there are only links.
   rows: List<[u32; row_size]>,
+  lookups: ProofOnly<List<Lookup>>,
 } where links.all(own => own.all(link => link.lookup < empty_indexes.size))
+  claim @lookups.size == @lookup_count <= @summed_count <= @empty_indexes.size
+  claim @summed_count % batch_size == 0
+  claim every number, index in @empty_indexes { index == start_of(@lookups, number) }
+
+  // The links and the rows hold the same strides, which are the right ones.
+  claim every cell, own in @links { are_links(own, @lookups, cell) }
+  claim if @row_count > 0 {
+    @empty_indexes.size == @row_count * row_size <= max_width
+      and are_rows(@rows, @row_count, @lookups, @links.size)
+  }
+
+// Says that its first lookups are the layout's placements.
+internal spec fn Wiring.scores(self, layout: Layout, cell_count: Int) -> Bool {
+  @links.size == cell_count
+    and 0 <= layout.lookup_count() <= @lookup_count
+    and identical(@lookups[..layout.lookup_count()], lookups_of(layout.tables))
+}
 
 // Has a lookup for each placement, which are the ones that add up to a score.
 internal fn Wiring.for_scoring(layout: Layout, cell_count: Size) -> Wiring {
+  claim result.scores(layout, cell_count) and result.lookup_count == layout.lookup_count()
+
   Wiring.new(scored_lookups(layout), cell_count)
 }
 
@@ -68,42 +94,130 @@ internal fn Wiring.for_training(layout: Layout, cell_count: Size) -> Wiring {
 
 type Lookup { table: read Table, cells: List<Int> }
 
+spec fn Lookup.is_valid(self) -> Bool {
+  @cells.size == @table.placements[0].size and has_no_repeats(@cells)
+}
+
 fn scored_lookups(layout: Layout) -> List<Lookup> {
+  claim identical(result, lookups_of(layout.tables)) and result.size == layout.lookup_count()
+  claim every lookup in result { lookup.is_valid() }
+
   var lookups = List<Lookup>()
-  for table in layout.tables {
-    for cells in table.placements { lookups.push(Lookup { table, cells }) }
+  for at, table in layout.tables {
+    invariant identical(lookups, lookups_of(layout.tables[..at]))
+    invariant lookups.size == layout.tables[..at].sum(done => done.placements.size)
+    invariant every lookup in lookups { lookup.is_valid() }
+
+    lookups.append(table.placements.map(cells => Lookup { table, cells }))
   }
 
   lookups
 }
 
 fn Wiring.new(lookups: [Lookup], cell_count: Size) -> Wiring {
-  var links = List.filled(cell_count, List<Link>())
-  for number, lookup in lookups {
-    var stride = lookup.table.size
-    for cell in lookup.cells {
-      stride /= lookup.table.state_count
-      links[cell].push(Link { lookup: u32(number), stride: u32(stride) })
-    }
-  }
+  proved require every lookup in lookups { lookup.is_valid() }
+  claim identical(result.lookups, lookups) and result.links.size == cell_count
 
+  links = links_for(lookups, cell_count)
   row_count = row_count_for(lookups.size, cell_count, links.sum(own => own.size))
-  var rows = List.filled(cell_count * row_count, [u32(0); row_size])
+  rows = rows_for(links, row_count, proof_only(lookups))
   var empty_indexes = lookups.map(lookup => u32(lookup.table.start))
   summed_count = lookups.size.round_up(batch_size)
   empty_indexes.grow_to(max(row_count * row_size, summed_count), 0)
-  if row_count > 0 {
-    for cell, own in links {
-      for Link { lookup, stride } in own {
-        rows[cell * row_count + lookup / row_size][lookup % row_size] = stride
+  Wiring {
+    lookup_count: lookups.size,
+    empty_indexes,
+    summed_count,
+    links,
+    row_count,
+    rows,
+    lookups: proof_only(lookups),
+  }
+}
+
+fn links_for(lookups: [Lookup], cell_count: Size) -> List<List<Link>> {
+  proved require every lookup in lookups { lookup.is_valid() }
+  claim result.size == cell_count and every cell, own in result { are_links(own, lookups, cell) }
+
+  var links = List.filled(cell_count, List<Link>())
+  for number, lookup in lookups {
+    invariant links.size == cell_count
+    invariant every cell, own in links { are_links_up_to(own, lookups, cell, number) }
+
+    spec before = links
+    var stride = lookup.table.size
+    for at, cell in lookup.cells {
+      invariant links.size == cell_count
+      invariant stride == Int(lookup.table.state_count).power(lookup.cells.size - at)
+      invariant every other, own in links {
+        if lookup.cells[..at].has(other) {
+          are_links_up_to(own, lookups, other, number + 1)
+        } else {
+          own == before[other]
+        }
       }
+
+      stride /= lookup.table.state_count
+      prove stride == Int(lookup.table.state_count).power(lookup.cells.size - 1 - at)
+      link = Link { lookup: u32(number), stride: u32(stride) }
+      proof stride_is_place_value(lookup.cells, lookup.table.state_count, at)
+      prove link.stride == stride_in(lookups, number, cell) by {
+        unfold stride_in(lookups, number, cell)
+      }
+
+      links[cell].push(link)
+      prove not lookup.cells[..at].has(cell)
+      proof link_is_added(before[cell], lookups, cell, link)
+    }
+
+    prove every cell, own in links { are_links_up_to(own, lookups, cell, number + 1) } by {
+      if not lookup.cells.has(cell) { link_is_skipped(own, lookups, cell, number) }
     }
   }
 
-  Wiring { lookup_count: lookups.size, empty_indexes, summed_count, links, row_count, rows }
+  links
+}
+
+fn rows_for(
+  links: [List<Link>],
+  row_count: Size,
+  lookups: ProofOnly<List<Lookup>>,
+) -> List<[u32; row_size]> {
+  proved require every cell, own in links { are_links(own, lookups, cell) }
+  proved require row_count == 0 or lookups.size <= row_count * row_size
+  claim are_rows(result, row_count, lookups, links.size)
+
+  var rows = List<[u32; row_size]>()
+  if row_count == 0 { return rows }
+  for cell, own in links {
+    invariant are_rows(rows, row_count, lookups, cell)
+
+    var strides = List.filled(row_count, [u32(0); row_size])
+    for at, Link { lookup, stride } in own {
+      invariant strides.size == row_count
+      invariant every row in 0..row_count {
+        every k in 0..row_size {
+          number = row * row_size + k
+          strides[row][k]
+            == if number < passed(own, at) { stride_in(lookups, number, cell) } else { 0 }
+        }
+      }
+
+      proof link_is_next(own, lookups, cell, at)
+      strides[lookup / row_size][lookup % row_size] = stride
+    }
+
+    proof links_are_over(own, lookups, cell)
+    proof rows_are_added(rows, strides, lookups, cell)
+    rows.extend(strides)
+  }
+
+  rows
 }
 
 fn row_count_for(lookup_count: Size, cell_count: Size, link_count: Int) -> Size {
+  claim result == 0 or lookup_count <= result * row_size <= max_width
+
   if lookup_count < min_lookups or link_count * max_sparseness / lookup_count < cell_count {
     return 0
   }
