@@ -20,7 +20,7 @@ pub fn Network.board(self, cells: [u8]) -> Board fails BoardError {
 
   @shape.check_position(cells)
   tracker = Tracker.new(@shape, @scoring, @weights, cells)
-  Board { network: self, cells, running_score: tracker.score(), tracker }
+  Board { network: self, cells, running_score: tracker.score(cells), tracker }
 }
 
 // This is a method because the compiler would let a public field be read after the network has

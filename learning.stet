@@ -51,7 +51,16 @@ simd fn Network.learn_backward(edit self, game: Game, last: [u8], undoing: [Shif
     if ply > 0 {
       shifts = undoing[left - game.moves[ply - 1].size..left]
       left -= shifts.size
-      @training.shift_all(edit indexes, here, earlier, last.size, shifts.size, at => shifts[at])
+      var tracked: Tracked = proof_only(last)
+      @training.shift_all(
+        edit indexes,
+        here,
+        earlier,
+        last.size,
+        shifts.size,
+        edit tracked,
+        at => shifts[at],
+      )
       prefetch(@weights, indexes[earlier..earlier + moved_count])
     }
 

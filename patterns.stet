@@ -20,6 +20,10 @@ internal spec fn packed(digits: [Int], base: Int) -> Int {
 
 internal spec fn weight_at(weights: [i16], index: Int) -> Int { weights.get(index) else 0 }
 
+internal spec fn sum_at(weights: [i16], indexes: [u32]) -> Int {
+  indexes.sum(index => weight_at(weights, index))
+}
+
 internal spec fn all_below(items: [Int], limit: Int) -> Bool {
   every item in items { 0 <= item < limit }
 }

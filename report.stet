@@ -94,7 +94,8 @@ simd fn Network.tally_game(self, game: Game, centers: [Int], edit tallies: [Tall
   for ply in 0..=game.moves.size {
     if game.moves.get(ply + 8) is some(later) { later.prefetch(0) }
     if game.moves.get(ply) is some(move) {
-      @scoring.shift_all(edit indexes, here, next, cells.size, move.size, at => {
+      var tracked: Tracked = proof_only(cells)
+      @scoring.shift_all(edit indexes, here, next, cells.size, move.size, edit tracked, at => {
         Change { cell, state } = move[at]
         @shape.check_move([Change { cell, state }])
         Shift.new(cell, replace(edit cells[cell], state), state)

@@ -205,3 +205,12 @@ pub spec fn Shape.allows(self, move: [Change]) -> Bool {
     0 <= change.cell < @cell_count and change.state < @state_count
   }
 }
+
+// Returns the position that a move leads to. If it changes a cell twice, the later change wins.
+pub spec fn position_after(cells: [u8], move: [Change]) -> [u8] {
+  claim result.size == cells.size
+
+  Change { cell, state } = move.last() else return cells
+  before = position_after(cells, move[..move.size - 1])
+  if 0 <= cell < before.size { before.with_item_at(cell, state) } else { before }
+}

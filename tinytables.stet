@@ -14,7 +14,7 @@ import ./nudge as nudging { nudge }
 import ./shape
 import ./tracker { Tracker }
 import ./weights as copying { copy_into_zeros, pack_into_zeros, unpack }
-import ./wiring { Shift, Wiring, prefetch }
+import ./wiring { Shift, Tracked, Wiring, prefetch }
 
 pub type Shape = shape.Shape
 pub type StateCount = shape.StateCount

@@ -2,8 +2,8 @@
 // stay with the caller, who passes them in.
 
 import ./moves { Moves }
-import ./shape { BoardError, Change, Shape, StateCount }
-import ./wiring { Shift, Wiring, prefetch }
+import ./shape { BoardError, Change, Shape, StateCount, position_after }
+import ./wiring { Shift, Tracked, Wiring, prefetch }
 
 // How many moves have their indexes worked out before any of them is scored, so that all their
 // weights can come from memory together.
@@ -25,11 +25,14 @@ internal simd fn Tracker.new(shape: Shape, wiring: Wiring, weights: [i16], cells
   Tracker { shape, wiring, weights, indexes }
 }
 
-internal inline fn Tracker.score(self) -> Int { @wiring.score(@indexes, @weights) }
+internal inline fn Tracker.score(self, cells: [u8]) -> Int {
+  @wiring.score(@indexes, @weights, proof_only(cells))
+}
 
 // Makes a move that fits the board, and reads no weights.
 internal simd fn Tracker.follow(edit self, edit cells: [u8], move: [Change]) {
-  @wiring.shift_all(edit @indexes, 0, 0, cells.size, move.size, at => {
+  var tracked: Tracked = proof_only(cells)
+  @wiring.shift_all(edit @indexes, 0, 0, cells.size, move.size, edit tracked, at => {
     Change { cell, state } = move[at]
     Shift.new(cell, replace(edit cells[cell], state), state)
   })
@@ -44,7 +47,8 @@ internal inline fn Tracker.undo(edit self, edit cells: [u8], overwritten: [Chang
 }
 
 simd fn Tracker.undo_by_rows(edit self, edit cells: [u8], overwritten: [Change]) {
-  @wiring.shift_all(edit @indexes, 0, 0, cells.size, overwritten.size, at => {
+  var tracked: Tracked = proof_only(cells)
+  @wiring.shift_all(edit @indexes, 0, 0, cells.size, overwritten.size, edit tracked, at => {
     Change { cell, state } = overwritten[overwritten.size - 1 - at]
     Shift.new(cell, replace(edit cells[cell], state), state)
   })
@@ -79,14 +83,15 @@ simd fn Tracker.play_by_rows(
   move: [Change],
   edit overwritten: List<Change>,
 ) -> Int {
-  @wiring.shift_all(edit @indexes, 0, 0, cells.size, move.size, at => {
+  var tracked: Tracked = proof_only(cells)
+  @wiring.shift_all(edit @indexes, 0, 0, cells.size, move.size, edit tracked, at => {
     Change { cell, state } = move[at]
     before = replace(edit cells[cell], state)
     overwritten.push(Change { cell, state: before })
     Shift.new(cell, before, state)
   })
 
-  @score()
+  @score(cells)
 }
 
 // Returns the score that a move would lead to, from a position with this `score`.
@@ -167,7 +172,7 @@ fn Tracker.gain_by_links(edit self, edit cells: [u8], move: [Change]) -> Int fai
 simd fn Tracker.score_by_rows(edit self, cells: [u8], move: [Change]) -> Int fails BoardError {
   width = @wiring.width()
   @look_at(cells, move, width)
-  @wiring.score(@indexes[width..], @weights)
+  @wiring.score(@indexes[width..], @weights, proof_only(position_after(cells, move)))
 }
 
 simd fn Tracker.best_by_rows(edit self, cells: [u8], moves: Moves, sign: Int) -> Int
@@ -185,7 +190,8 @@ simd fn Tracker.best_by_rows(edit self, cells: [u8], moves: Moves, sign: Int) ->
     }
 
     for at in 0..count {
-      best.offer(first + at, sign * @wiring.score(@indexes[(1 + at) * width..], @weights))
+      next: Tracked = proof_only(position_after(cells, moves.at(first + at)))
+      best.offer(first + at, sign * @wiring.score(@indexes[(1 + at) * width..], @weights, next))
     }
   }
 
@@ -196,7 +202,8 @@ simd fn Tracker.best_by_rows(edit self, cells: [u8], moves: Moves, sign: Int) ->
 inline fn Tracker.look_at(edit self, cells: [u8], move: [Change], to: Size) fails BoardError {
   var seen: u64 = 0
   state_count = @shape.state_count
-  @wiring.shift_all(edit @indexes, 0, to, cells.size, move.size, at => {
+  var tracked: Tracked = proof_only(cells)
+  @wiring.shift_all(edit @indexes, 0, to, cells.size, move.size, edit tracked, at => {
     shift = checked_shift(cells, state_count, move[at])
     seen |= u64(1) << (shift.cell % 64)
     shift
@@ -209,7 +216,8 @@ inline fn Tracker.look_at(edit self, cells: [u8], move: [Change], to: Size) fail
 
 simd fn Tracker.look_at_repeats(edit self, cells: [u8], move: [Change], to: Size) {
   var changed = copy cells
-  @wiring.shift_all(edit @indexes, 0, to, cells.size, move.size, at => {
+  var tracked: Tracked = proof_only(cells)
+  @wiring.shift_all(edit @indexes, 0, to, cells.size, move.size, edit tracked, at => {
     Change { cell, state } = move[at]
     Shift.new(cell, replace(edit changed[cell], state), state)
   })

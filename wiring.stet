@@ -11,7 +11,7 @@ part proofs/wiring
 import ./layout { Layout, Table }
 import ./patterns {
   has_no_repeats, packed, packed_moves, pick, stride_is_place_value, stride_is_zero, stride_of,
-  weight_at, zeros_pack_to_zero,
+  sum_at, weight_at, zeros_pack_to_zero,
 }
 
 const row_size = 16
@@ -41,6 +41,15 @@ internal inline fn Shift.new(cell: Int, from: u8, to: u8) -> Shift {
   Shift { cell, rise: u32(to) -% u32(from) }
 }
 
+// A position that only proofs can see. Its states are as wide as a rise, so any shift applies to
+// it.
+internal type Tracked = ProofOnly<List<u32>>
+
+internal spec fn Shift.applied_to(self, cells: [u32]) -> [u32] {
+  before = cells.get(@cell) else return cells
+  cells.with_item_at(@cell, before +% @rise)
+}
+
 internal type Wiring {
   internal readonly lookup_count: Size,
   summed_count: Size,  // The lookups, and the padding that `score` reads with them.
@@ -68,6 +77,38 @@ internal spec fn Wiring.scores(self, layout: Layout, cell_count: Int) -> Bool {
     and 0 <= layout.lookup_count() <= @lookup_count
     and identical(@lookups[..layout.lookup_count()], lookups_of(layout.tables))
 }
+
+// Says that these start with the indexes of this position.
+internal spec fn Wiring.holds(self, indexes: [u32], cells: [u32]) -> Bool {
+  cells.size == @links.size
+    and indexes.size >= @width()
+    and indexes[..@width()] == @indexes_of(cells)
+}
+
+internal spec fn Wiring.indexes_of(self, cells: [u32]) -> [u32] {
+  opaque
+
+  claim result.size == @width()
+  claim every number, index in result { index == index_in(@lookups, number, cells) }
+
+  range_list(0, @width()).map(number => index_in(@lookups, number, cells))
+}
+
+// Returns the sum of the weights that its lookups read in this position.
+internal spec fn Wiring.sum_for(self, weights: [i16], cells: [u32]) -> Int {
+  sum_at(weights, @indexes_of(cells)[..@lookup_count])
+}
+
+internal spec fn Wiring.shifted(self, indexes: [u32], shift: Shift) -> [u32] {
+  opaque
+
+  claim result.size == indexes.size
+  claim every number, index in result { index == moved(indexes[number], @lookups, number, shift) }
+
+  range_list(0, indexes.size).map(number => moved(indexes[number], @lookups, number, shift))
+}
+
+internal spec fn Wiring.cell_count(self) -> Int { @links.size }
 
 // Has a lookup for each placement, which are the ones that add up to a score.
 internal fn Wiring.for_scoring(layout: Layout, cell_count: Size) -> Wiring {
@@ -232,12 +273,31 @@ internal inline fn Wiring.width(self) -> Size { @empty_indexes.size }
 
 // Changes the indexes of the position with every cell 0 into those of this one.
 internal inline fn Wiring.shift_from_empty(self, edit indexes: [u32], cells: [u8]) {
-  @shift_all(edit indexes, 0, 0, cells.size, cells.size, cell => Shift.new(cell, 0, cells[cell]))
+  proved require cells.size == @cell_count(), indexes.size >= @width()
+  claim every number, start in @empty_indexes {
+    indexes[number] -% (old indexes)[number] == @indexes_of(cells)[number] -% start
+  }
+
+  claim if (old indexes)[..@width()] == @empty_indexes { @holds(indexes, cells) }
+
+  var tracked: Tracked = proof_only(cells.map(_ => u32(0)))
+  proof zeros_have_empty_indexes(self, tracked)
+  @shift_all(edit indexes, 0, 0, cells.size, cells.size, edit tracked, cell => {
+    invariant tracked.size == cells.size and every other, state in tracked {
+      state == if other < cell { cells[other] } else { 0 }
+    }
+
+    Shift.new(cell, 0, cells[cell])
+  })
+
+  prove tracked == cells
 }
 
 // Takes the indexes that start at `from`, and stores them at `to` after `count` shifts. It asks for
 // each shift once, in order. Call it from a `simd fn`. The caller passes its own `cell_count`, so
 // that one test of a cell serves both.
+//
+// `tracked` is only for proofs. It's the position that the shifts so far have led to.
 internal inline fn Wiring.shift_all<E>(
   self,
   edit indexes: [u32],
@@ -245,18 +305,38 @@ internal inline fn Wiring.shift_all<E>(
   to: Size,
   cell_count: Size,
   count: Size,
+  edit tracked: Tracked,
   shift_at: fn(Int) -> Shift fails E,
 ) fails E {
+  proved require cell_count == @cell_count() == tracked.size
+  proved require from + @width() <= indexes.size and to + @width() <= indexes.size
+  claim if succeeds {
+    @moves_with((old indexes)[from..], indexes[to..], old tracked, tracked)
+  }
+
+  claim is_same_outside(indexes, old indexes, to, to + @width())
+  claim if succeeds and @holds((old indexes)[from..], old tracked) {
+    @holds(indexes[to..], tracked)
+  }
+
   match @row_count {
-    2 => @shift_rows<2, E>(edit indexes, from, to, cell_count, count, shift_at)
-    3 => @shift_rows<3, E>(edit indexes, from, to, cell_count, count, shift_at)
-    4 => @shift_rows<4, E>(edit indexes, from, to, cell_count, count, shift_at)
-    5 => @shift_rows<5, E>(edit indexes, from, to, cell_count, count, shift_at)
-    6 => @shift_rows<6, E>(edit indexes, from, to, cell_count, count, shift_at)
-    8 => @shift_rows<8, E>(edit indexes, from, to, cell_count, count, shift_at)
+    2 => @shift_rows<2, E>(edit indexes, from, to, cell_count, count, edit tracked, shift_at)
+    3 => @shift_rows<3, E>(edit indexes, from, to, cell_count, count, edit tracked, shift_at)
+    4 => @shift_rows<4, E>(edit indexes, from, to, cell_count, count, edit tracked, shift_at)
+    5 => @shift_rows<5, E>(edit indexes, from, to, cell_count, count, edit tracked, shift_at)
+    6 => @shift_rows<6, E>(edit indexes, from, to, cell_count, count, edit tracked, shift_at)
+    8 => @shift_rows<8, E>(edit indexes, from, to, cell_count, count, edit tracked, shift_at)
     else => {
       if from != to { indexes.copy_items(from, to, @width()) }
-      for at in 0..count { @shift(edit indexes[to..], shift_at(at)) }
+      for at in 0..count {
+        invariant is_same_outside(indexes, old indexes, to, to + @width())
+        invariant @moves_with((old indexes)[from..], indexes[to..], old tracked, tracked)
+
+        shift = shift_at(at)
+        @shift(edit indexes[to..], shift)
+        proof indexes_move(self, tracked, shift)
+        tracked = proof_only(shift.applied_to(tracked))
+      }
     }
   }
 }
@@ -268,45 +348,103 @@ inline fn Wiring.shift_rows<n, E>(
   to: Size,
   cell_count: Size,
   count: Size,
+  edit tracked: Tracked,
   shift_at: fn(Int) -> Shift fails E,
 ) fails E {
-  var sums = [[u32(0); row_size]; n]
-  before = indexes[from..from + n * row_size]
-  for row in 0..n {
-    for k in 0..row_size { sums[row][k] = before[row * row_size + k] }
+  proved require cell_count == @cell_count() == tracked.size
+  proved require from + @width() <= indexes.size and to + @width() <= indexes.size
+  claim if succeeds {
+    @moves_with((old indexes)[from..], indexes[to..], old tracked, tracked)
   }
+
+  claim is_same_outside(indexes, old indexes, to, to + @width())
+  proved require n == @row_count > 0
+
+  var sums = load_rows<n>(indexes[from..from + n * row_size])
 
   rows = @rows[..cell_count * n]
   for at in 0..count {
-    Shift { cell, rise } = shift_at(at)
-    strides = rows[cell * n..cell * n + n]
-    for row in 0..n {
-      for k in 0..row_size { sums[row][k] +%= rise *% strides[row][k] }
-    }
+    invariant tracked.size == cell_count
+    invariant @moves_with((old indexes)[from..], flattened(sums), old tracked, tracked)
+
+    shift = shift_at(at)
+    strides = rows[shift.cell * n..shift.cell * n + n]
+    prove 0 <= shift.cell < cell_count
+    prove has_rows_of(@rows, n, @lookups, shift.cell)
+    prove are_strides(strides, @lookups, shift.cell)
+    spec earlier = sums
+    add_rows(edit sums, strides, shift.rise)
+    proof rows_shift(self, earlier, sums, strides, shift)
+    proof indexes_move(self, tracked, shift)
+    tracked = proof_only(shift.applied_to(tracked))
   }
 
-  edit after = indexes[to..to + n * row_size]
+  store_rows(sums, edit indexes[to..to + n * row_size])
+}
+
+inline fn load_rows<n>(indexes: [u32]) -> [[u32; row_size]; n] {
+  require indexes.size == n * row_size
+  claim flattened(result) == indexes
+
+  var sums = [[u32(0); row_size]; n]
   for row in 0..n {
-    for k in 0..row_size { after[row * row_size + k] = sums[row][k] }
+    for k in 0..row_size { sums[row][k] = indexes[row * row_size + k] }
+  }
+
+  sums
+}
+
+inline fn add_rows<n>(edit sums: [[u32; row_size]; n], strides: [[u32; row_size]], rise: u32) {
+  require strides.size == n
+  claim are_added(old sums, sums, strides, rise)
+
+  for row in 0..n {
+    for k in 0..row_size { sums[row][k] +%= rise *% strides[row][k] }
+  }
+}
+
+inline fn store_rows<n>(sums: [[u32; row_size]; n], edit indexes: [u32]) {
+  require indexes.size == n * row_size
+  claim indexes == flattened(sums)
+
+  for row in 0..n {
+    for k in 0..row_size { indexes[row * row_size + k] = sums[row][k] }
   }
 }
 
 // Updates the indexes for one cell.
 internal inline fn Wiring.shift(self, edit indexes: [u32], shift: Shift) {
   require indexes.size >= @empty_indexes.size
+  claim 0 <= shift.cell < @cell_count() and indexes == @shifted(old indexes, shift)
 
-  for link in @links[shift.cell] { indexes[link.lookup] +%= shift.rise *% link.stride }
+  for at, link in @links[shift.cell] {
+    invariant is_moved_up_to(indexes, old indexes, @lookups, shift, passed(@links[shift.cell], at))
+
+    proof link_is_next(@links[shift.cell], @lookups, shift.cell, at)
+    indexes[link.lookup] +%= shift.rise *% link.stride
+  }
+
+  proof links_are_over(@links[shift.cell], @lookups, shift.cell)
 }
 
 // Returns how much the score would rise by that change, and leaves the indexes alone.
 internal inline fn Wiring.gain(self, indexes: [u32], weights: [i16], shift: Shift) -> Int {
   require indexes.size >= @empty_indexes.size
 
+  claim result == gain_up_to(weights, indexes, @shifted(indexes, shift), @lookup_count)
+
   var gain = 0
-  for link in @links[shift.cell] {
+  for at, link in @links[shift.cell] {
+    invariant passed(@links[shift.cell], at) <= @lookup_count
+    invariant gain
+      == gain_up_to(weights, indexes, @shifted(indexes, shift), passed(@links[shift.cell], at))
+
+    proof link_gains(self, weights, indexes, shift, at)
     index = indexes[link.lookup]
     gain += Int(weights[index +% shift.rise *% link.stride]) - weights[index]
   }
+
+  proof rest_gains_nothing(self, weights, indexes, shift)
 
   gain
 }
@@ -320,39 +458,73 @@ internal inline fn Wiring.shift_with_gain(
 ) -> Int {
   require indexes.size >= @empty_indexes.size
 
+  claim indexes == @shifted(old indexes, shift)
+  claim result == gain_up_to(weights, old indexes, indexes, @lookup_count)
+
   var gain = 0
-  for link in @links[shift.cell] {
+  for at, link in @links[shift.cell] {
+    spec done = passed(@links[shift.cell], at)
+
+    invariant done <= @lookup_count and is_moved_up_to(indexes, old indexes, @lookups, shift, done)
+    invariant gain == gain_up_to(weights, old indexes, @shifted(old indexes, shift), done)
+
+    proof link_gains(self, weights, old indexes, shift, at)
     before = indexes[link.lookup]
     after = before +% shift.rise *% link.stride
     indexes[link.lookup] = after
     gain += Int(weights[after]) - weights[before]
   }
 
+  proof rest_gains_nothing(self, weights, old indexes, shift)
+  prove indexes == @shifted(old indexes, shift)
+
   gain
 }
 
 // Returns the score of the position that has these indexes. It reads some of the padding too, to
 // save a loop for the last few, and then takes that off again.
-internal inline fn Wiring.score(self, indexes: [u32], weights: [i16]) -> Int {
+internal inline fn Wiring.score(self, indexes: [u32], weights: [i16], cells: Tracked) -> Int {
+  proved require @holds(indexes, cells)
+  claim result == @sum_for(weights, cells)
+
   used = indexes[..@summed_count]
   var total = 0, at: Size = 0
   while at + batch_size <= used.size {
+    invariant at % batch_size == 0 and at <= used.size and total == sum_at(weights, used[..at])
+
     var part = 0
-    for k in 0..batch_size { part += weights[used[at + k]] }
+    for k in 0..batch_size {
+      invariant total + part == sum_at(weights, used[..at + k])
+
+      part += weights[used[at + k]]
+    }
+
     total += part
     at += batch_size
   }
 
+  proof padding_adds(self, weights, cells, @summed_count)
+  prove used == @indexes_of(cells)[..@summed_count]
   total - (@summed_count - @lookup_count) * (weights.first() else 0)
 }
 
 internal simd fn Wiring.fresh_score(self, cells: [u8], weights: [i16]) -> Int {
   require @has_rows()
+  proved require cells.size == @cell_count()
+  claim result == @sum_for(weights, cells)
 
   var indexes = [u32(0); max_width]
   @shift_from_empty(edit indexes, cells)
-  for at, start in @empty_indexes { indexes[at] +%= start }
-  @score(indexes, weights)
+  spec offsets = indexes
+  for at, start in @empty_indexes {
+    invariant every number in 0..@width() {
+      indexes[number] == if number < at { @indexes_of(cells)[number] } else { offsets[number] }
+    }
+
+    indexes[at] +%= start
+  }
+
+  @score(indexes, weights, proof_only(cells))
 }
 
 // Starts to fetch these weights from memory.

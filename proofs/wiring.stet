@@ -23,6 +23,19 @@ spec fn stride_in(lookups: [Lookup], number: Int, cell: Int) -> u32 {
   wrapped(stride_of(lookup.cells, lookup.table.state_count, cell))
 }
 
+spec fn index_in(lookups: [Lookup], number: Int, cells: [u32]) -> u32 {
+  opaque
+
+  claim 0 <= number < lookups.size or result == 0
+
+  lookup = lookups.get(number) else return 0
+  wrapped(lookup.table.index_of(pick(cells, lookup.cells)))
+}
+
+spec fn moved(index: u32, lookups: [Lookup], number: Int, shift: Shift) -> u32 {
+  index +% shift.rise *% stride_in(lookups, number, shift.cell)
+}
+
 spec fn are_links(own: [Link], lookups: [Lookup], cell: Int) -> Bool {
   are_links_up_to(own, lookups, cell, lookups.size)
 }
@@ -132,4 +145,208 @@ proof fn rows_are_added(
 
   prove (rows + strides)[rows.size..] == strides
   prove has_rows_of(rows + strides, strides.size, lookups, cell)
+}
+
+// Says that the indexes have changed by as much as those of these two positions differ.
+spec fn Wiring.moves_with(self, before: [u32], after: [u32], from: [u32], to: [u32]) -> Bool {
+  before.size >= @width()
+    and after.size >= @width()
+    and to.size == from.size
+    and every number in 0..@width() {
+      after[number] -% before[number] == @indexes_of(to)[number] -% @indexes_of(from)[number]
+    }
+}
+
+spec fn is_same_outside(after: [u32], before: [u32], from: Int, to: Int) -> Bool {
+  after.size == before.size
+    and every at in 0..after.size { from <= at < to or after[at] == before[at] }
+}
+
+spec fn is_moved_up_to(
+  after: [u32],
+  before: [u32],
+  lookups: [Lookup],
+  shift: Shift,
+  end: Int,
+) -> Bool {
+  after.size == before.size and every number, index in before {
+    after[number] == if number < end { moved(index, lookups, number, shift) } else { index }
+  }
+}
+
+spec fn gain_up_to(weights: [i16], before: [u32], after: [u32], end: Int) -> Int {
+  if not 0 <= end <= min(before.size, after.size) { return 0 }
+  sum_at(weights, after[..end]) - sum_at(weights, before[..end])
+}
+
+spec fn flattened(rows: [[u32; row_size]]) -> [u32] {
+  opaque
+
+  claim result.size == rows.size * row_size
+  claim every at, index in result { index == rows[at / row_size][at % row_size] }
+
+  range_list(0, rows.size * row_size).map(at => rows[at / row_size][at % row_size])
+}
+
+spec fn are_added(
+  before: [[u32; row_size]],
+  after: [[u32; row_size]],
+  strides: [[u32; row_size]],
+  rise: u32,
+) -> Bool {
+  before.size == after.size == strides.size and every row in 0..before.size {
+    every k in 0..row_size { after[row][k] == before[row][k] +% rise *% strides[row][k] }
+  }
+}
+
+proof fn rows_shift(
+  wiring: Wiring,
+  before: [[u32; row_size]],
+  after: [[u32; row_size]],
+  strides: [[u32; row_size]],
+  shift: Shift,
+) {
+  require are_added(before, after, strides, shift.rise),
+    are_strides(strides, wiring.lookups, shift.cell)
+  claim flattened(after) == wiring.shifted(flattened(before), shift)
+
+  prove every at in 0..strides.size * row_size {
+    strides[at / row_size][at % row_size] == stride_in(wiring.lookups, at, shift.cell)
+  }
+}
+
+// The arithmetic wraps, so a fall can be added as a large rise.
+proof fn wrapping_is_harmless(index: Int, stride: Int, state: u32, rise: u32) {
+  claim wrapped(index + ((state +% rise) - state) * stride)
+    == wrapped(index) +% rise *% wrapped(stride)
+
+  whole = stride.floor_div(1 << 32)
+  carry = Int(state + rise >= 1 << 32)
+  prove (state +% rise) - state == rise - carry * (1 << 32)
+  prove ((state +% rise) - state) * stride
+    == rise * wrapped(stride) + (1 << 32) * (rise * whole - carry * stride)
+}
+
+proof fn indexes_move(wiring: Wiring, cells: [u32], shift: Shift) {
+  require 0 <= shift.cell < cells.size
+  claim wiring.indexes_of(shift.applied_to(cells))
+    == wiring.shifted(wiring.indexes_of(cells), shift)
+
+  prove every number in 0..wiring.lookups.size {
+    index_in(wiring.lookups, number, shift.applied_to(cells))
+      == moved(index_in(wiring.lookups, number, cells), wiring.lookups, number, shift)
+  } by {
+    index_moves(wiring.lookups, number, cells, shift)
+  }
+}
+
+proof fn index_moves(lookups: [Lookup], number: Int, cells: [u32], shift: Shift) {
+  require 0 <= shift.cell < cells.size, 0 <= number < lookups.size
+  claim index_in(lookups, number, shift.applied_to(cells))
+    == moved(index_in(lookups, number, cells), lookups, number, shift)
+
+  lookup = lookups[number]
+  base = lookup.table.state_count
+  unfold index_in(lookups, number, cells)
+  unfold index_in(lookups, number, shift.applied_to(cells))
+  unfold stride_in(lookups, number, shift.cell)
+  packed_moves(cells, lookup.cells, base, shift.cell, cells[shift.cell] +% shift.rise)
+  wrapping_is_harmless(
+    lookup.table.index_of(pick(cells, lookup.cells)),
+    stride_of(lookup.cells, base, shift.cell),
+    cells[shift.cell],
+    shift.rise,
+  )
+}
+
+proof fn zeros_have_empty_indexes(wiring: Wiring, cells: [u32]) {
+  require every state in cells { state == 0 }
+  claim wiring.indexes_of(cells) == wiring.empty_indexes
+
+  prove every number, lookup in wiring.lookups {
+    index_in(wiring.lookups, number, cells) == wiring.empty_indexes[number]
+  } by {
+    zeros_pack_to_zero(pick(cells, lookup.cells), lookup.table.state_count)
+    unfold index_in(wiring.lookups, number, cells)
+  }
+}
+
+proof fn padding_adds(wiring: Wiring, weights: [i16], cells: [u32], end: Int) {
+  require wiring.lookup_count <= end <= wiring.width()
+  decreases end
+  claim sum_at(weights, wiring.indexes_of(cells)[..end])
+    == wiring.sum_for(weights, cells) + (end - wiring.lookup_count) * weight_at(weights, 0)
+
+  if end > wiring.lookup_count { padding_adds(wiring, weights, cells, end - 1) }
+}
+
+proof fn skipped_gain_nothing(
+  wiring: Wiring,
+  weights: [i16],
+  indexes: [u32],
+  shift: Shift,
+  from: Int,
+  to: Int,
+) {
+  require 0 <= from <= to <= indexes.size, skips(wiring.lookups, shift.cell, from, to)
+  claim gain_up_to(weights, indexes, wiring.shifted(indexes, shift), to)
+    == gain_up_to(weights, indexes, wiring.shifted(indexes, shift), from)
+
+  prove wiring.shifted(indexes, shift)[from..to] == indexes[from..to]
+}
+
+proof fn link_gains(wiring: Wiring, weights: [i16], indexes: [u32], shift: Shift, at: Int) {
+  require 0 <= shift.cell < wiring.links.size, 0 <= at < wiring.links[shift.cell].size
+  require indexes.size >= wiring.width()
+
+  spec own = wiring.links[shift.cell]
+  spec number = own[at].lookup
+  spec after = wiring.shifted(indexes, shift)
+  claim is_next_link(own[at], wiring.lookups, shift.cell, passed(own, at))
+    and number < wiring.lookup_count
+  claim gain_up_to(weights, indexes, after, number + 1)
+    == gain_up_to(weights, indexes, after, passed(own, at))
+      + weight_at(weights, after[number])
+      - weight_at(weights, indexes[number])
+
+  link_is_next(own, wiring.lookups, shift.cell, at)
+  skipped_gain_nothing(wiring, weights, indexes, shift, passed(own, at), number)
+}
+
+proof fn rest_gains_nothing(wiring: Wiring, weights: [i16], indexes: [u32], shift: Shift) {
+  require 0 <= shift.cell < wiring.links.size, indexes.size >= wiring.width()
+
+  spec own = wiring.links[shift.cell]
+  spec after = wiring.shifted(indexes, shift)
+  claim skips(wiring.lookups, shift.cell, passed(own, own.size), wiring.lookup_count)
+  claim gain_up_to(weights, indexes, after, wiring.lookup_count)
+    == gain_up_to(weights, indexes, after, passed(own, own.size))
+
+  links_are_over(own, wiring.lookups, shift.cell)
+  skipped_gain_nothing(wiring, weights, indexes, shift, passed(own, own.size), wiring.lookup_count)
+}
+
+// What a caller needs to know about one change.
+internal proof fn shift_changes(
+  wiring: Wiring,
+  weights: [i16],
+  indexes: [u32],
+  cells: [u8],
+  cell: Int,
+  state: u8,
+) {
+  require wiring.holds(indexes, cells), 0 <= cell < cells.size
+
+  spec after = wiring.shifted(indexes, Shift.new(cell, cells[cell], state))
+  claim wiring.holds(after, cells.with_item_at(cell, state))
+  claim gain_up_to(weights, indexes, after, wiring.lookup_count)
+    == wiring.sum_for(weights, cells.with_item_at(cell, state)) - wiring.sum_for(weights, cells)
+
+  shift = Shift.new(cell, cells[cell], state)
+  prove shift.applied_to(cells) == cells.with_item_at(cell, state)
+  indexes_move(wiring, cells, shift)
+  prove after[..wiring.width()] == wiring.indexes_of(cells.with_item_at(cell, state))
+  prove after[..wiring.lookup_count]
+    == wiring.indexes_of(cells.with_item_at(cell, state))[..wiring.lookup_count]
+  prove indexes[..wiring.lookup_count] == wiring.indexes_of(cells)[..wiring.lookup_count]
 }
