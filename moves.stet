@@ -4,9 +4,26 @@ import ./shape { Change }
 
 // They're kept end to end in one list, so a list that's cleared and reused stops allocating.
 pub type Moves { changes: List<Change>, bounds: List<Size>, has_pass: Bool = false }
+  claim @bounds.size > 0 and @bounds[0] == 0 and @bounds[@bounds.size - 1] == @changes.size
+  claim every bound in @bounds { bound <= @changes.size }
+  claim every at in 1..@bounds.size {
+    @bounds[at - 1] < @bounds[at] or @has_pass and @bounds[at - 1] == @bounds[at]
+  }
+
+// Returns the moves in the order that they were added.
+pub spec fn Moves.list(self) -> [List<Change>] {
+  opaque
+
+  claim result.size == @bounds.size - 1
+  claim every at, move in result { move == @changes[@bounds[at]..@bounds[at + 1]] }
+
+  range_list(0, @bounds.size - 1).map(at => @changes[@bounds[at]..@bounds[at + 1]])
+}
 
 // It starts with room for the moves of most positions, since growing a step at a time is slow.
 pub fn Moves.new() -> Moves {
+  claim result.list().size == 0
+
   var moves = Moves { changes: [], bounds: [] }
   moves.changes.reserve(32)
   moves.bounds.reserve(16)
@@ -15,6 +32,8 @@ pub fn Moves.new() -> Moves {
 }
 
 pub fn Moves.add(edit self, move: [Change]) {
+  claim @list() == (old self).list() + [move]
+
   @changes.extend(move)
   @bounds.push(@changes.size)
   if move.is_empty() { @has_pass = true }
@@ -24,16 +43,37 @@ pub fn Moves.count(self) -> Int { @bounds.size - 1 }
 
 pub fn Moves.at(self, index: Int) -> [Change] {
   require 0 <= index < @count()
+  claim result == @list()[index]
 
   @changes[@bounds[index]..@bounds[index + 1]]
 }
 
 // Returns each move's one change, or none if some move has more or fewer.
 internal fn Moves.single_changes(self) -> [Change]? {
-  if @changes.size == @count() and not @has_pass { @changes[..] } else { none }
+  claim if result is some(changes) {
+    changes.size == @count() and every at, move in @list() { move == [changes[at]] }
+  }
+
+  if @changes.size != @count() or @has_pass { return none }
+  prove every at, bound in @bounds { bound == at } by {
+    bounds_rise(@bounds, 0, at)
+    bounds_rise(@bounds, at, @count())
+  }
+
+  @changes[..]
+}
+
+proof fn bounds_rise(bounds: [Int], from: Int, to: Int) {
+  require 0 <= from <= to < bounds.size, every at in 1..bounds.size { bounds[at - 1] < bounds[at] }
+  decreases to
+  claim bounds[to] - bounds[from] >= to - from
+
+  if from < to { bounds_rise(bounds, from, to - 1) }
 }
 
 pub fn Moves.clear(edit self) {
+  claim @list().size == 0
+
   @changes.clear()
   @bounds.truncate(1)
   @has_pass = false

@@ -1,9 +1,11 @@
 // Keeps the indexes of one position as it changes, and looks ahead from it. The position's cells
 // stay with the caller, who passes them in.
 
+part proofs/tracker
+
 import ./moves { Moves }
 import ./shape { BoardError, Change, Shape, StateCount, position_after }
-import ./wiring { Shift, Tracked, Wiring, prefetch }
+import ./wiring { Shift, Tracked, Wiring, prefetch, shift_changes }
 
 // How many moves have their indexes worked out before any of them is scored, so that all their
 // weights can come from memory together.
@@ -16,9 +18,28 @@ internal type Tracker {
   indexes: List<u32>,       // The position's, and then those of the moves that are being looked at.
   replaced: List<u8> = [],  // It's only a field so that its memory is reused.
 }
+  claim @wiring.cell_count() == @shape.cell_count
+  claim @indexes.size >= @wiring.width() * if @wiring.has_rows() { 2 } else { 1 }
+
+// Says that its indexes are those of this position.
+internal spec fn Tracker.is_at(self, cells: [u8]) -> Bool { @wiring.holds(@indexes, cells) }
+
+internal spec fn Tracker.is_for(self, shape: Shape, wiring: Wiring, weights: [i16]) -> Bool {
+  identical(@shape, shape) and identical(@wiring, wiring) and @weights == weights
+}
+
+// Returns the position that putting back these overwritten states leads to, starting with the last.
+internal spec fn position_before(cells: [u8], overwritten: [Change]) -> [u8] {
+  claim result.size == cells.size
+
+  first = overwritten.first() else return cells
+  position_after(position_before(cells, overwritten[1..]), [first])
+}
 
 internal simd fn Tracker.new(shape: Shape, wiring: Wiring, weights: [i16], cells: [u8]) -> Tracker {
   from shape, wiring, weights
+  proved require cells.size == wiring.cell_count() == shape.cell_count
+  claim result.is_for(shape, wiring, weights) and result.is_at(cells)
 
   var indexes = wiring.empty_indexes.repeat(if wiring.has_rows() { 2 } else { 1 })
   wiring.shift_from_empty(edit indexes, cells)
@@ -26,13 +47,22 @@ internal simd fn Tracker.new(shape: Shape, wiring: Wiring, weights: [i16], cells
 }
 
 internal inline fn Tracker.score(self, cells: [u8]) -> Int {
+  proved require @is_at(cells)
+  claim result == @sum_for(cells)
+
   @wiring.score(@indexes, @weights, proof_only(cells))
 }
 
 // Makes a move that fits the board, and reads no weights.
 internal simd fn Tracker.follow(edit self, edit cells: [u8], move: [Change]) {
+  proved require @is_at(cells)
+  claim cells == position_after(old cells, move) and @is_at(cells)
+
   var tracked: Tracked = proof_only(cells)
   @wiring.shift_all(edit @indexes, 0, 0, cells.size, move.size, edit tracked, at => {
+    invariant tracked == cells and cells == position_after(old cells, move[..at])
+
+    proof one_more_change(old cells, move, at)
     Change { cell, state } = move[at]
     Shift.new(cell, replace(edit cells[cell], state), state)
   })
@@ -40,15 +70,29 @@ internal simd fn Tracker.follow(edit self, edit cells: [u8], move: [Change]) {
 
 // Puts back what `play` overwrote.
 internal inline fn Tracker.undo(edit self, edit cells: [u8], overwritten: [Change]) {
+  proved require @is_at(cells)
+  claim cells == position_before(old cells, overwritten) and @is_at(cells)
+
   if @wiring.has_rows() { return @undo_by_rows(edit cells, overwritten) }
-  for Change { cell, state } in reverse overwritten {
+  for at, Change { cell, state } in reverse overwritten {
+    invariant cells == position_before(old cells, overwritten[at..]) and @is_at(cells)
+
+    proof one_more_undone(old cells, overwritten, at)
+    proof shift_changes(@wiring, @weights, @indexes, cells, cell, state)
     @wiring.shift(edit @indexes, Shift.new(cell, replace(edit cells[cell], state), state))
   }
 }
 
 simd fn Tracker.undo_by_rows(edit self, edit cells: [u8], overwritten: [Change]) {
+  proved require @is_at(cells)
+  claim cells == position_before(old cells, overwritten) and @is_at(cells)
+
   var tracked: Tracked = proof_only(cells)
   @wiring.shift_all(edit @indexes, 0, 0, cells.size, overwritten.size, edit tracked, at => {
+    invariant tracked == cells
+    invariant cells == position_before(old cells, overwritten[overwritten.size - at..])
+
+    proof one_more_undone(old cells, overwritten, overwritten.size - 1 - at)
     Change { cell, state } = overwritten[overwritten.size - 1 - at]
     Shift.new(cell, replace(edit cells[cell], state), state)
   })
@@ -63,12 +107,22 @@ internal inline fn Tracker.play(
   move: [Change],
   edit overwritten: List<Change>,
 ) -> Int {
+  proved require @is_at(cells), score == @sum_for(cells)
+  claim cells == position_after(old cells, move) and @is_at(cells) and result == @sum_for(cells)
+  claim can_undo(cells, overwritten, old cells, old overwritten)
+
   if move.size > 1 and @wiring.has_rows() {
     return @play_by_rows(edit cells, move, edit overwritten)
   }
 
   var total = score
-  for Change { cell, state } in move {
+  for at, Change { cell, state } in move {
+    invariant cells == position_after(old cells, move[..at]) and @is_at(cells)
+    invariant total == @sum_for(cells) and can_undo(cells, overwritten, old cells, old overwritten)
+
+    proof one_more_change(old cells, move, at)
+    proof one_more_overwritten(cells, overwritten, old cells, old overwritten, move[at])
+    proof shift_changes(@wiring, @weights, @indexes, cells, cell, state)
     before = replace(edit cells[cell], state)
     overwritten.push(Change { cell, state: before })
     total += @wiring.shift_with_gain(edit @indexes, @weights, Shift.new(cell, before, state))
@@ -83,8 +137,17 @@ simd fn Tracker.play_by_rows(
   move: [Change],
   edit overwritten: List<Change>,
 ) -> Int {
+  proved require @is_at(cells)
+  claim cells == position_after(old cells, move) and @is_at(cells) and result == @sum_for(cells)
+  claim can_undo(cells, overwritten, old cells, old overwritten)
+
   var tracked: Tracked = proof_only(cells)
   @wiring.shift_all(edit @indexes, 0, 0, cells.size, move.size, edit tracked, at => {
+    invariant tracked == cells and cells == position_after(old cells, move[..at])
+    invariant can_undo(cells, overwritten, old cells, old overwritten)
+
+    proof one_more_change(old cells, move, at)
+    proof one_more_overwritten(cells, overwritten, old cells, old overwritten, move[at])
     Change { cell, state } = move[at]
     before = replace(edit cells[cell], state)
     overwritten.push(Change { cell, state: before })
@@ -101,6 +164,10 @@ internal inline fn Tracker.score_after(
   score: Int,
   move: [Change],
 ) -> Int fails BoardError {
+  proved require @is_at(cells), score == @sum_for(cells)
+  claim cells == old cells and @is_at(cells) and succeeds == @shape.allows(move)
+  claim if succeeds { result == @sum_for(position_after(cells, move)) }
+
   if move is [change] { return score + @gain(cells, change) }
   if @wiring.has_rows() {
     @score_by_rows(cells, move)
@@ -113,15 +180,33 @@ internal inline fn Tracker.score_after(
 // compared all by their gains or all by their scores, so the position's own score isn't needed.
 internal inline fn Tracker.best_move(edit self, edit cells: [u8], moves: Moves, sign: Int) -> Int?
     fails BoardError {
+  proved require @is_at(cells), sign is 1 | -1
+  spec merits = (old self).merits(old cells, moves, sign)
+  claim cells == old cells and @is_at(cells)
+  claim succeeds == every move in moves.list() { @shape.allows(move) }
+  claim if succeeds {
+    if result is some(index) { is_first_highest(merits, index) } else { merits.size == 0 }
+  }
+
   if moves.count() == 0 { return none }
 
   var best = Best {}
   if moves.single_changes() is some(changes) {
-    for index, change in changes { best.offer(index, sign * @gain(cells, change)) }
+    for index, change in changes {
+      invariant best.is_best(merits[..index], sign * @sum_for(cells))
+      invariant every move in moves.list()[..index] { @shape.allows(move) }
+
+      prove moves.list()[index] == [change]
+      best.offer(index, sign * @gain(cells, change))
+    }
   } else if @wiring.has_rows() {
     return @best_by_rows(cells, moves, sign)
   } else {
     for index in 0..moves.count() {
+      invariant cells == old cells and @is_at(cells)
+      invariant best.is_best(merits[..index], sign * @sum_for(cells))
+      invariant every move in moves.list()[..index] { @shape.allows(move) }
+
       best.offer(index, sign * @gain_by_links(edit cells, moves.at(index)))
     }
   }
@@ -133,6 +218,12 @@ type Best { index: Int = 0, merit: Int = Int.min_value() }
 
 // It has no branch, since which move is better can't be predicted.
 inline fn Best.offer(edit self, index: Int, merit: Int) {
+  claim if 0 <= old @index <= index {
+    @index == if merit > old @merit { index } else { old @index }
+  }
+
+  claim @merit == max(old @merit, merit)
+
   @index = max(@index, index * Int(merit > @merit))
   @merit = max(@merit, merit)
 }
@@ -147,21 +238,45 @@ inline fn checked_shift(cells: [u8], state_count: StateCount, change: Change) ->
 }
 
 inline fn Tracker.gain(self, cells: [u8], change: Change) -> Int fails BoardError {
+  proved require @is_at(cells)
+  claim succeeds == @shape.allows([change])
+  claim if succeeds {
+    result == @sum_for(position_after(cells, [change])) - @sum_for(cells)
+  }
+
+  proof shift_changes(@wiring, @weights, @indexes, cells, change.cell, change.state)
   @wiring.gain(@indexes, @weights, checked_shift(cells, @shape.state_count, change))
 }
 
 // Makes the move and takes it back.
 fn Tracker.gain_by_links(edit self, edit cells: [u8], move: [Change]) -> Int fails BoardError {
+  proved require @is_at(cells)
+  claim cells == old cells and @is_at(cells) and succeeds == @shape.allows(move)
+  claim if succeeds {
+    result == @sum_for(position_after(cells, move)) - @sum_for(cells)
+  }
+
   @shape.check_move(move)
 
   var gain = 0
-  for Change { cell, state } in move {
+  for at, Change { cell, state } in move {
+    invariant cells == position_after(old cells, move[..at]) and @is_at(cells)
+    invariant gain == @sum_for(cells) - @sum_for(old cells)
+    invariant @replaced == old @replaced + replaced_by(old cells, move)[..at]
+
+    proof one_more_change(old cells, move, at)
+    proof shift_changes(@wiring, @weights, @indexes, cells, cell, state)
     before = replace(edit cells[cell], state)
     @replaced.push(before)
     gain += @wiring.shift_with_gain(edit @indexes, @weights, Shift.new(cell, before, state))
   }
 
-  for Change { cell, state } in reverse move {
+  for at, Change { cell, state } in reverse move {
+    invariant cells == position_after(old cells, move[..at]) and @is_at(cells)
+    invariant @replaced == old @replaced + replaced_by(old cells, move)[..at]
+
+    proof one_more_change(old cells, move, at)
+    proof shift_changes(@wiring, @weights, @indexes, cells, cell, replaced_by(old cells, move)[at])
     cells[cell] = @replaced.pop() else panic("every change was recorded")
     @wiring.shift(edit @indexes, Shift.new(cell, state, cells[cell]))
   }
@@ -170,6 +285,10 @@ fn Tracker.gain_by_links(edit self, edit cells: [u8], move: [Change]) -> Int fai
 }
 
 simd fn Tracker.score_by_rows(edit self, cells: [u8], move: [Change]) -> Int fails BoardError {
+  proved require @is_at(cells), @wiring.has_rows()
+  claim @is_at(cells) and succeeds == @shape.allows(move)
+  claim if succeeds { result == @sum_for(position_after(cells, move)) }
+
   width = @wiring.width()
   @look_at(cells, move, width)
   @wiring.score(@indexes[width..], @weights, proof_only(position_after(cells, move)))
@@ -177,22 +296,52 @@ simd fn Tracker.score_by_rows(edit self, cells: [u8], move: [Change]) -> Int fai
 
 simd fn Tracker.best_by_rows(edit self, cells: [u8], moves: Moves, sign: Int) -> Int
     fails BoardError {
+  proved require @is_at(cells), moves.count() > 0, sign is 1 | -1
+  spec merits = (old self).merits(cells, moves, sign)
+  claim @is_at(cells) and succeeds == every move in moves.list() { @shape.allows(move) }
+  claim if succeeds { is_first_highest(merits, result) }
+
   width = @wiring.width()
   @indexes.grow_to((1 + min(moves.count(), moves_at_once)) * width, 0)
+  spec room = @indexes.size
 
-  var best = Best {}
-  for first in 0..moves.count() by moves_at_once {
+  var best = Best {}, first = 0
+  while first < moves.count() {
+    invariant 0 <= first <= moves.count() and @is_at(cells) and @indexes.size == room
+    invariant best.is_best(merits[..first], 0)
+    invariant every move in moves.list()[..first] { @shape.allows(move) }
+
     count = min(moves.count() - first, moves_at_once)
     for at in 0..count {
+      invariant @is_at(cells) and @indexes.size == room
+      invariant every move in moves.list()[..first + at] { @shape.allows(move) }
+      invariant every done in 0..at {
+        has_looked_at(@wiring, @indexes, cells, moves.list()[first + done], 1 + done)
+      }
+
       to = (1 + at) * width
+      spec before = @indexes
+      prove width <= to and to + width <= room
       @look_at(cells, moves.at(first + at), to)
+      prove every done in 0..at {
+        has_looked_at(@wiring, @indexes, cells, moves.list()[first + done], 1 + done)
+      } by {
+        look_is_kept(@wiring, before, @indexes, cells, moves.list()[first + done], 1 + done, 1 + at)
+      }
+
+      prove has_looked_at(@wiring, @indexes, cells, moves.list()[first + at], 1 + at)
       prefetch(@weights, @indexes[to..to + @wiring.lookup_count])
     }
 
     for at in 0..count {
-      next: Tracked = proof_only(position_after(cells, moves.at(first + at)))
+      invariant best.is_best(merits[..first + at], 0)
+
+      prove has_looked_at(@wiring, @indexes, cells, moves.list()[first + at], 1 + at)
+      next: Tracked = proof_only(position_after(cells, moves.list()[first + at]))
       best.offer(first + at, sign * @wiring.score(@indexes[(1 + at) * width..], @weights, next))
     }
+
+    first += count
   }
 
   best.index
@@ -200,11 +349,24 @@ simd fn Tracker.best_by_rows(edit self, cells: [u8], moves: Moves, sign: Int) ->
 
 // Stores the indexes that a move would lead to, starting at `to`.
 inline fn Tracker.look_at(edit self, cells: [u8], move: [Change], to: Size) fails BoardError {
+  proved require @is_at(cells), @wiring.width() <= to <= @indexes.size - @wiring.width()
+  claim @indexes.size == old @indexes.size
+    and @indexes[..to] == (old @indexes)[..to]
+    and @is_at(cells)
+  claim succeeds == @shape.allows(move)
+  claim if succeeds { @wiring.holds(@indexes[to..], position_after(cells, move)) }
+
   var seen: u64 = 0
   state_count = @shape.state_count
   var tracked: Tracked = proof_only(cells)
   @wiring.shift_all(edit @indexes, 0, to, cells.size, move.size, edit tracked, at => {
+    invariant @shape.allows(move[..at]) and seen.count_ones() <= at
+    invariant if seen.count_ones() == at {
+      tracked == position_after(cells, move[..at]) and differs_only_at(tracked, cells, seen)
+    }
+
     shift = checked_shift(cells, state_count, move[at])
+    proof one_more_seen(cells, move, at, tracked, seen)
     seen |= u64(1) << (shift.cell % 64)
     shift
   })
@@ -215,9 +377,16 @@ inline fn Tracker.look_at(edit self, cells: [u8], move: [Change], to: Size) fail
 }
 
 simd fn Tracker.look_at_repeats(edit self, cells: [u8], move: [Change], to: Size) {
+  proved require @is_at(cells), @wiring.width() <= to <= @indexes.size - @wiring.width()
+  claim @indexes.size == old @indexes.size and @indexes[..to] == (old @indexes)[..to]
+  claim @wiring.holds(@indexes[to..], position_after(cells, move))
+
   var changed = copy cells
   var tracked: Tracked = proof_only(cells)
   @wiring.shift_all(edit @indexes, 0, to, cells.size, move.size, edit tracked, at => {
+    invariant tracked == changed and changed == position_after(cells, move[..at])
+
+    proof one_more_change(cells, move, at)
     Change { cell, state } = move[at]
     Shift.new(cell, replace(edit changed[cell], state), state)
   })

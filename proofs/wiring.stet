@@ -335,14 +335,19 @@ internal proof fn shift_changes(
   cell: Int,
   state: u8,
 ) {
-  require wiring.holds(indexes, cells), 0 <= cell < cells.size
+  require wiring.holds(indexes, cells)
 
-  spec after = wiring.shifted(indexes, Shift.new(cell, cells[cell], state))
-  claim wiring.holds(after, cells.with_item_at(cell, state))
-  claim gain_up_to(weights, indexes, after, wiring.lookup_count)
-    == wiring.sum_for(weights, cells.with_item_at(cell, state)) - wiring.sum_for(weights, cells)
+  claim if 0 <= cell < cells.size {
+    after = wiring.shifted(indexes, Shift.new(cell, cells[cell], state))
+    changed = cells.with_item_at(cell, state)
+    wiring.holds(after, changed)
+      and gain_up_to(weights, indexes, after, wiring.lookup_count)
+        == wiring.sum_for(weights, changed) - wiring.sum_for(weights, cells)
+  }
 
+  if not 0 <= cell < cells.size { return }
   shift = Shift.new(cell, cells[cell], state)
+  after = wiring.shifted(indexes, shift)
   prove shift.applied_to(cells) == cells.with_item_at(cell, state)
   indexes_move(wiring, cells, shift)
   prove after[..wiring.width()] == wiring.indexes_of(cells.with_item_at(cell, state))
