@@ -10,46 +10,108 @@ pub type Board {
   tracker: Tracker,
   overwritten: List<Change> = [],  // What each changed cell held before, oldest first.
   marks: List<Mark> = [],
+  // For claims, the position before each move that can be undone, oldest first.
+  pub readonly history: ProofOnly<List<List<u8>>> = proof_only([]),
 }
+  // The running score always equals a fresh sum over the board.
+  claim @running_score == @network.fresh_sum(@cells)
+
+  claim @network.shape.fits(@cells) and @tracker.is_at(@cells)
+  claim @tracker.is_for(@network.shape, @network.scoring, @network.weights)
+  claim @marks.size == @history.size and every at, earlier in @history {
+    @network.shape.fits(earlier) and @marks[at].score == @network.fresh_sum(earlier)
+  }
+  claim every at in 0..@marks.size { can_go_back(@history, @marks, @overwritten, @cells, at) }
+  claim every j in 0..@marks.size {
+    every i in 0..j { @marks[i].overwritten_size <= @marks[j].overwritten_size }
+  }
+  claim every mark in @marks { mark.overwritten_size <= @overwritten.size }
+
+  // Only `play` and `undo` change what a caller can see, whether a call answers or refuses.
+  claim every pub method except [play, undo] {
+    @cells == old @cells and @running_score == old @running_score and @history == old @history
+  }
+  claim every pub method { identical(@network, old @network) }
 
 // How things stood before a move.
 type Mark { overwritten_size: Size, score: Int }
 
 pub fn Network.board(self, cells: [u8]) -> Board fails BoardError {
   from self
+  claim succeeds == @shape.fits(cells)
+  claim if succeeds {
+    identical(result.network, self) and result.cells == cells and result.history.size == 0
+  }
 
   @shape.check_position(cells)
+  proof scores_agree(self, cells)
   tracker = Tracker.new(@shape, @scoring, @weights, cells)
   Board { network: self, cells, running_score: tracker.score(cells), tracker }
 }
 
 // This is a method because the compiler would let a public field be read after the network has
 // changed, when it's out of date.
-pub fn Board.score(self) -> Int { @running_score }
+pub fn Board.score(self) -> Int {
+  claim result == @network.fresh_sum(@cells)
+
+  @running_score
+}
 
 // Makes a move, which is any number of changes, in order. One undo takes back all of them.
 pub fn Board.play(edit self, move: [Change]) fails BoardError {
   claim succeeds == @network.shape.allows(move)
   claim if fails { identical(self, old self) }
+  claim if succeeds {
+    @cells == position_after(old @cells, move) and @history == old @history + [old @cells]
+  }
 
   @network.shape.check_move(move)
+  proof scores_agree(@network, @cells)
+  proof scores_agree_after(@network, @cells, move)
+  @history = proof_only(@history + [@cells])
   @marks.push(Mark { overwritten_size: @overwritten.size, score: @running_score })
   @running_score = @tracker.play(edit @cells, @running_score, move, edit @overwritten)
+  prove every at in 0..@marks.size { can_go_back(@history, @marks, @overwritten, @cells, at) } by {
+    if at < old @marks.size {
+      prove can_go_back(old @history, old @marks, old @overwritten, old @cells, at)
+      prove @overwritten[@marks[at].overwritten_size..@marks[at + 1].overwritten_size]
+        == (old @overwritten)[@marks[at].overwritten_size..@marks[at + 1].overwritten_size]
+    }
+  }
 }
 
 // Takes back the last move, or returns false if there's none left.
 pub fn Board.undo(edit self) -> Bool {
+  // It gives back exactly the position from before the move, and so its score too.
+  claim result == (old @history.size > 0)
+  claim if result { @history + [@cells] == old @history } else { identical(self, old self) }
+
   mark = @marks.pop() else return false
+  prove can_go_back(old @history, old @marks, @overwritten, @cells, @marks.size)
+  @history = proof_only(@history[..@marks.size])
   @tracker.undo(edit @cells, @overwritten[mark.overwritten_size..])
   @overwritten.truncate(mark.overwritten_size)
   @running_score = mark.score
+  prove every at in 0..@marks.size { can_go_back(@history, @marks, @overwritten, @cells, at) } by {
+    prove can_go_back(old @history, old @marks, old @overwritten, old @cells, at)
+  }
+
   true
 }
 
 // Returns the score that a move would lead to, and leaves the board as it was.
 pub inline fn Board.score_after(edit self, move: [Change]) -> Int fails BoardError {
+  claim succeeds == @network.shape.allows(move)
+  claim if succeeds { result == @network.fresh_sum(position_after(@cells, move)) }
+
+  proof scores_agree(@network, @cells)
+  proof scores_agree_after(@network, @cells, move)
   @tracker.score_after(edit @cells, @running_score, move)
 }
 
 // Returns how many moves can be undone.
-pub fn Board.move_count(self) -> Size { @marks.size }
+pub fn Board.move_count(self) -> Size {
+  claim result == @history.size
+
+  @marks.size
+}

@@ -9,8 +9,8 @@ part proofs/layout
 
 import ./patterns {
   all_below, are_all_combinations, are_places, combine, has_no_repeats, inverses_follow, is_listed,
-  is_member, is_rearrangement, packed, pick, picks_all, picks_cancel, picks_combine, picks_permute,
-  picks_places, weight_at,
+  is_member, is_rearrangement, packed, packed_fits, pick, picks_all, picks_cancel, picks_combine,
+  picks_permute, picks_places, weight_at,
 }
 import ./shape { Shape, StateCount }
 
@@ -111,6 +111,10 @@ internal spec fn Layout.lookup_count(self) -> Int {
   claim result >= 0
 
   @tables.sum(table => table.placements.size)
+}
+
+internal spec fn Layout.suits(self, shape: Shape) -> Bool {
+  every table in @tables { table.suits(shape) }
 }
 
 internal spec fn Table.index_of(self, pattern: [Int]) -> Int {

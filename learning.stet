@@ -32,6 +32,8 @@ pub fn Network.learn(edit self, game: Game, rate: Rate = 0.1) fails BoardError u
 // Starts from the game's `last` position. `undoing` has a shift that takes back each of its
 // changes.
 simd fn Network.learn_backward(edit self, game: Game, last: [u8], undoing: [Shift], rate: Rate) {
+  proved require @shape.fits(last)
+
   lookup_count = @lookup_count()
   moved_count = @training.lookup_count
   var indexes = @training.empty_indexes.repeat(2), scratch = List.filled(moved_count, i16(0))
@@ -48,6 +50,8 @@ simd fn Network.learn_backward(edit self, game: Game, last: [u8], undoing: [Shif
   // is nudged, so that its weights can be on their way from memory meanwhile.
   var here: Size = 0, earlier = @training.width(), left = undoing.size
   for ply in reverse 0..=game.moves.size {
+    invariant min(here, earlier) == 0 and max(here, earlier) == @training.width()
+
     if ply > 0 {
       shifts = undoing[left - game.moves[ply - 1].size..left]
       left -= shifts.size

@@ -193,6 +193,13 @@ internal proof fn stride_is_place_value(places: [Int], base: Int, at: Int) {
   }
 }
 
+internal proof fn packed_fits(digits: [Int], base: Int) {
+  require base >= 1, all_below(digits, base)
+  claim 0 <= packed(digits, base) < base.power(digits.size)
+
+  if digits.size > 0 { packed_fits(digits[..digits.size - 1], base) }
+}
+
 internal proof fn zeros_pack_to_zero(digits: [Int], base: Int) {
   require every digit in digits { digit == 0 }
   claim packed(digits, base) == 0

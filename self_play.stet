@@ -21,6 +21,23 @@ NoMoves is Shown {
 // Returns the index of the move with the best score for a player, or none if there are no moves. Of
 // moves that tie, it picks the first.
 pub fn Board.best_move(edit self, moves: Moves, player: Player) -> Int? fails BoardError {
+  spec scores = moves.list().map(move => (old @network).fresh_sum(position_after(old @cells, move)))
+  claim succeeds == every move in moves.list() { @network.shape.allows(move) }
+  claim if succeeds { (result is none) == (scores.size == 0) }
+  claim if succeeds and result is some(best) {
+    0 <= best < scores.size and every other, score in scores {
+      is_worse = if player is :maximizer { score < scores[best] } else { score > scores[best] }
+      is_worse or score == scores[best] and other >= best
+    }
+  }
+
+  spec merits = @tracker.merits(@cells, moves, player.sign())
+  prove every at, move in moves.list() {
+    if @network.shape.allows(move) { merits[at] == player.sign() * scores[at] }
+  } by {
+    scores_agree_after(@network, @cells, move)
+  }
+
   @tracker.best_move(edit @cells, moves, player.sign())
 }
 
@@ -45,6 +62,8 @@ pub fn Network.self_play<E>(
   var moves = Moves.new(), game = Game { start, moves: [], outcome: none }
   game.moves.reserve(64)
   loop {
+    invariant tracker.is_at(cells)
+
     moves.clear()
     turn = rules(cells, edit moves)
     if turn is :over(outcome) { game.outcome = outcome }

@@ -214,3 +214,10 @@ pub spec fn position_after(cells: [u8], move: [Change]) -> [u8] {
   before = position_after(cells, move[..move.size - 1])
   if 0 <= cell < before.size { before.with_item_at(cell, state) } else { before }
 }
+
+internal proof fn move_keeps_fit(shape: Shape, cells: [u8], move: [Change]) {
+  require shape.fits(cells)
+  claim if shape.allows(move) { shape.fits(position_after(cells, move)) }
+
+  if move.size > 0 { move_keeps_fit(shape, cells, move[..move.size - 1]) }
+}

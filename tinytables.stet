@@ -2,7 +2,7 @@
 
 pub module
 
-part board, learning, self_play, report, saving
+part board, learning, self_play, report, saving, proofs/network
 
 import bytes { Bytes }
 import crc
@@ -11,10 +11,10 @@ import random { Rng }
 import ./layout { Layout }
 import ./moves as move_lists
 import ./nudge as nudging { nudge }
-import ./shape
-import ./tracker { Tracker }
+import ./shape { move_keeps_fit, position_after }
+import ./tracker { Tracker, is_first_highest, position_before }
 import ./weights as copying { copy_into_zeros, pack_into_zeros, unpack }
-import ./wiring { Shift, Tracked, Wiring, prefetch }
+import ./wiring { Shift, Tracked, Wiring, lookups_give_fresh_sum, prefetch }
 
 pub type Shape = shape.Shape
 pub type StateCount = shape.StateCount
@@ -35,6 +35,13 @@ pub type Network {
   training: Wiring,
   weights: List<i16>,
 }
+  claim @layout.suits(@shape) and @weights.size == @layout.weight_count
+  claim @scoring.scores(@layout, @shape.cell_count)
+    and @scoring.lookup_count == @layout.lookup_count()
+  claim @training.scores(@layout, @shape.cell_count)
+
+// Adds up one weight for each placement of each group.
+pub spec fn Network.fresh_sum(self, cells: [u8]) -> Int { @layout.fresh_sum(@weights, cells) }
 
 // Starts with every weight at 0. List each group once, since its mirror images are added for you.
 pub fn Network.new(take shape: Shape, groups: [List<Int>]) -> Network fails GroupError {
@@ -45,6 +52,10 @@ pub fn Network.new(take shape: Shape, groups: [List<Int>]) -> Network fails Grou
 
 fn Network.assemble(take shape: Shape, take layout: Layout, take weights: List<i16>) -> Network {
   require weights.size == layout.weight_count
+  proved require layout.suits(shape)
+  claim identical(result.shape, shape)
+    and identical(result.layout, layout)
+    and result.weights == weights
 
   scoring = Wiring.for_scoring(layout, shape.cell_count)
   training = Wiring.for_training(layout, shape.cell_count)
@@ -78,7 +89,11 @@ pub fn Network.set_weight(edit self, group: Int, pattern: [u8], weight: i16) {
 
 // Scores a position by a fresh sum over the whole board.
 pub fn Network.score(self, cells: [u8]) -> Int fails BoardError {
+  claim succeeds == @shape.fits(cells)
+  claim if succeeds { result == @fresh_sum(cells) }
+
   @shape.check_position(cells)
+  proof scores_agree(self, cells)
   if @scoring.has_rows() { return @scoring.fresh_score(cells, @weights) }
   @layout.tables.sum(table => table.score(@weights, cells))
 }

@@ -8,11 +8,12 @@
 
 part proofs/wiring
 
-import ./layout { Layout, Table }
+import ./layout { Layout, Table, index_is_inside, order_keeps_places, reads_pattern }
 import ./patterns {
   has_no_repeats, packed, packed_moves, pick, stride_is_place_value, stride_is_zero, stride_of,
   sum_at, weight_at, zeros_pack_to_zero,
 }
+import ./shape { Shape }
 
 const row_size = 16
 
@@ -119,18 +120,41 @@ internal fn Wiring.for_scoring(layout: Layout, cell_count: Size) -> Wiring {
 
 // Has the same lookups first, and then one for each of their twins, which training has to move too.
 internal fn Wiring.for_training(layout: Layout, cell_count: Size) -> Wiring {
+  claim result.scores(layout, cell_count)
+
   var lookups = scored_lookups(layout)
+  lookups.append(twin_lookups(layout))
+  spec needed = lookups
+
+  // A nudge works in whole batches, and moves a weight that's listed twice only once.
+  while lookups.size % batch_size != 0 {
+    invariant needed.size <= lookups.size and identical(lookups[..needed.size], needed)
+    invariant every at in needed.size..lookups.size {
+      needed.size > 0 and identical(lookups[at], needed[0])
+    }
+
+    lookups.push(lookups[0])
+  }
+
+  Wiring.new(lookups, cell_count)
+}
+
+fn twin_lookups(layout: Layout) -> List<Lookup> {
+  claim every lookup in result { lookup.is_valid() }
+
+  var lookups = List<Lookup>()
   for table in layout.tables {
     for placement in table.placements {
       for order in table.orders[1..] {
-        lookups.push(Lookup { table, cells: order.map(at => placement[at]) })
+        cells = order.map(at => placement[at])
+        prove cells == pick(placement, order)
+        proof order_keeps_places(table, placement, order)
+        lookups.push(Lookup { table, cells })
       }
     }
   }
 
-  // A nudge works in whole batches, and moves a weight that's listed twice only once.
-  while lookups.size % batch_size != 0 { lookups.push(lookups[0]) }
-  Wiring.new(lookups, cell_count)
+  lookups
 }
 
 type Lookup { table: read Table, cells: List<Int> }

@@ -103,3 +103,28 @@ proof fn orders_combine(orders: [List<Int>], group: [Int], shape: Shape) {
 
   inverses_follow(orders, group.size)
 }
+
+internal spec fn Table.accepts(self, pattern: [Int]) -> Bool {
+  pattern.size == @placements[0].size and all_below(pattern, @state_count)
+}
+
+internal proof fn index_is_inside(table: Table, pattern: [Int]) {
+  require table.accepts(pattern)
+  claim table.start <= table.index_of(pattern) < table.start + table.size
+
+  packed_fits(pattern, table.state_count)
+}
+
+internal proof fn reads_pattern(table: Table, shape: Shape, cells: [u8], places: [Int]) {
+  require table.suits(shape), shape.fits(cells), places.size == table.placements[0].size
+  claim table.accepts(pick(cells, places))
+
+  unfold table.suits(shape)
+}
+
+internal proof fn order_keeps_places(table: Table, placement: [Int], order: [Int]) {
+  require is_listed(table.placements, placement), is_listed(table.orders, order)
+  claim is_rearrangement(order, placement.size) and has_no_repeats(pick(placement, order))
+
+  is_member(table.orders, placement.size, order)
+}

@@ -355,3 +355,55 @@ internal proof fn shift_changes(
     == wiring.indexes_of(cells.with_item_at(cell, state))[..wiring.lookup_count]
   prove indexes[..wiring.lookup_count] == wiring.indexes_of(cells)[..wiring.lookup_count]
 }
+
+spec fn Lookup.index_in(self, cells: [Int]) -> Int { @table.index_of(pick(cells, @cells)) }
+
+spec fn Lookup.is_in(self, layout: Layout) -> Bool {
+  @cells.size == @table.placements[0].size
+    and any table in layout.tables { identical(table, @table) }
+}
+
+// On a position that fits the board, no index is large enough to wrap.
+proof fn index_is_exact(lookups: [Lookup], number: Int, layout: Layout, shape: Shape, cells: [u8]) {
+  require 0 <= number < lookups.size,
+    lookups[number].is_in(layout),
+    layout.suits(shape),
+    shape.fits(cells)
+  claim index_in(lookups, number, cells) == lookups[number].index_in(cells)
+
+  lookup = lookups[number]
+  reads_pattern(lookup.table, shape, cells, lookup.cells)
+  index_is_inside(lookup.table, pick(cells, lookup.cells))
+  unfold index_in(lookups, number, cells)
+}
+
+proof fn lookups_add_up(tables: [Table], weights: [i16], cells: [u8]) {
+  claim lookups_of(tables).sum(lookup => weight_at(weights, lookup.index_in(cells)))
+    == tables.sum(table => table.fresh_sum(weights, cells))
+
+  if tables.size > 0 { lookups_add_up(tables[..tables.size - 1], weights, cells) }
+}
+
+internal proof fn lookups_give_fresh_sum(
+  wiring: Wiring,
+  layout: Layout,
+  shape: Shape,
+  weights: [i16],
+  cells: [u8],
+) {
+  require wiring.scores(layout, shape.cell_count), layout.suits(shape), shape.fits(cells)
+  claim sum_at(weights, wiring.indexes_of(cells)[..layout.lookup_count()])
+    == layout.fresh_sum(weights, cells)
+
+  scored = lookups_of(layout.tables)
+  prove every lookup in scored { lookup.is_in(layout) }
+  prove every number, lookup in scored {
+    wiring.indexes_of(cells)[number] == lookup.index_in(cells)
+  } by {
+    index_is_exact(wiring.lookups, number, layout, shape, cells)
+  }
+
+  prove wiring.indexes_of(cells)[..layout.lookup_count()]
+    == scored.map(lookup => lookup.index_in(cells))
+  lookups_add_up(layout.tables, weights, cells)
+}
