@@ -113,6 +113,20 @@ internal spec fn Layout.lookup_count(self) -> Int {
   @tables.sum(table => table.placements.size)
 }
 
+// Says that the position reads this weight, or one of its twins.
+internal spec fn Layout.reaches(self, cells: [Int], index: Int) -> Bool {
+  any table in @tables { table.reaches(cells, index) }
+}
+
+internal spec fn Table.reaches(self, cells: [Int], index: Int) -> Bool {
+  any placement in @placements { @is_twin(pick(cells, placement), index) }
+}
+
+// Says that this is the weight for the pattern in one of the table's orders.
+internal spec fn Table.is_twin(self, pattern: [Int], index: Int) -> Bool {
+  any order in @orders { index == @index_of(pick(pattern, order)) }
+}
+
 internal spec fn Layout.suits(self, shape: Shape) -> Bool {
   every table in @tables { table.suits(shape) }
 }

@@ -16,11 +16,23 @@ pub fn Network.learn(edit self, game: Game, rate: Rate = 0.1) fails BoardError u
   claim succeeds == (@shape.fits(game.start) and game.moves.all(move => @shape.allows(move)))
   claim if fails { identical(self, old self) }
 
+  // The new tables depend on nothing but the old ones, the game and the rate.
+  claim if succeeds { @weights == learned(@layout, old @weights, game, rate, 0) }
+  claim identical(@shape, old @shape) and identical(@layout, old @layout)
+
   @shape.check_position(game.start)
   var cells = copy game.start, undoing = List<Shift>()
   undoing.reserve(game.moves.size)
-  for move in game.moves {
-    for Change { cell, state } in move {
+  for ply, move in game.moves {
+    invariant cells == game.position(ply) and undoing == game.undoing(ply)
+    invariant game.moves[..ply].all(done => @shape.allows(done))
+
+    for at, Change { cell, state } in move {
+      invariant cells == position_after(game.position(ply), move[..at])
+        and @shape.allows(move[..at])
+      invariant undoing == game.undoing(ply) + undoing_of(game.position(ply), move)[..at]
+
+      proof one_more_change(game.position(ply), move, at)
       @shape.check_move([Change { cell, state }])
       undoing.push(Shift.new(cell, state, replace(edit cells[cell], state)))
     }
@@ -29,45 +41,116 @@ pub fn Network.learn(edit self, game: Game, rate: Rate = 0.1) fails BoardError u
   @learn_backward(game, cells, undoing, rate)
 }
 
+// Returns the weights once the game's positions have been nudged, from the last back to `ply`.
+spec fn learned(layout: Layout, weights: [i16], game: Game, rate: Rate, ply: Int) -> [i16] {
+  decreases game.moves.size - ply
+  claim result.size == weights.size
+
+  if ply >= game.moves.size {
+    outcome = game.outcome else return weights
+    return nudged(layout, weights, game.position(ply), outcome, rate)
+  }
+
+  later = learned(layout, weights, game, rate, ply + 1)
+  target = layout.fresh_sum(later, game.position(ply + 1))
+  nudged(layout, later, game.position(ply), target, rate)
+}
+
+// Each weight that the position reads moves by its share of the error, and so do its twins.
+spec fn nudged(layout: Layout, weights: [i16], cells: [u8], target: Int, rate: Rate) -> [i16] {
+  opaque
+
+  claim result.size == weights.size
+
+  if layout.lookup_count() == 0 { return weights }
+  error = target - layout.fresh_sum(weights, cells)
+  share = error * rate.units / (10_000 * layout.lookup_count())
+  range_list(0, weights.size).map(index => {
+    if layout.reaches(cells, index) {
+      within_limits(weights[index] + share)
+    } else {
+      weights[index]
+    }
+  })
+}
+
+// Returns the position after this many moves.
+spec fn Game.position(self, ply: Int) -> [u8] {
+  decreases ply
+  claim result.size == @start.size
+
+  if ply <= 0 {
+    @start
+  } else {
+    position_after(@position(ply - 1), @moves.get(ply - 1) else [])
+  }
+}
+
 // Starts from the game's `last` position. `undoing` has a shift that takes back each of its
 // changes.
 simd fn Network.learn_backward(edit self, game: Game, last: [u8], undoing: [Shift], rate: Rate) {
-  proved require @shape.fits(last)
+  proved require @shape.fits(game.start), game.moves.all(move => @shape.allows(move))
+  proved require last == game.position(game.moves.size), undoing == game.undoing(game.moves.size)
+  claim @weights == learned(@layout, old @weights, game, rate, 0)
 
   lookup_count = @lookup_count()
   moved_count = @training.lookup_count
   var indexes = @training.empty_indexes.repeat(2), scratch = List.filled(moved_count, i16(0))
   @training.shift_from_empty(edit indexes, last)
 
+  proof positions_fit(@shape, game, game.moves.size)
+  proof lookups_give_fresh_sum(@training, @layout, @shape, @weights, last)
+  prove indexes[..lookup_count] == @training.indexes_of(last)[..lookup_count]
+
   // With no outcome, the last position's target is its own score, which leaves it alone.
   var target = if game.outcome is some(outcome) {
     Int(outcome)
   } else {
-    indexes[..lookup_count].sum(index => Int(@weights[index]))
+    sum_of(@weights, indexes[..lookup_count])
   }
+
+  proof if game.outcome is none { own_score_moves_nothing(@layout, @weights, last, rate) }
 
   // The two halves of `indexes` take turns. The earlier position's are worked out before this one
   // is nudged, so that its weights can be on their way from memory meanwhile.
   var here: Size = 0, earlier = @training.width(), left = undoing.size
-  for ply in reverse 0..=game.moves.size {
+  for ply in reverse 0..game.moves.size + 1 {
     invariant min(here, earlier) == 0 and max(here, earlier) == @training.width()
+    invariant @weights.size == old @weights.size
+    invariant if ply > 0 {
+      @training.holds(indexes[here..], game.position(ply - 1))
+        and 0 <= left <= undoing.size
+        and undoing[..left] == game.undoing(ply - 1)
+        and nudged(@layout, @weights, game.position(ply - 1), target, rate)
+          == learned(@layout, old @weights, game, rate, ply - 1)
+    } else {
+      @weights == learned(@layout, old @weights, game, rate, 0)
+    }
 
+    spec cells = game.position(ply)
+    proof positions_fit(@shape, game, ply)
     if ply > 0 {
       shifts = undoing[left - game.moves[ply - 1].size..left]
       left -= shifts.size
-      var tracked: Tracked = proof_only(last)
-      @training.shift_all(
+      prove undoing[..left] + shifts == game.undoing(ply)
+      prove shifts == undoing_of(game.position(ply - 1), game.moves[ply - 1])
+      proof positions_fit(@shape, game, ply - 1)
+      step_back(
+        @training,
         edit indexes,
         here,
         earlier,
         last.size,
-        shifts.size,
-        edit tracked,
-        at => shifts[at],
+        shifts,
+        proof_only(game.position(ply - 1)),
+        proof_only(game.moves[ply - 1]),
       )
       prefetch(@weights, indexes[earlier..earlier + moved_count])
     }
 
+    spec before = @weights
+    spec aim = target
+    prove indexes[here..here + moved_count] == @training.indexes_of(cells)[..moved_count]
     target = nudge(
       edit @weights,
       indexes[here..here + moved_count],
@@ -76,6 +159,51 @@ simd fn Network.learn_backward(edit self, game: Game, last: [u8], undoing: [Shif
       rate,
       edit scratch,
     )
+    proof nudges_position(
+      old self,
+      before,
+      @weights,
+      cells,
+      indexes[here..here + moved_count],
+      aim,
+      rate,
+    )
     (here, earlier) = (earlier, here)
   }
+}
+
+inline fn sum_of(weights: [i16], indexes: [u32]) -> Int {
+  claim result == sum_at(weights, indexes)
+
+  indexes.sum(index => Int(weights[index]))
+}
+
+// Works out the indexes of the position before a move, from those of the one after it.
+inline fn step_back(
+  wiring: Wiring,
+  edit indexes: [u32],
+  from: Size,
+  to: Size,
+  cell_count: Size,
+  shifts: [Shift],
+  earlier: ProofOnly<List<u8>>,
+  move: ProofOnly<List<Change>>,
+) {
+  proved require min(from, to) == 0,
+    max(from, to) == wiring.width(),
+    indexes.size == 2 * wiring.width()
+  proved require cell_count == earlier.size, shifts == undoing_of(earlier, move)
+  proved require wiring.holds(indexes[from..], position_after(earlier, move))
+  claim wiring.holds(indexes[to..], earlier)
+    and wiring.holds(indexes[from..], position_after(earlier, move))
+
+  var tracked: Tracked = proof_only(position_after(earlier, move))
+  wiring.shift_all(edit indexes, from, to, cell_count, shifts.size, edit tracked, at => {
+    invariant is_undone_up_to(tracked, earlier, move, at)
+
+    proof one_more_shift_undone(tracked, earlier, move, at)
+    shifts[at]
+  })
+
+  prove tracked == earlier
 }

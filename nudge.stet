@@ -1,6 +1,7 @@
 // The one place where training changes a weight. It uses only integers, so it gives the same tables
 // on every machine.
 
+import ./patterns { sum_at }
 import ./wiring { batch_size }
 
 // The share of a position's error that one nudge removes.
@@ -20,7 +21,7 @@ internal inline fn nudge(
   require lookup_count <= indexes.size, scratch.size == indexes.size, indexes.size % batch_size == 0
 
   // Each weight moves by its share of the error, or else stops at its limit.
-  spec before = exact_sum(old weights, indexes[..lookup_count])
+  spec before = sum_at(old weights, indexes[..lookup_count])
   claim if lookup_count > 0 {
     share = (target - before) * rate.units / (10_000 * lookup_count)
     every index in indexes {
@@ -34,8 +35,8 @@ internal inline fn nudge(
   }
 
   // The score ends up between where it was and the target.
-  claim min(before, target) <= exact_sum(weights, indexes[..lookup_count]) <= max(before, target)
-  claim result == exact_sum(weights, indexes[..lookup_count])
+  claim min(before, target) <= sum_at(weights, indexes[..lookup_count]) <= max(before, target)
+  claim result == sum_at(weights, indexes[..lookup_count])
 
   // No weight goes the wrong way, as one that wrapped around would.
   claim every i in 0..weights.size {
@@ -76,11 +77,7 @@ spec fn is_gathered(weights: [i16], indexes: [u32], gathered: [i16]) -> Bool {
   }
 }
 
-spec fn within_limits(weight: Int) -> Int { max(-32_768, min(32_767, weight)) }
-
-spec fn exact_sum(weights: [i16], indexes: [u32]) -> Int {
-  indexes.sum(index => Int(weights.get(index) else 0))
-}
+internal spec fn within_limits(weight: Int) -> i16 { i16(max(-32_768, min(32_767, weight))) }
 
 // Rounds toward zero, so that the steps together are never more than the error.
 inline fn step_size(error: Int, rate: Rate, lookup_count: Int) -> Int {
@@ -97,7 +94,7 @@ inline fn sum(gathered: [i16]) -> Int { gathered.sum(weight => Int(weight)) }
 
 proof fn sums_agree(weights: [i16], indexes: [u32], gathered: [i16]) {
   require is_gathered(weights, indexes, gathered)
-  claim gathered.sum(weight => Int(weight)) == exact_sum(weights, indexes)
+  claim gathered.sum(weight => Int(weight)) == sum_at(weights, indexes)
 }
 
 inline fn add_within_limits(edit weights: [i16], step: Int) {
@@ -156,7 +153,7 @@ proof fn sum_moves_at_most(before: [i16], after: [i16], indexes: [u32], step: In
   }
 
   claim min(0, step * indexes.size)
-    <= exact_sum(after, indexes) - exact_sum(before, indexes)
+    <= sum_at(after, indexes) - sum_at(before, indexes)
     <= max(0, step * indexes.size)
 
   if indexes.size > 0 {

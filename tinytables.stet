@@ -2,7 +2,7 @@
 
 pub module
 
-part board, learning, self_play, report, saving, proofs/network
+part board, learning, self_play, report, saving, proofs/network, proofs/learning
 
 import bytes { Bytes }
 import crc
@@ -10,11 +10,12 @@ import parallel
 import random { Rng }
 import ./layout { Layout }
 import ./moves as move_lists
-import ./nudge as nudging { nudge }
+import ./nudge as nudging { nudge, within_limits }
+import ./patterns { sum_at }
 import ./shape { move_keeps_fit, position_after }
-import ./tracker { Tracker, is_first_highest, position_before }
+import ./tracker { Tracker, one_more_change, position_before }
 import ./weights as copying { copy_into_zeros, pack_into_zeros, unpack }
-import ./wiring { Shift, Tracked, Wiring, lookups_give_fresh_sum, prefetch }
+import ./wiring { Shift, Tracked, Wiring, lookups_give_fresh_sum, lookups_give_twins, prefetch }
 
 pub type Shape = shape.Shape
 pub type StateCount = shape.StateCount
@@ -38,7 +39,7 @@ pub type Network {
   claim @layout.suits(@shape) and @weights.size == @layout.weight_count
   claim @scoring.scores(@layout, @shape.cell_count)
     and @scoring.lookup_count == @layout.lookup_count()
-  claim @training.scores(@layout, @shape.cell_count)
+  claim @training.scores(@layout, @shape.cell_count) and @training.trains(@layout)
 
 // Adds up one weight for each placement of each group.
 pub spec fn Network.fresh_sum(self, cells: [u8]) -> Int { @layout.fresh_sum(@weights, cells) }

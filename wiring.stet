@@ -8,10 +8,12 @@
 
 part proofs/wiring
 
-import ./layout { Layout, Table, index_is_inside, order_keeps_places, reads_pattern }
+import ./layout {
+  Layout, Table, index_is_inside, first_order_keeps_all, order_keeps_places, reads_pattern,
+}
 import ./patterns {
-  has_no_repeats, packed, packed_moves, pick, stride_is_place_value, stride_is_zero, stride_of,
-  sum_at, weight_at, zeros_pack_to_zero,
+  has_no_repeats, packed, packed_moves, pick, picks_combine, stride_is_place_value, stride_is_zero,
+  stride_of, sum_at, weight_at, zeros_pack_to_zero,
 }
 import ./shape { Shape }
 
@@ -79,6 +81,9 @@ internal spec fn Wiring.scores(self, layout: Layout, cell_count: Int) -> Bool {
     and identical(@lookups[..layout.lookup_count()], lookups_of(layout.tables))
 }
 
+// Says that it has a lookup for each placement in each order, and no others.
+internal spec fn Wiring.trains(self, layout: Layout) -> Bool { are_all_twins(@lookups, layout) }
+
 // Says that these start with the indexes of this position.
 internal spec fn Wiring.holds(self, indexes: [u32], cells: [u32]) -> Bool {
   cells.size == @links.size
@@ -120,7 +125,7 @@ internal fn Wiring.for_scoring(layout: Layout, cell_count: Size) -> Wiring {
 
 // Has the same lookups first, and then one for each of their twins, which training has to move too.
 internal fn Wiring.for_training(layout: Layout, cell_count: Size) -> Wiring {
-  claim result.scores(layout, cell_count)
+  claim result.scores(layout, cell_count) and result.trains(layout)
 
   var lookups = scored_lookups(layout)
   lookups.append(twin_lookups(layout))
@@ -136,25 +141,22 @@ internal fn Wiring.for_training(layout: Layout, cell_count: Size) -> Wiring {
     lookups.push(lookups[0])
   }
 
+  proof twins_are_complete(layout, needed[layout.lookup_count()..], lookups)
   Wiring.new(lookups, cell_count)
 }
 
 fn twin_lookups(layout: Layout) -> List<Lookup> {
-  claim every lookup in result { lookup.is_valid() }
+  claim identical(result, twins_of(layout.tables))
 
-  var lookups = List<Lookup>()
-  for table in layout.tables {
-    for placement in table.placements {
-      for order in table.orders[1..] {
-        cells = order.map(at => placement[at])
-        prove cells == pick(placement, order)
-        proof order_keeps_places(table, placement, order)
-        lookups.push(Lookup { table, cells })
-      }
-    }
-  }
+  layout.tables.flat_map(table => table.placements.flat_map(placement => {
+    table.orders[1..].map(order => Lookup { table, cells: reordered(placement, order) })
+  }))
+}
 
-  lookups
+fn reordered(placement: [Int], order: [Int]) -> List<Int> {
+  claim result == pick(placement, order)
+
+  order.map(at => placement[at])
 }
 
 type Lookup { table: read Table, cells: List<Int> }

@@ -128,3 +128,10 @@ internal proof fn order_keeps_places(table: Table, placement: [Int], order: [Int
 
   is_member(table.orders, placement.size, order)
 }
+
+internal proof fn first_order_keeps_all(table: Table, items: [Int]) {
+  require items.size == table.placements[0].size
+  claim pick(items, table.orders[0]) == items
+
+  unfold are_all_combinations(table.orders, items.size)
+}

@@ -407,3 +407,136 @@ internal proof fn lookups_give_fresh_sum(
     == scored.map(lookup => lookup.index_in(cells))
   lookups_add_up(layout.tables, weights, cells)
 }
+
+spec fn twins_of(tables: [Table]) -> [Lookup] {
+  tables.flat_map(
+    table => table.placements.flat_map(placement => placement_twins(table, placement))
+  )
+}
+
+spec fn placement_twins(table: Table, placement: [Int]) -> [Lookup] {
+  table.orders[1..].map(order => Lookup { table, cells: pick(placement, order) })
+}
+
+spec fn Lookup.is_twin_in(self, layout: Layout) -> Bool {
+  @is_in(layout) and any placement in @table.placements {
+    any order in @table.orders { @cells == pick(placement, order) }
+  }
+}
+
+spec fn has_lookup(lookups: [Lookup], table: Table, cells: [Int]) -> Bool {
+  any lookup in lookups { identical(lookup.table, table) and lookup.cells == cells }
+}
+
+spec fn are_all_twins(lookups: [Lookup], layout: Layout) -> Bool {
+  opaque
+  (every lookup in lookups { lookup.is_twin_in(layout) }) and every table in layout.tables {
+    every placement in table.placements {
+      every order in table.orders { has_lookup(lookups, table, pick(placement, order)) }
+    }
+  }
+}
+
+proof fn twins_are_complete(layout: Layout, twins: [Lookup], lookups: [Lookup]) {
+  spec needed = lookups_of(layout.tables) + twins
+
+  require identical(twins, twins_of(layout.tables))
+  require needed.size <= lookups.size, identical(lookups[..needed.size], needed)
+  require every at in needed.size..lookups.size {
+    needed.size > 0 and identical(lookups[at], needed[0])
+  }
+
+  claim are_all_twins(lookups, layout) and every lookup in lookups { lookup.is_valid() }
+
+  prove every lookup in lookups_of(layout.tables) { lookup.is_twin_in(layout) } by {
+    first_order_keeps_all(lookup.table, lookup.cells)
+  }
+
+  prove every lookup in twins { lookup.is_twin_in(layout) }
+  prove every lookup in needed { lookup.is_twin_in(layout) }
+  prove every lookup in lookups { lookup.is_twin_in(layout) }
+  prove every lookup in lookups { lookup.is_valid() } by { twin_is_valid(lookup, layout) }
+  prove every table in layout.tables {
+    every placement in table.placements {
+      every at, order in table.orders { has_lookup(lookups, table, pick(placement, order)) }
+    }
+  } by {
+    first_order_keeps_all(table, placement)
+    if at == 0 {
+      prove has_lookup(lookups_of(layout.tables), table, placement)
+    } else {
+      twin_is_listed(layout.tables, table, placement, at)
+    }
+
+    prove has_lookup(needed, table, pick(placement, order))
+  }
+
+  unfold are_all_twins(lookups, layout)
+}
+
+proof fn twin_is_listed(tables: [Table], table: Table, placement: [Int], at: Int) {
+  require any listed in tables { identical(listed, table) }
+  require table.placements.has(placement), 1 <= at < table.orders.size
+  claim has_lookup(twins_of(tables), table, pick(placement, table.orders[at]))
+
+  cells = pick(placement, table.orders[at])
+  prove placement_twins(table, placement)[at - 1].cells == cells
+  prove has_lookup(table.placements.flat_map(each => placement_twins(table, each)), table, cells)
+}
+
+proof fn twin_is_valid(lookup: Lookup, layout: Layout) {
+  require lookup.is_twin_in(layout)
+  claim lookup.is_valid()
+
+  prove every placement in lookup.table.placements {
+    every order in lookup.table.orders { has_no_repeats(pick(placement, order)) }
+  } by {
+    order_keeps_places(lookup.table, placement, order)
+  }
+}
+
+proof fn reads_in_order(table: Table, cells: [u8]) {
+  claim every placement in table.placements {
+    every order in table.orders {
+      pick(cells, pick(placement, order)) == pick(pick(cells, placement), order)
+    }
+  } by {
+    order_keeps_places(table, placement, order)
+    picks_combine(cells, placement, order)
+  }
+}
+
+internal proof fn lookups_give_twins(
+  wiring: Wiring,
+  layout: Layout,
+  shape: Shape,
+  cells: [u8],
+  index: Int,
+) {
+  require wiring.trains(layout), layout.suits(shape), shape.fits(cells)
+
+  spec indexes = wiring.indexes_of(cells)[..wiring.lookup_count]
+  claim layout.reaches(cells, index) == any listed in indexes { listed == index }
+
+  unfold are_all_twins(wiring.lookups, layout)
+  prove every number, lookup in wiring.lookups {
+    indexes[number] == lookup.index_in(cells) and layout.reaches(cells, indexes[number])
+  } by {
+    index_is_exact(wiring.lookups, number, layout, shape, cells)
+    reads_in_order(lookup.table, cells)
+    prove lookup.table.reaches(cells, indexes[number])
+  }
+
+  prove every table in layout.tables {
+    every placement in table.placements {
+      every order in table.orders {
+        any listed in indexes {
+          listed == table.index_of(pick(pick(cells, placement), order))
+        }
+      }
+    }
+  } by {
+    reads_in_order(table, cells)
+    prove has_lookup(wiring.lookups, table, pick(placement, order))
+  }
+}

@@ -1,0 +1,101 @@
+// Why walking a game backward by its shifts nudges the right weights toward the right targets.
+
+part of tinytables
+
+// Returns a shift that takes back each of the move's changes, in the move's order.
+spec fn undoing_of(cells: [u8], move: [Change]) -> [Shift] {
+  opaque
+
+  claim result.size == move.size
+  claim every at, shift in result { shift == undoing_at(cells, move, at) }
+
+  range_list(0, move.size).map(at => undoing_at(cells, move, at))
+}
+
+spec fn undoing_at(cells: [u8], move: [Change], at: Int) -> Shift {
+  require 0 <= at < move.size
+
+  Change { cell, state } = move[at]
+  Shift { cell, rise: u32(position_after(cells, move[..at]).get(cell) else 0) -% u32(state) }
+}
+
+spec fn Game.undoing(self, ply: Int) -> [Shift] {
+  decreases ply
+
+  if ply <= 0 { return [] }
+  @undoing(ply - 1) + undoing_of(@position(ply - 1), @moves.get(ply - 1) else [])
+}
+
+// Shifts add up in any order, so the first changes of a move can be taken back first.
+spec fn is_undone_up_to(tracked: [u32], cells: [u8], move: [Change], count: Int) -> Bool {
+  0 <= count <= move.size and tracked.size == cells.size and every cell, state in tracked {
+    risen = u32(position_after(cells, move[..count])[cell]) -% u32(cells[cell])
+    state == u32(position_after(cells, move)[cell]) -% risen
+  }
+}
+
+proof fn one_more_shift_undone(tracked: [u32], cells: [u8], move: [Change], at: Int) {
+  require is_undone_up_to(tracked, cells, move, at), at < move.size
+  claim is_undone_up_to(undoing_of(cells, move)[at].applied_to(tracked), cells, move, at + 1)
+
+  one_more_change(cells, move, at)
+}
+
+proof fn positions_fit(shape: Shape, game: Game, ply: Int) {
+  require shape.fits(game.start),
+    game.moves.all(move => shape.allows(move)),
+    0 <= ply <= game.moves.size
+  decreases ply
+  claim shape.fits(game.position(ply))
+
+  if ply > 0 {
+    positions_fit(shape, game, ply - 1)
+    move_keeps_fit(shape, game.position(ply - 1), game.moves[ply - 1])
+  }
+}
+
+proof fn own_score_moves_nothing(layout: Layout, weights: [i16], cells: [u8], rate: Rate) {
+  claim nudged(layout, weights, cells, layout.fresh_sum(weights, cells), rate) == weights
+
+  unfold nudged(layout, weights, cells, layout.fresh_sum(weights, cells), rate)
+}
+
+// Turns what `nudge` claims about some indexes into a fact about the position that has them.
+proof fn nudges_position(
+  network: Network,
+  before: [i16],
+  after: [i16],
+  cells: [u8],
+  indexes: [u32],
+  target: Int,
+  rate: Rate,
+) {
+  spec count = network.layout.lookup_count()
+
+  require network.shape.fits(cells), after.size == before.size
+  require indexes == network.training.indexes_of(cells)[..network.training.lookup_count]
+  require if count > 0 {
+    share = (target - sum_at(before, indexes[..count])) * rate.units / (10_000 * count)
+    every index in indexes {
+      index < before.size and after[index] == within_limits(before[index] + share)
+    }
+  }
+
+  require every i in 0..after.size {
+    after[i] == before[i] or count > 0 and any index in indexes { index == i }
+  }
+
+  claim after == nudged(network.layout, before, cells, target, rate)
+  claim sum_at(after, indexes[..count]) == network.layout.fresh_sum(after, cells)
+
+  prove indexes[..count] == network.training.indexes_of(cells)[..count]
+  lookups_give_fresh_sum(network.training, network.layout, network.shape, before, cells)
+  lookups_give_fresh_sum(network.training, network.layout, network.shape, after, cells)
+  prove every i in 0..after.size {
+    network.layout.reaches(cells, i) == any index in indexes { index == i }
+  } by {
+    lookups_give_twins(network.training, network.layout, network.shape, cells, i)
+  }
+
+  unfold nudged(network.layout, before, cells, target, rate)
+}
