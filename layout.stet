@@ -5,12 +5,13 @@
 // isn't another placement. Instead the table keeps a pattern and its reordered *twins* at the same
 // weight, so a score needs only one lookup there, and mirror images still agree.
 
-part proofs/layout
+part proofs/layout, proofs/twins
 
 import ./patterns {
   all_below, are_all_combinations, are_places, combine, has_no_repeats, inverses_follow, is_listed,
-  is_member, is_rearrangement, packed, packed_fits, pick, picks_all, picks_cancel, picks_combine,
-  picks_permute, picks_places, weight_at,
+  is_member, is_rearrangement, packed, packed_fits, within_limits, packed_is_unique, packed_moves,
+  packed_splits, stride_is_place_value, stride_of, zeros_pack_to_zero, inverse, inverse_undoes,
+  pick, picks_all, picks_cancel, picks_combine, picks_permute, picks_places, weight_at,
 }
 import ./shape { Shape, StateCount }
 
@@ -104,7 +105,7 @@ internal spec fn Layout.fresh_sum(self, weights: [i16], cells: [Int]) -> Int {
 }
 
 internal spec fn Table.fresh_sum(self, weights: [i16], cells: [Int]) -> Int {
-  @placements.sum(placement => weight_at(weights, @index_of(pick(cells, placement))))
+  @placements.sum(placement => @weight_for(weights, pick(cells, placement)))
 }
 
 internal spec fn Layout.lookup_count(self) -> Int {
@@ -125,6 +126,28 @@ internal spec fn Table.reaches(self, cells: [Int], index: Int) -> Bool {
 // Says that this is the weight for the pattern in one of the table's orders.
 internal spec fn Table.is_twin(self, pattern: [Int], index: Int) -> Bool {
   any order in @orders { index == @index_of(pick(pattern, order)) }
+}
+
+internal spec fn Layout.are_twins_equal(self, weights: [i16]) -> Bool {
+  every table in @tables { table.are_twins_equal(weights) }
+}
+
+// Says that each pattern has the same weight in each of the table's orders.
+internal spec fn Table.are_twins_equal(self, weights: [i16]) -> Bool {
+  opaque
+  every pattern: Pattern {
+    every order in @orders {
+      if @accepts(pattern.states) {
+        @weight_for(weights, pick(pattern.states, order)) == @weight_for(weights, pattern.states)
+      }
+    }
+  }
+}
+
+spec data Pattern { states: List<Int> }
+
+internal spec fn Table.weight_for(self, weights: [i16], pattern: [Int]) -> Int {
+  weight_at(weights, @index_of(pattern))
 }
 
 internal spec fn Layout.suits(self, shape: Shape) -> Bool {
@@ -291,18 +314,52 @@ internal fn Table.score(self, weights: [i16], cells: [u8]) -> Int {
 
 // It's enough to check the weights that aren't 0, since being twins goes both ways.
 internal fn Table.has_equal_twins(self, weights: [i16]) -> Bool {
+  claim if result { @are_twins_equal(weights) }
+
+  for at in 1..@orders.size {
+    invariant every done in 1..at { @keeps_nonzero(weights, @orders[done]) }
+
+    if not @has_equal_twins_in(weights, @orders[at]) { return false }
+  }
+
+  proof nonzero_twins_are_enough(self, weights)
+  true
+}
+
+fn Table.has_equal_twins_in(self, weights: [i16], order: [Int]) -> Bool {
+  proved require is_listed(@orders, order)
+  claim if result { @keeps_nonzero(weights, order) }
+
+  proof is_member(@orders, @placements[0].size, order)
+
+  // Each half of a pattern's digits adds its own part to the twin's index.
+  half = order.size / 2
+  highs = @twin_offsets(order, 0, half)
+  lows = @twin_offsets(order, half, order.size)
   own = weights[@start..@start + @size]
-  for order in @orders[1..] {
-    // Each half of a pattern's digits adds its own part to the twin's index.
-    half = order.size / 2
-    lows = @twin_offsets(order, half, order.size)
-    for block, high in @twin_offsets(order, 0, half) {
-      run = own.chunk(block, lows.size)
-      if run.all(weight => weight == 0) { continue }
-      for at, weight in run {
-        if weight != 0 and own[high + lows[at]] != weight { return false }
-      }
+  for block, high in highs {
+    invariant every done in 0..block { is_block_kept(own, done, highs[done], lows) }
+
+    if not has_equal_block(own, block, high, lows) { return false }
+  }
+
+  prove every pattern: Pattern { @keeps_if_nonzero(weights, order, pattern.states) } by {
+    if @accepts(pattern.states) {
+      block_has_pattern(self, weights, order, half, highs, lows, pattern.states)
     }
+  }
+
+  true
+}
+
+inline fn has_equal_block(own: [i16], block: Size, high: Int, lows: [Int]) -> Bool {
+  claim if result { is_block_kept(own, block, high, lows) }
+
+  run = own.chunk(block, lows.size)
+  prove every at, weight in run { weight == weight_at(own, block * lows.size + at) }
+  if run.all(weight => weight == 0) { return true }
+  for at, weight in run {
+    if weight != 0 and own[high + lows[at]] != weight { return false }
   }
 
   true
@@ -311,12 +368,22 @@ internal fn Table.has_equal_twins(self, weights: [i16]) -> Bool {
 // For each value of a pattern's digits from `first` up to `end`, returns what they add to the index
 // of its twin in this order.
 fn Table.twin_offsets(self, order: [Int], first: Int, end: Int) -> List<Int> {
+  proved require has_no_repeats(order), 0 <= first <= end
+  claim are_offsets(result, order, @state_count, first, end)
+
   var offsets: List<Int> = [0]
   for digit in first..end {
+    invariant are_offsets(offsets, order, @state_count, first, digit)
+
     place = order.find(digit) else panic("an order has every digit")
     stride = Int(@state_count).pow(order.size - 1 - place)
-    offsets =
-      offsets.flat_map(offset => List.filled_by(@state_count, state => offset + state * stride))
+    proof stride_is_place_value(order, @state_count, place)
+    longer = List.filled_by(offsets.size * @state_count, at => {
+      offsets[at / @state_count] + at % @state_count * stride
+    })
+
+    proof one_more_digit(offsets, longer, order, @state_count, first, digit)
+    offsets = longer
   }
 
   offsets

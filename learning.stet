@@ -116,7 +116,7 @@ simd fn Network.learn_backward(edit self, game: Game, last: [u8], undoing: [Shif
   var here: Size = 0, earlier = @training.width(), left = undoing.size
   for ply in reverse 0..game.moves.size + 1 {
     invariant min(here, earlier) == 0 and max(here, earlier) == @training.width()
-    invariant @weights.size == old @weights.size
+    invariant @weights.size == old @weights.size and @layout.are_twins_equal(@weights)
     invariant if ply > 0 {
       @training.holds(indexes[here..], game.position(ply - 1))
         and 0 <= left <= undoing.size

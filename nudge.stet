@@ -1,7 +1,7 @@
 // The one place where training changes a weight. It uses only integers, so it gives the same tables
 // on every machine.
 
-import ./patterns { sum_at }
+import ./patterns { sum_at, within_limits }
 import ./wiring { batch_size }
 
 // The share of a position's error that one nudge removes.
@@ -76,8 +76,6 @@ spec fn is_gathered(weights: [i16], indexes: [u32], gathered: [i16]) -> Bool {
     indexes[at] < weights.size and gathered[at] == weights[indexes[at]]
   }
 }
-
-internal spec fn within_limits(weight: Int) -> i16 { i16(max(-32_768, min(32_767, weight))) }
 
 // Rounds toward zero, so that the steps together are never more than the error.
 inline fn step_size(error: Int, rate: Rate, lookup_count: Int) -> Int {

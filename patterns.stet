@@ -20,6 +20,8 @@ internal spec fn packed(digits: [Int], base: Int) -> Int {
 
 internal spec fn weight_at(weights: [i16], index: Int) -> Int { weights.get(index) else 0 }
 
+internal spec fn within_limits(weight: Int) -> i16 { i16(max(-32_768, min(32_767, weight))) }
+
 internal spec fn sum_at(weights: [i16], indexes: [u32]) -> Int {
   indexes.sum(index => weight_at(weights, index))
 }
@@ -198,6 +200,31 @@ internal proof fn packed_fits(digits: [Int], base: Int) {
   claim 0 <= packed(digits, base) < base.power(digits.size)
 
   if digits.size > 0 { packed_fits(digits[..digits.size - 1], base) }
+}
+
+internal proof fn packed_is_unique(a: [Int], b: [Int], base: Int) {
+  require base >= 1, all_below(a, base), all_below(b, base), a.size == b.size
+  require packed(a, base) == packed(b, base)
+  claim a == b
+
+  if a.size == 0 { return }
+  front = a.size - 1
+  prove packed(a[..front], base) == packed(b[..front], base) by {
+    cases packed(a[..front], base) < packed(b[..front], base)
+  }
+
+  packed_is_unique(a[..front], b[..front], base)
+}
+
+internal proof fn packed_splits(digits: [Int], base: Int, at: Int) {
+  require 0 <= at <= digits.size
+  claim packed(digits, base)
+    == packed(digits[..at], base) * base.power(digits.size - at) + packed(digits[at..], base)
+
+  if at == digits.size { return }
+  front = digits[..digits.size - 1]
+  packed_splits(front, base, at)
+  prove front[..at] == digits[..at] and front[at..] == digits[at..][..front.size - at]
 }
 
 internal proof fn zeros_pack_to_zero(digits: [Int], base: Int) {

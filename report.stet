@@ -53,7 +53,19 @@ pub fn Network.without(self, dropped: [Int]) -> Network {
 
   var weights = List.filled(layout.weight_count, i16(0))
   for at, table in layout.tables {
+    invariant weights.size == layout.weight_count
+    invariant every done, placed in layout.tables[..at] {
+      weights[placed.start..placed.start + placed.size] == @table(kept[done])
+    }
+
+    invariant at == layout.tables.size
+      or every index in layout.tables[at].start..weights.size { weights[index] == 0 }
+
     copy_into_zeros(@table(kept[at]), edit weights[table.start..table.start + table.size])
+  }
+
+  prove every at, table in layout.tables { table.are_twins_equal(weights) } by {
+    copying_keeps_twins(@layout.tables[kept[at]], @weights, table, weights, @shape)
   }
 
   Network.assemble(@shape, layout, weights)

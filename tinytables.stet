@@ -8,10 +8,12 @@ import bytes { Bytes }
 import crc
 import parallel
 import random { Rng }
-import ./layout { Layout }
+import ./layout {
+  Layout, copying_keeps_twins, nudging_keeps_twins, setting_keeps_twins, zeros_are_twins,
+}
 import ./moves as move_lists
-import ./nudge as nudging { nudge, within_limits }
-import ./patterns { sum_at }
+import ./nudge as nudging { nudge }
+import ./patterns { pick, sum_at, within_limits }
 import ./shape { move_keeps_fit, position_after }
 import ./tracker { Tracker, one_more_change, position_before }
 import ./weights as copying { copy_into_zeros, pack_into_zeros, unpack }
@@ -36,6 +38,10 @@ pub type Network {
   training: Wiring,
   weights: List<i16>,
 }
+  // A pattern has the same weight as its mirrored patterns, however the network was made or
+  // changed.
+  claim @layout.are_twins_equal(@weights)
+
   claim @layout.suits(@shape) and @weights.size == @layout.weight_count
   claim @scoring.scores(@layout, @shape.cell_count)
     and @scoring.lookup_count == @layout.lookup_count()
@@ -48,12 +54,13 @@ pub spec fn Network.fresh_sum(self, cells: [u8]) -> Int { @layout.fresh_sum(@wei
 pub fn Network.new(take shape: Shape, groups: [List<Int>]) -> Network fails GroupError {
   layout = Layout.new(shape, groups)
   weights = List.filled(layout.weight_count, i16(0))
+  proof zeros_are_twins(layout, weights)
   Network.assemble(shape, layout, weights)
 }
 
 fn Network.assemble(take shape: Shape, take layout: Layout, take weights: List<i16>) -> Network {
   require weights.size == layout.weight_count
-  proved require layout.suits(shape)
+  proved require layout.suits(shape), layout.are_twins_equal(weights)
   claim identical(result.shape, shape)
     and identical(result.layout, layout)
     and result.weights == weights
@@ -85,7 +92,16 @@ pub fn Network.set_weight(edit self, group: Int, pattern: [u8], weight: i16) {
   require @layout.tables[group].is_pattern(pattern)
 
   table = @layout.tables[group]
-  for order in table.orders { @weights[table.index(pattern, order)] = weight }
+  for at, order in table.orders {
+    invariant @weights.size == old @weights.size and every index, now in @weights {
+      is_set = any done in 0..at { index == table.index_of(pick(pattern, table.orders[done])) }
+      now == if is_set { weight } else { (old @weights)[index] }
+    }
+
+    @weights[table.index(pattern, order)] = weight
+  }
+
+  proof setting_keeps_twins(@layout, old @weights, @weights, group, pattern, weight)
 }
 
 // Scores a position by a fresh sum over the whole board.

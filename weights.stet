@@ -6,6 +6,8 @@ const run_size = 2048
 
 internal simd fn copy_into_zeros(weights: [i16], edit out: [i16]) {
   require out.size == weights.size
+  proved require every weight in out { weight == 0 }
+  claim out == weights
 
   for start in 0..weights.size by run_size {
     end = min(start + run_size, weights.size)

@@ -72,7 +72,9 @@ proof fn nudges_position(
 ) {
   spec count = network.layout.lookup_count()
 
-  require network.shape.fits(cells), after.size == before.size
+  require network.shape.fits(cells),
+    after.size == before.size == network.weights.size,
+    network.layout.are_twins_equal(before)
   require indexes == network.training.indexes_of(cells)[..network.training.lookup_count]
   require if count > 0 {
     share = (target - sum_at(before, indexes[..count])) * rate.units / (10_000 * count)
@@ -86,6 +88,7 @@ proof fn nudges_position(
   }
 
   claim after == nudged(network.layout, before, cells, target, rate)
+    and network.layout.are_twins_equal(after)
   claim sum_at(after, indexes[..count]) == network.layout.fresh_sum(after, cells)
 
   prove indexes[..count] == network.training.indexes_of(cells)[..count]
@@ -98,4 +101,10 @@ proof fn nudges_position(
   }
 
   unfold nudged(network.layout, before, cells, target, rate)
+  if count == 0 {
+    prove after == before
+  } else {
+    share = (target - sum_at(before, indexes[..count])) * rate.units / (10_000 * count)
+    nudging_keeps_twins(network.layout, network.shape, before, after, cells, share)
+  }
 }

@@ -1,0 +1,414 @@
+// Why twins stay equal when weights change, and why the check on loading finds any that aren't.
+
+part of layout
+
+proof fn order_keeps_pattern(table: Table, pattern: [Int], order: [Int]) {
+  require table.accepts(pattern), is_listed(table.orders, order)
+  claim table.accepts(pick(pattern, order))
+  claim is_listed(table.orders, inverse(table.orders, order))
+  claim pick(pick(pattern, order), inverse(table.orders, order)) == pattern
+
+  back = inverse(table.orders, order)
+  inverse_undoes(table.orders, pattern.size, order)
+  combine(table.orders, pattern.size, order, back)
+  picks_combine(pattern, order, back)
+  picks_all(pattern)
+}
+
+internal proof fn twin_is_equal(table: Table, weights: [i16], pattern: [Int], order: [Int]) {
+  require table.are_twins_equal(weights), table.accepts(pattern), is_listed(table.orders, order)
+  claim table.weight_for(weights, pick(pattern, order)) == table.weight_for(weights, pattern)
+
+  unfold table.are_twins_equal(weights)
+  prove table.accepts(Pattern { states: pattern }.states)
+}
+
+internal proof fn zeros_are_twins(layout: Layout, weights: [i16]) {
+  require every weight in weights { weight == 0 }
+  claim layout.are_twins_equal(weights)
+
+  prove every table in layout.tables { table.are_twins_equal(weights) } by {
+    unfold table.are_twins_equal(weights)
+  }
+}
+
+proof fn twin_of_twin(table: Table, seed: [Int], pattern: [Int], order: [Int]) {
+  require table.accepts(seed), table.accepts(pattern), is_listed(table.orders, order)
+  claim if table.is_twin(seed, table.index_of(pattern)) {
+    table.is_twin(seed, table.index_of(pick(pattern, order)))
+  }
+
+  prove every first in table.orders {
+    if table.index_of(pattern) == table.index_of(pick(seed, first)) {
+      table.is_twin(seed, table.index_of(pick(pattern, order)))
+    }
+  } by {
+    order_keeps_pattern(table, seed, first)
+    packed_is_unique(pattern, pick(seed, first), table.state_count)
+    combine(table.orders, seed.size, first, order)
+    picks_combine(seed, first, order)
+  }
+}
+
+// A pattern's twins in one table include both of any two twins, or neither.
+proof fn twins_go_together(
+  layout: Layout,
+  written: Int,
+  seed: [Int],
+  group: Int,
+  pattern: [Int],
+  order: [Int],
+) {
+  require 0 <= written < layout.tables.size, 0 <= group < layout.tables.size
+
+  spec table = layout.tables[group]
+  spec source = layout.tables[written]
+
+  require source.accepts(seed), table.accepts(pattern), is_listed(table.orders, order)
+
+  claim source.is_twin(seed, table.index_of(pattern))
+    == source.is_twin(seed, table.index_of(pick(pattern, order)))
+
+  order_keeps_pattern(table, pattern, order)
+  if written == group {
+    twin_of_twin(table, seed, pattern, order)
+    twin_of_twin(table, seed, pick(pattern, order), inverse(table.orders, order))
+    return
+  }
+
+  index_is_inside(table, pattern)
+  index_is_inside(table, pick(pattern, order))
+  prove every each in source.orders {
+    source.start <= source.index_of(pick(seed, each)) < source.start + source.size
+  } by {
+    order_keeps_pattern(source, seed, each)
+    index_is_inside(source, pick(seed, each))
+  }
+}
+
+internal proof fn setting_keeps_twins(
+  layout: Layout,
+  before: [i16],
+  after: [i16],
+  written: Int,
+  seed: [Int],
+  weight: i16,
+) {
+  require 0 <= written < layout.tables.size, layout.tables[written].accepts(seed)
+  require layout.are_twins_equal(before), after.size == before.size == layout.weight_count
+  require every index in 0..after.size {
+    after[index] == if layout.tables[written].is_twin(seed, index) { weight } else { before[index] }
+  }
+
+  claim layout.are_twins_equal(after)
+
+  prove every group, table in layout.tables { table.are_twins_equal(after) } by {
+    prove every pattern: Pattern {
+      every order in table.orders {
+        if table.accepts(pattern.states) {
+          table.weight_for(after, pick(pattern.states, order))
+            == table.weight_for(after, pattern.states)
+        }
+      }
+    } by {
+      twin_is_equal(table, before, pattern.states, order)
+      twins_go_together(layout, written, seed, group, pattern.states, order)
+      twins_are_inside(table, pattern.states, order)
+    }
+
+    unfold table.are_twins_equal(after)
+  }
+}
+
+proof fn twins_are_inside(table: Table, pattern: [Int], order: [Int]) {
+  require table.accepts(pattern), is_listed(table.orders, order)
+  claim table.start <= table.index_of(pattern) < table.start + table.size
+  claim table.start <= table.index_of(pick(pattern, order)) < table.start + table.size
+
+  order_keeps_pattern(table, pattern, order)
+  index_is_inside(table, pattern)
+  index_is_inside(table, pick(pattern, order))
+}
+
+proof fn twins_are_reached_together(
+  layout: Layout,
+  shape: Shape,
+  cells: [u8],
+  group: Int,
+  pattern: [Int],
+  order: [Int],
+) {
+  require layout.suits(shape), shape.fits(cells), 0 <= group < layout.tables.size
+
+  spec table = layout.tables[group]
+
+  require table.accepts(pattern), is_listed(table.orders, order)
+
+  claim layout.reaches(cells, table.index_of(pattern))
+    == layout.reaches(cells, table.index_of(pick(pattern, order)))
+
+  prove every written, source in layout.tables {
+    every placement in source.placements {
+      source.is_twin(pick(cells, placement), table.index_of(pattern))
+        == source.is_twin(pick(cells, placement), table.index_of(pick(pattern, order)))
+    }
+  } by {
+    reads_pattern(source, shape, cells, placement)
+    twins_go_together(layout, written, pick(cells, placement), group, pattern, order)
+  }
+}
+
+internal proof fn nudging_keeps_twins(
+  layout: Layout,
+  shape: Shape,
+  before: [i16],
+  after: [i16],
+  cells: [u8],
+  share: Int,
+) {
+  require layout.suits(shape), shape.fits(cells)
+  require layout.are_twins_equal(before), after.size == before.size == layout.weight_count
+  require every index in 0..after.size {
+    after[index]
+      == if layout.reaches(cells, index) {
+        within_limits(before[index] + share)
+      } else {
+        before[index]
+      }
+  }
+
+  claim layout.are_twins_equal(after)
+
+  prove every group, table in layout.tables { table.are_twins_equal(after) } by {
+    prove every pattern: Pattern {
+      every order in table.orders {
+        if table.accepts(pattern.states) {
+          table.weight_for(after, pick(pattern.states, order))
+            == table.weight_for(after, pattern.states)
+        }
+      }
+    } by {
+      twin_is_equal(table, before, pattern.states, order)
+      twins_are_reached_together(layout, shape, cells, group, pattern.states, order)
+      twins_are_inside(table, pattern.states, order)
+    }
+
+    unfold table.are_twins_equal(after)
+  }
+}
+
+// Two tables for one group have the same orders.
+proof fn order_is_shared(a: Table, b: Table, shape: Shape, order: [Int]) {
+  require a.suits(shape),
+    b.suits(shape),
+    a.placements[0] == b.placements[0],
+    is_listed(a.orders, order)
+  claim is_listed(b.orders, order)
+
+  group = a.placements[0]
+  unfold a.suits(shape)
+  unfold b.suits(shape)
+  prove is_order(order, group, shape.mirrors)
+  prove is_reordered(pick(group, order), group, b.orders)
+  prove every other in b.orders {
+    if pick(group, order) == pick(group, other) { order == other }
+  } by {
+    picks_cancel(group, order, other)
+  }
+}
+
+internal proof fn copying_keeps_twins(
+  from: Table,
+  before: [i16],
+  to: Table,
+  after: [i16],
+  shape: Shape,
+) {
+  require from.suits(shape), to.suits(shape), from.placements[0] == to.placements[0]
+  require from.are_twins_equal(before)
+  require from.start + from.size <= before.size, to.start + to.size <= after.size
+  require after[to.start..to.start + to.size] == before[from.start..from.start + from.size]
+  claim to.are_twins_equal(after)
+
+  prove from.state_count == to.state_count by {
+    unfold from.suits(shape)
+    unfold to.suits(shape)
+  }
+
+  prove every offset in 0..to.size { after[to.start + offset] == before[from.start + offset] }
+  prove every pattern: Pattern {
+    every order in to.orders {
+      if to.accepts(pattern.states) {
+        to.weight_for(after, pick(pattern.states, order)) == to.weight_for(after, pattern.states)
+      }
+    }
+  } by {
+    order_is_shared(to, from, shape, order)
+    twin_is_equal(from, before, pattern.states, order)
+    twins_are_inside(to, pattern.states, order)
+  }
+
+  unfold to.are_twins_equal(after)
+}
+
+spec fn Table.keeps_nonzero(self, weights: [i16], order: [Int]) -> Bool {
+  every pattern: Pattern { @keeps_if_nonzero(weights, order, pattern.states) }
+}
+
+spec fn Table.keeps_if_nonzero(self, weights: [i16], order: [Int], pattern: [Int]) -> Bool {
+  weight = @weight_for(weights, pattern)
+  not @accepts(pattern) or weight == 0 or @weight_for(weights, pick(pattern, order)) == weight
+}
+
+spec fn is_block_kept(own: [i16], block: Int, high: Int, lows: [Int]) -> Bool {
+  every at, low in lows {
+    weight = weight_at(own, block * lows.size + at)
+    weight == 0 or weight_at(own, high + low) == weight
+  }
+}
+
+// Returns what a pattern's digits from `first` up to `end` add to its index in this order.
+spec fn offset_of(pattern: [Int], order: [Int], base: Int, first: Int, end: Int) -> Int {
+  decreases end - first
+
+  if end <= first { return 0 }
+  offset_of(pattern, order, base, first, end - 1)
+    + (pattern.get(end - 1) else 0) * stride_of(order, base, end - 1)
+}
+
+spec fn are_offsets(offsets: [Int], order: [Int], base: Int, first: Int, end: Int) -> Bool {
+  offsets.size == base.power(end - first)
+    and every pattern: Pattern { has_offset(offsets, pattern.states, order, base, first, end) }
+}
+
+spec fn has_offset(
+  offsets: [Int],
+  pattern: [Int],
+  order: [Int],
+  base: Int,
+  first: Int,
+  end: Int,
+) -> Bool {
+  if not (all_below(pattern, base) and 0 <= first <= end <= pattern.size) { return true }
+  offsets.get(packed(pattern[first..end], base)) == offset_of(pattern, order, base, first, end)
+}
+
+proof fn one_more_digit(
+  offsets: [Int],
+  longer: [Int],
+  order: [Int],
+  base: Int,
+  first: Int,
+  digit: Int,
+) {
+  require base >= 2, 0 <= first <= digit, are_offsets(offsets, order, base, first, digit)
+  require longer.size == offsets.size * base
+  require every at, offset in longer {
+    offset == (offsets.get(at / base) else 0) + at % base * stride_of(order, base, digit)
+  }
+
+  claim are_offsets(longer, order, base, first, digit + 1)
+
+  prove every pattern: Pattern {
+    has_offset(longer, pattern.states, order, base, first, digit + 1)
+  } by {
+    states = pattern.states
+    if all_below(states, base) and digit < states.size {
+      prove has_offset(offsets, states, order, base, first, digit)
+      front = packed(states[first..digit], base)
+      at = packed(states[first..digit + 1], base)
+      prove states[first..digit + 1][..digit - first] == states[first..digit]
+      prove at == front * base + states[digit]
+      prove 0 <= at < longer.size and at / base == front and at % base == states[digit]
+    }
+  }
+}
+
+proof fn offsets_add_up(pattern: [Int], order: [Int], base: Int, half: Int, end: Int) {
+  require 0 <= half <= end
+  decreases end
+  claim offset_of(pattern, order, base, 0, half) + offset_of(pattern, order, base, half, end)
+    == offset_of(pattern, order, base, 0, end)
+
+  if half < end { offsets_add_up(pattern, order, base, half, end - 1) }
+}
+
+proof fn offset_is_packed(pattern: [Int], order: [Int], base: Int, end: Int) {
+  require 0 <= end <= pattern.size
+  decreases end
+  claim offset_of(pattern, order, base, 0, end) == packed(pick(pattern[..end], order), base)
+
+  if end == 0 {
+    zeros_pack_to_zero(pick(pattern[..end], order), base)
+    return
+  }
+
+  padded = pattern[..end - 1] + [0]
+  offset_is_packed(pattern, order, base, end - 1)
+  packed_moves(padded, order, base, end - 1, pattern[end - 1])
+  prove padded.with_item_at(end - 1, pattern[end - 1]) == pattern[..end]
+  prove pick(padded, order) == pick(pattern[..end - 1], order)
+}
+
+proof fn block_has_pattern(
+  table: Table,
+  weights: [i16],
+  order: [Int],
+  half: Int,
+  highs: [Int],
+  lows: [Int],
+  pattern: [Int],
+) {
+  require table.accepts(pattern), is_listed(table.orders, order), 0 <= half <= pattern.size
+  require table.start + table.size <= weights.size
+  require are_offsets(highs, order, table.state_count, 0, half),
+    are_offsets(lows, order, table.state_count, half, pattern.size)
+
+  spec own = weights[table.start..table.start + table.size]
+
+  require every block, high in highs { is_block_kept(own, block, high, lows) }
+
+  claim table.keeps_if_nonzero(weights, order, pattern)
+
+  base = table.state_count
+  block = packed(pattern[..half], base)
+  at = packed(pattern[half..], base)
+  prove has_offset(highs, Pattern { states: pattern }.states, order, base, 0, half)
+  prove has_offset(lows, Pattern { states: pattern }.states, order, base, half, pattern.size)
+  packed_splits(pattern, base, half)
+  offsets_add_up(pattern, order, base, half, pattern.size)
+  offset_is_packed(pattern, order, base, pattern.size)
+  twins_are_inside(table, pattern, order)
+  prove packed(pattern, base) == block * lows.size + at
+  prove packed(pick(pattern, order), base) == highs[block] + lows[at]
+  prove is_block_kept(own, block, highs[block], lows)
+}
+
+// If a weight is 0 and its twin isn't, the check finds that from the twin's side.
+proof fn nonzero_twins_are_enough(table: Table, weights: [i16]) {
+  require every at in 1..table.orders.size { table.keeps_nonzero(weights, table.orders[at]) }
+  claim table.are_twins_equal(weights)
+
+  prove every pattern: Pattern {
+    table.keeps_if_nonzero(weights, table.orders[0], pattern.states)
+  } by {
+    if table.accepts(pattern.states) { first_order_keeps_all(table, pattern.states) }
+  }
+
+  prove every order in table.orders { table.keeps_nonzero(weights, order) }
+  prove every pattern: Pattern {
+    every order in table.orders {
+      if table.accepts(pattern.states) {
+        table.weight_for(weights, pick(pattern.states, order))
+          == table.weight_for(weights, pattern.states)
+      }
+    }
+  } by {
+    order_keeps_pattern(table, pattern.states, order)
+    twin = Pattern { states: pick(pattern.states, order) }
+    prove table.keeps_if_nonzero(weights, order, pattern.states)
+    prove table.keeps_if_nonzero(weights, inverse(table.orders, order), twin.states)
+  }
+
+  unfold table.are_twins_equal(weights)
+}
