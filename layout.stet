@@ -5,13 +5,14 @@
 // isn't another placement. Instead the table keeps a pattern and its reordered *twins* at the same
 // weight, so a score needs only one lookup there, and mirror images still agree.
 
-part proofs/layout, proofs/twins
+part proofs/layout, proofs/twins, proofs/mirrors
 
 import ./patterns {
   all_below, are_all_combinations, are_places, combine, has_no_repeats, inverses_follow, is_listed,
-  is_member, is_rearrangement, packed, packed_fits, within_limits, packed_is_unique, packed_moves,
-  packed_splits, stride_is_place_value, stride_of, zeros_pack_to_zero, inverse, inverse_undoes,
-  pick, picks_all, picks_cancel, picks_combine, picks_permute, picks_places, weight_at,
+  is_member, is_rearrangement, packed, packed_fits, rearranging_keeps_sum, within_limits,
+  packed_is_unique, packed_moves, packed_splits, stride_is_place_value, stride_of,
+  zeros_pack_to_zero, inverse, inverse_undoes, pick, picks_all, picks_cancel, picks_combine,
+  picks_permute, picks_places, weight_at,
 }
 import ./shape { Shape, StateCount }
 
@@ -287,15 +288,19 @@ fn orders_of(group: [Int], shape: Shape) -> List<List<Int>> {
 // Returns the index of the weight for the states at these positions. They're packed as the digits
 // of a number, with the highest first.
 internal fn Table.index(self, states: [u8], positions: [Int]) -> Int {
+  proved require @can_read(states, positions), @start + @size <= max_weights
   claim result == @index_of(pick(states, positions))
+  claim never panics
 
   var offset = 0
   for at, position in positions {
     invariant offset == packed(pick(states, positions)[..at], @state_count)
 
+    proof index_grows(self, pick(states, positions), at)
     offset = offset * @state_count + states[position]
   }
 
+  proof index_is_inside(self, pick(states, positions))
   @start + offset
 }
 
@@ -303,12 +308,46 @@ internal fn Table.is_pattern(self, pattern: [u8]) -> Bool {
   pattern.size == @placements[0].size and pattern.all(state => state < @state_count)
 }
 
-// Returns what this table adds to a position's score.
-internal fn Table.score(self, weights: [i16], cells: [u8]) -> Int {
+// Scores a position one table at a time, without the wiring.
+internal fn Layout.score(self, weights: [i16], cells: [u8], shape: ProofOnly<Shape>) -> Int {
+  proved require @suits(shape),
+    shape.fits(cells),
+    weights.size == @weight_count,
+    @lookup_count() <= 1 << 48
   claim result == @fresh_sum(weights, cells)
+  claim never panics
 
   var total = 0
-  for placement in @placements { total += weights[@index(cells, placement)] }
+  for at, table in @tables {
+    spec count = @tables[..at].sum(done => done.placements.size)
+
+    invariant total == @tables[..at].sum(done => done.fresh_sum(weights, cells))
+    invariant -32_768 * count <= total <= 32_767 * count
+
+    prove @tables[..at + 1].sum(done => done.placements.size) <= @lookup_count()
+    proof placements_can_be_read(table, shape, cells)
+    total += table.score(weights, cells)
+  }
+
+  total
+}
+
+// Returns what this table adds to a position's score.
+fn Table.score(self, weights: [i16], cells: [u8]) -> Int {
+  proved require every placement in @placements { @can_read(cells, placement) }
+  proved require @start + @size <= weights.size <= max_weights
+  claim result == @fresh_sum(weights, cells)
+  claim -32_768 * @placements.size <= result <= 32_767 * @placements.size
+  claim never panics
+
+  var total = 0
+  for at, placement in @placements {
+    invariant -32_768 * at <= total <= 32_767 * at
+
+    proof index_is_inside(self, pick(cells, placement))
+    total += weights[@index(cells, placement)]
+  }
+
   total
 }
 

@@ -148,6 +148,36 @@ internal proof fn inverse_undoes(all: [List<Int>], count: Int, one: [Int]) {
   picks_cancel(one, pick(back, one), range_list(0, count))
 }
 
+internal proof fn rearrangement_has_all(places: [Int]) {
+  require is_rearrangement(places, places.size)
+  claim every place in 0..places.size { places.has(place) }
+
+  pigeonhole_in_range(places, place => place, 0, places.size)
+}
+
+proof fn counts_once(items: [Int], item: Int) {
+  require has_no_repeats(items)
+  claim items.count_of(item) == Int(items.has(item))
+
+  if items.size > 0 { counts_once(items[..items.size - 1], item) }
+}
+
+internal proof fn rearranging_keeps_sum(items: [Int], places: [Int]) {
+  require is_rearrangement(places, items.size)
+  claim pick(items, places).sum() == items.sum()
+
+  all = range_list(0, items.size)
+  rearrangement_has_all(places)
+  prove every place in places + all { places.count_of(place) == all.count_of(place) } by {
+    counts_once(places, place)
+    counts_once(all, place)
+  }
+
+  prove is_permutation(places, all)
+  picks_permute(items, places, all)
+  picks_all(items)
+}
+
 internal proof fn picks_permute(items: [Int], a: [Int], b: [Int]) {
   require is_permutation(a, b)
   claim is_permutation(pick(items, a), pick(items, b))

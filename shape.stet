@@ -4,7 +4,7 @@ part proofs/shape
 
 import ./patterns {
   are_all_combinations, inverses_follow, is_listed, is_rearrangement, pick, picks_all,
-  picks_combine, picks_places,
+  picks_combine, picks_places, is_member, rearrangement_has_all,
 }
 
 pub type StateCount = Int where 2 <= it <= 256

@@ -9,15 +9,18 @@ import crc
 import parallel
 import random { Rng }
 import ./layout {
-  Layout, copying_keeps_twins, nudging_keeps_twins, setting_keeps_twins, zeros_are_twins,
+  Layout, copying_keeps_twins, order_keeps_places, layout_is_mirrored, nudging_keeps_twins,
+  setting_keeps_twins, zeros_are_twins,
 }
 import ./moves as move_lists
 import ./nudge as nudging { nudge }
 import ./patterns { pick, sum_at, within_limits }
-import ./shape { move_keeps_fit, position_after }
+import ./shape { image_reads_back, is_image, move_keeps_fit, position_after }
 import ./tracker { Tracker, one_more_change, position_before }
 import ./weights as copying { copy_into_zeros, pack_into_zeros, unpack }
-import ./wiring { Shift, Tracked, Wiring, lookups_give_fresh_sum, lookups_give_twins, prefetch }
+import ./wiring {
+  Shift, Tracked, Wiring, lookups_give_fresh_sum, lookups_give_twins, lookups_stay_inside, prefetch,
+}
 
 pub type Shape = shape.Shape
 pub type StateCount = shape.StateCount
@@ -98,6 +101,7 @@ pub fn Network.set_weight(edit self, group: Int, pattern: [u8], weight: i16) {
       now == if is_set { weight } else { (old @weights)[index] }
     }
 
+    proof order_keeps_places(table, table.placements[0], order)
     @weights[table.index(pattern, order)] = weight
   }
 
@@ -108,9 +112,22 @@ pub fn Network.set_weight(edit self, group: Int, pattern: [u8], weight: i16) {
 pub fn Network.score(self, cells: [u8]) -> Int fails BoardError {
   claim succeeds == @shape.fits(cells)
   claim if succeeds { result == @fresh_sum(cells) }
+  claim never panics
 
   @shape.check_position(cells)
   proof scores_agree(self, cells)
+  proof lookups_stay_inside(@scoring, @layout, @shape, cells)
   if @scoring.has_rows() { return @scoring.fresh_score(cells, @weights) }
-  @layout.tables.sum(table => table.score(@weights, cells))
+  @layout.score(@weights, cells, proof_only(@shape))
+}
+
+// Mirror-image positions get exactly the same score, in any network.
+pub proof fn mirror_images_agree(network: Network, cells: [u8], image: [u8], mirror: [Int]) {
+  require network.shape.fits(cells),
+    network.shape.mirrors.has(mirror),
+    is_image(image, cells, mirror)
+  claim network.shape.fits(image) and network.fresh_sum(image) == network.fresh_sum(cells)
+
+  image_reads_back(network.shape, image, cells, mirror)
+  layout_is_mirrored(network.layout, network.shape, network.weights, image, mirror)
 }

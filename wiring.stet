@@ -64,7 +64,7 @@ internal type Wiring {
   lookups: ProofOnly<List<Lookup>>,
 } where links.all(own => own.all(link => link.lookup < empty_indexes.size))
   claim @lookups.size == @lookup_count <= @summed_count <= @empty_indexes.size
-  claim @summed_count % batch_size == 0
+  claim @summed_count % batch_size == 0 and @summed_count < @lookup_count + batch_size
   claim every number, index in @empty_indexes { index == start_of(@lookups, number) }
 
   // The links and the rows hold the same strides, which are the right ones.

@@ -135,3 +135,26 @@ internal proof fn first_order_keeps_all(table: Table, items: [Int]) {
 
   unfold are_all_combinations(table.orders, items.size)
 }
+
+spec fn Table.can_read(self, states: [u8], places: [Int]) -> Bool {
+  all_below(places, states.size) and @accepts(pick(states, places))
+}
+
+proof fn placements_can_be_read(table: Table, shape: Shape, cells: [u8]) {
+  require table.suits(shape), shape.fits(cells)
+  claim every placement in table.placements { table.can_read(cells, placement) } by {
+    unfold table.suits(shape)
+    placements_are_places(table.placements, table.placements[0], shape)
+    reads_pattern(table, shape, cells, placement)
+  }
+}
+
+proof fn index_grows(table: Table, pattern: [Int], at: Int) {
+  require table.accepts(pattern), 0 <= at < pattern.size
+  claim 0 <= packed(pattern[..at], table.state_count)
+    and packed(pattern[..at + 1], table.state_count) < table.size
+
+  packed_fits(pattern[..at], table.state_count)
+  packed_fits(pattern[..at + 1], table.state_count)
+  power_grows_with_exponent(table.state_count, at + 1, pattern.size)
+}

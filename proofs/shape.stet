@@ -101,3 +101,12 @@ proof fn combination_is_found(
     picks_combine(mirror, found[earlier], found[b])
   }
 }
+
+internal proof fn image_reads_back(shape: Shape, image: [u8], cells: [u8], mirror: [Int]) {
+  require shape.fits(cells), is_listed(shape.mirrors, mirror), is_image(image, cells, mirror)
+  claim shape.fits(image) and pick(image, mirror) == cells
+
+  is_member(shape.mirrors, shape.cell_count, mirror)
+  rearrangement_has_all(mirror)
+  prove every cell, state in image { state < shape.state_count } by { prove mirror.has(cell) }
+}

@@ -540,3 +540,19 @@ internal proof fn lookups_give_twins(
     prove has_lookup(wiring.lookups, table, pick(placement, order))
   }
 }
+
+internal proof fn lookups_stay_inside(wiring: Wiring, layout: Layout, shape: Shape, cells: [u8]) {
+  require wiring.scores(layout, shape.cell_count), wiring.lookup_count == layout.lookup_count()
+  require layout.suits(shape), shape.fits(cells)
+  claim wiring.lookup_count == 0
+    or every index in wiring.indexes_of(cells) { index < layout.weight_count }
+
+  prove every lookup in lookups_of(layout.tables) { lookup.is_in(layout) }
+  prove every number, lookup in wiring.lookups {
+    wiring.indexes_of(cells)[number] < layout.weight_count
+  } by {
+    index_is_exact(wiring.lookups, number, layout, shape, cells)
+    reads_pattern(lookup.table, shape, cells, lookup.cells)
+    index_is_inside(lookup.table, pick(cells, lookup.cells))
+  }
+}
