@@ -8,11 +8,11 @@
 part proofs/layout, proofs/twins, proofs/mirrors
 
 import ./patterns {
-  all_below, are_all_combinations, are_places, combine, has_no_repeats, inverses_follow, is_listed,
-  is_member, is_rearrangement, packed, packed_fits, rearranging_keeps_sum, within_limits,
-  packed_is_unique, packed_moves, packed_splits, stride_is_place_value, stride_of,
-  zeros_pack_to_zero, inverse, inverse_undoes, pick, picks_all, picks_cancel, picks_combine,
-  picks_permute, picks_places, weight_at,
+  all_below, are_all_combinations, are_places, combine, has_no_repeats, inverse, inverse_undoes,
+  inverses_follow, is_listed, is_member, is_rearrangement, packed, packed_fits, packed_is_unique,
+  packed_moves, packed_splits, pick, picks_all, picks_cancel, picks_combine, picks_permute,
+  picks_places, rearranging_keeps_sum, stride_is_place_value, stride_of, weight_at, within_limits,
+  zeros_pack_to_zero,
 }
 import ./shape { Shape, StateCount }
 

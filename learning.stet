@@ -74,6 +74,34 @@ spec fn nudged(layout: Layout, weights: [i16], cells: [u8], target: Int, rate: R
   })
 }
 
+// Whatever the rule above says, it never takes a position's score away from its target, or past it.
+pub proof fn nudge_never_overshoots(network: Network, cells: [u8], target: Int, rate: Rate) {
+  require network.shape.fits(cells)
+
+  spec before = network.fresh_sum(cells)
+  spec weights = nudged(network.layout, network.weights, cells, target, rate)
+  claim min(before, target) <= network.layout.fresh_sum(weights, cells) <= max(before, target)
+
+  unfold nudged(network.layout, network.weights, cells, target, rate)
+  count = network.layout.lookup_count()
+  if count == 0 { return }
+  share = (target - before) * rate.units / (10_000 * count)
+  prove min(0, target - before) <= share * count <= max(0, target - before)
+
+  indexes = network.training.indexes_of(cells)[..count]
+  lookups_give_fresh_sum(network.training, network.layout, network.shape, network.weights, cells)
+  lookups_give_fresh_sum(network.training, network.layout, network.shape, weights, cells)
+  prove every at, index in indexes {
+    network.layout.reaches(cells, index) and index < weights.size
+  } by {
+    prove network.training.indexes_of(cells)[..network.training.lookup_count][at] == index
+    lookups_give_twins(network.training, network.layout, network.shape, cells, index)
+    reached_is_inside(network.layout, network.shape, cells, index)
+  }
+
+  sum_moves_at_most(network.weights, weights, indexes, share)
+}
+
 // Returns the position after this many moves.
 spec fn Game.position(self, ply: Int) -> [u8] {
   decreases ply

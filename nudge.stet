@@ -144,7 +144,7 @@ inline fn scatter(edit weights: [i16], indexes: [u32], values: [i16]) {
   }
 }
 
-proof fn sum_moves_at_most(before: [i16], after: [i16], indexes: [u32], step: Int) {
+internal proof fn sum_moves_at_most(before: [i16], after: [i16], indexes: [u32], step: Int) {
   require after.size == before.size
   require every index in indexes {
     index < before.size and after[index] == within_limits(before[index] + step)

@@ -44,8 +44,15 @@ pub fn Network.weak_groups(self, games: [Game], min_spread: Int) -> List<Int>
 // what the dropped groups added, means included, until more training makes up for that.
 pub fn Network.without(self, dropped: [Int]) -> Network {
   require dropped.all(group => 0 <= group < @group_count())
+  spec others = range_list(0, @group_count()).filter(group => not dropped.has(group))
+  claim identical(result.shape, @shape) and result.group_count() == others.size
+  claim every at, group in others {
+    result.layout.tables[at].placements[0] == @layout.tables[group].placements[0]
+      and result.table(at) == @table(group)
+  }
 
   kept = List.filled_by(@group_count(), group => group).filter(group => not dropped.has(group))
+  prove kept == others
   groups = @groups()
   layout = Layout.new(@shape, kept.map(group => groups[group])) catch _ {
     panic("these groups were accepted before")

@@ -3,8 +3,8 @@
 part proofs/shape
 
 import ./patterns {
-  are_all_combinations, inverses_follow, is_listed, is_rearrangement, pick, picks_all,
-  picks_combine, picks_places, is_member, rearrangement_has_all,
+  are_all_combinations, inverses_follow, is_listed, is_member, is_rearrangement, pick, picks_all,
+  picks_combine, picks_places, rearrangement_has_all,
 }
 
 pub type StateCount = Int where 2 <= it <= 256

@@ -9,11 +9,11 @@ import crc
 import parallel
 import random { Rng }
 import ./layout {
-  Layout, copying_keeps_twins, order_keeps_places, layout_is_mirrored, nudging_keeps_twins,
-  setting_keeps_twins, zeros_are_twins,
+  Layout, copying_keeps_twins, layout_is_mirrored, nudging_keeps_twins, order_keeps_places,
+  reached_is_inside, setting_keeps_twins, zeros_are_twins,
 }
 import ./moves as move_lists
-import ./nudge as nudging { nudge }
+import ./nudge as nudging { nudge, sum_moves_at_most }
 import ./patterns { pick, sum_at, within_limits }
 import ./shape { image_reads_back, is_image, move_keeps_fit, position_after }
 import ./tracker { Tracker, one_more_change, position_before }
@@ -55,6 +55,11 @@ pub spec fn Network.fresh_sum(self, cells: [u8]) -> Int { @layout.fresh_sum(@wei
 
 // Starts with every weight at 0. List each group once, since its mirror images are added for you.
 pub fn Network.new(take shape: Shape, groups: [List<Int>]) -> Network fails GroupError {
+  claim if succeeds { identical(result.shape, shape) and result.groups() == groups }
+  claim if succeeds {
+    every weight in result.weights { weight == 0 }
+  }
+
   layout = Layout.new(shape, groups)
   weights = List.filled(layout.weight_count, i16(0))
   proof zeros_are_twins(layout, weights)
@@ -93,6 +98,11 @@ pub fn Network.lookup_count(self) -> Size { @scoring.lookup_count }
 pub fn Network.set_weight(edit self, group: Int, pattern: [u8], weight: i16) {
   require 0 <= group < @group_count()
   require @layout.tables[group].is_pattern(pattern)
+  claim identical(@shape, old @shape) and identical(@layout, old @layout)
+  claim every index, now in @weights {
+    now
+      == if @layout.tables[group].is_twin(pattern, index) { weight } else { (old @weights)[index] }
+  }
 
   table = @layout.tables[group]
   for at, order in table.orders {

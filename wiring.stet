@@ -9,7 +9,7 @@
 part proofs/wiring
 
 import ./layout {
-  Layout, Table, index_is_inside, first_order_keeps_all, order_keeps_places, reads_pattern,
+  Layout, Table, first_order_keeps_all, index_is_inside, order_keeps_places, reads_pattern,
 }
 import ./patterns {
   has_no_repeats, packed, packed_moves, pick, picks_combine, stride_is_place_value, stride_is_zero,

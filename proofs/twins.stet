@@ -130,6 +130,22 @@ proof fn twins_are_inside(table: Table, pattern: [Int], order: [Int]) {
   index_is_inside(table, pick(pattern, order))
 }
 
+internal proof fn reached_is_inside(layout: Layout, shape: Shape, cells: [u8], index: Int) {
+  require layout.suits(shape), shape.fits(cells), layout.reaches(cells, index)
+  claim index < layout.weight_count
+
+  prove every table in layout.tables {
+    every placement in table.placements {
+      every order in table.orders {
+        table.index_of(pick(pick(cells, placement), order)) < layout.weight_count
+      }
+    }
+  } by {
+    reads_pattern(table, shape, cells, placement)
+    twins_are_inside(table, pick(cells, placement), order)
+  }
+}
+
 proof fn twins_are_reached_together(
   layout: Layout,
   shape: Shape,
