@@ -23,6 +23,19 @@ test "a correct checksum doesn't get bad tables loaded" {
   expect load_forged([[0, 2]], [1, 2, 2, 3]) fails :damaged
 }
 
+test "a correct checksum doesn't get other bytes loaded" {
+  var out = copy each("", "not a network").bytes
+  out.put_le32(crc.crc32(0, out))
+  expect Network.from_bytes(Shape.new(2, 2), out) fails :damaged
+}
+
+// A layout has no weights, so this needs none of the 8 GB that such a network would.
+test "the tables may hold 2^32 weights, and not one more" {
+  shape = Shape.new(4, 256)
+  expect Layout.new(shape, [[0, 1, 2, 3]]).weight_count == 1 << 32
+  expect Layout.new(shape, [[0, 1, 2, 3], []]) fails :too_many_weights
+}
+
 fn plain_bytes(network: Network) -> List<u8> {
   var out = bytes.encode(network.saved_with(network.weights))
   out.put_le32(crc.crc32(0, out))

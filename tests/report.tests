@@ -1,6 +1,6 @@
 import random
 import tinytables { Change, Contribution, Game, Network, NoGames, Shape }
-import ./model { any_game, any_network, any_position, positions_of, tables_of }
+import ./model { any_game, any_move, any_network, any_position, positions_of, tables_of }
 
 // The first group varies a lot, the second a little, and the third never.
 fn three_groups() -> Network {
@@ -29,6 +29,10 @@ test "groups under the threshold are reported, weakest first" {
   expect network.weak_groups(sample(), 0) == []
   expect network.weak_groups(sample(), 20) == [2]
   expect network.weak_groups(sample(), 21) == [2, 1]
+}
+
+test "groups that are equally weak are reported in their order" {
+  expect Network.new(Shape.new(3, 2), [[0], [1], [2]]).weak_groups(sample(), 1) == [0, 1, 2]
 }
 
 test "there's no report without games that fit" {
@@ -82,4 +86,19 @@ test "of several bad games, the first is reported" {
   games[each(3, 70)].moves[0][1].state = 7
   games[80].start = [0]
   expect three_groups().contributions(games) fails :no_such_state(7)
+}
+
+test "a report counts every position of a long game" {
+  var rng = random.new(each(0..6))
+  (network, model) = any_network(edit rng)
+  var game = any_game(network.shape, edit rng)
+  game.moves = List.filled_by(150, _ => any_move(network.shape, edit rng))
+  expect network.contributions([game]) == model.contributions([game])
+}
+
+test "a game that leaves the board gets no report" {
+  var games = sample()
+  cell = each(-1, 3)
+  games[0].moves[0][1].cell = cell
+  expect three_groups().contributions(games) fails :no_such_cell(bad) and bad == cell
 }

@@ -62,6 +62,7 @@ test "a game that never ends is cut short, with no outcome" {
   var rng = random.new(1)
   game = two_cells().self_play([0, 0], pass_forever, edit rng, max_moves: 7)
   expect game.moves.size == 7 and game.outcome is none
+  expect two_cells().self_play([0, 0], pass_forever, edit rng).moves.size == 10_000
 }
 
 test "a game that ends on its last allowed move keeps its outcome" {
@@ -85,6 +86,12 @@ test "rules that give no move, or a bad one, are reported" {
   var rng = random.new(1)
   expect network.self_play([0, 1], (_, edit _moves) => :chance, edit rng) fails NoMoves { .. }
   expect network.self_play([0, 1], off_the_board, edit rng) fails :no_such_cell(2)
+}
+
+test "self-play can't start from a position that doesn't fit" {
+  var rng = random.new(1)
+  expect two_cells().self_play([0], pass_forever, edit rng) fails :wrong_size(1)
+  expect two_cells().self_play([0, 4], pass_forever, edit rng) fails :no_such_state(4)
 }
 
 test "the best move is the first with the model's best score" (seed: u32, player: Player) {

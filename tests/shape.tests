@@ -26,6 +26,26 @@ test "a square also turns, and reflects in its diagonals" {
   ]
 }
 
+type Rows = List<List<Int>>
+
+fn flipped_sideways(rows: Rows) -> Rows { rows.map(row => row.reversed()) }
+
+fn transposed(rows: Rows) -> Rows { List.filled_by(rows[0].size, x => rows.map(row => row[x])) }
+
+// The proofs start from a shape's mirrors, so only a test can say that a grid has the right ones.
+test "a grid of any size has just the reflections of its rows and columns" {
+  (width, height, extra, symmetry) = (each(1..9), each(1..9), each(0, 2), each(Symmetry.all))
+  rows = List.filled_by(height, y => List.filled_by(width, x => Int(y * width + x)))
+  var views: List<Rows> = [rows]
+  if symmetry is :left_right | :full { views += views.map(flipped_sideways) }
+  if symmetry is :top_bottom | :full { views += views.map(view => view.reversed()) }
+  if symmetry is :full and width == height { views += views.map(transposed) }
+
+  extras = List.filled_by(extra, at => Int(width * height + at))
+  expected = Set.of(views.map(view => view.flat_map(row => row) + extras))
+  expect Shape.grid(width, height, 2, symmetry, extra).mirrors.sorted() == expected.keys().sorted()
+}
+
 test "a reflection that moves nothing isn't counted twice" {
   expect images(3, 1, :full) == [[0, 1, 2], [2, 1, 0]]
   expect images(1, 1, :full) == [[0]]
