@@ -71,13 +71,6 @@ pub fn Board.play(edit self, move: [Change]) fails BoardError {
   @history = proof_only(@history + [@cells])
   @marks.push(Mark { overwritten_size: @overwritten.size, score: @running_score })
   @running_score = @tracker.play(edit @cells, @running_score, move, edit @overwritten)
-  prove every at in 0..@marks.size { can_go_back(@history, @marks, @overwritten, @cells, at) } by {
-    if at < old @marks.size {
-      prove can_go_back(old @history, old @marks, old @overwritten, old @cells, at)
-      prove @overwritten[@marks[at].overwritten_size..@marks[at + 1].overwritten_size]
-        == (old @overwritten)[@marks[at].overwritten_size..@marks[at + 1].overwritten_size]
-    }
-  }
 }
 
 // Takes back the last move, or returns false if there's none left.
@@ -87,14 +80,10 @@ pub fn Board.undo(edit self) -> Bool {
   claim if result { @history + [@cells] == old @history } else { identical(self, old self) }
 
   mark = @marks.pop() else return false
-  prove can_go_back(old @history, old @marks, @overwritten, @cells, @marks.size)
   @history = proof_only(@history[..@marks.size])
   @tracker.undo(edit @cells, @overwritten[mark.overwritten_size..])
   @overwritten.truncate(mark.overwritten_size)
   @running_score = mark.score
-  prove every at in 0..@marks.size { can_go_back(@history, @marks, @overwritten, @cells, at) } by {
-    prove can_go_back(old @history, old @marks, old @overwritten, old @cells, at)
-  }
 
   true
 }

@@ -9,10 +9,9 @@ part proofs/layout, proofs/twins, proofs/mirrors
 
 import ./patterns {
   all_below, are_all_combinations, are_places, combine, has_no_repeats, inverse, inverse_undoes,
-  inverses_follow, is_listed, is_member, is_rearrangement, packed, packed_fits, packed_is_unique,
-  packed_moves, packed_splits, pick, picks_all, picks_cancel, picks_combine, picks_permute,
-  picks_places, rearranging_keeps_sum, stride_is_place_value, stride_of, weight_at, within_limits,
-  zeros_pack_to_zero,
+  inverses_follow, is_listed, is_rearrangement, packed, packed_fits, packed_is_unique, packed_moves,
+  packed_splits, pick, picks_cancel, picks_combine, picks_permute, rearranging_keeps_sum,
+  stride_is_place_value, stride_of, weight_at, within_limits, zeros_pack_to_zero,
 }
 import ./shape { Shape, StateCount }
 
@@ -175,10 +174,6 @@ internal fn Layout.new(shape: Shape, groups: [List<Int>]) -> Layout fails GroupE
         and table.start + table.size <= weight_count
     }
 
-    invariant every j in 0..tables.size {
-      every i in 0..j { tables[i].start + tables[i].size <= tables[j].start }
-    }
-
     if group.any(cell => not 0 <= cell < shape.cell_count) { fail :outside_board(index) }
     if Set.of(group).size < group.size { fail :repeated_cell(index) }
     size = Int(shape.state_count).checked_pow(group.size) else fail :too_many_weights
@@ -202,7 +197,6 @@ fn Table.new(shape: Shape, group: [Int], start: Size, size: Size) -> Table {
   proof orders_combine(orders, group, shape)
   proof placements_are_places(placements, group, shape)
   table = Table { start, size, state_count: shape.state_count, placements, orders }
-  proof unfold table.suits(shape)
   table
 }
 
@@ -210,7 +204,6 @@ fn placements_of(group: [Int], shape: Shape) -> List<List<Int>> {
   proved require are_places(group, shape.cell_count)
   claim result.size > 0 and result[0] == group and are_placements(result, group, shape.mirrors)
 
-  proof first_mirror_moves_nothing(group, shape)
   var placements = List<List<Int>>(), covered = Set<List<Int>>()
   for at, mirror in shape.mirrors {
     invariant if at > 0 {
@@ -262,8 +255,6 @@ fn orders_of(group: [Int], shape: Shape) -> List<List<Int>> {
       orders.size == 0
     }
 
-    invariant orders.all_distinct(order => order)
-    invariant every order in orders { is_order(order, group, shape.mirrors) }
     invariant every done in 0..at {
       seen = pick(shape.mirrors[done], group)
       if is_permutation(seen, group) { is_reordered(seen, group, orders) }
@@ -271,14 +262,10 @@ fn orders_of(group: [Int], shape: Shape) -> List<List<Int>> {
 
     image = group.map(cell => mirror[cell])
     prove image == pick(mirror, group)
-    proof sort_alike(image, group)
     if image.sorted() == own_cells {
       order = image.map(cell => group.find(cell) else panic("they have the same cells"))
       prove all_below(order, group.size) and pick(group, order) == image
-      prove if at == 0 { order == range_list(0, group.size) }
-      prove is_order(order, group, shape.mirrors)
       orders.push_unique(order)
-      prove is_reordered(image, group, orders)
     }
   }
 
@@ -300,7 +287,6 @@ internal fn Table.index(self, states: [u8], positions: [Int]) -> Int {
     offset = offset * @state_count + states[position]
   }
 
-  proof index_is_inside(self, pick(states, positions))
   @start + offset
 }
 
@@ -321,10 +307,8 @@ internal fn Layout.score(self, weights: [i16], cells: [u8], shape: ProofOnly<Sha
   for at, table in @tables {
     spec count = @tables[..at].sum(done => done.placements.size)
 
-    invariant total == @tables[..at].sum(done => done.fresh_sum(weights, cells))
     invariant -32_768 * count <= total <= 32_767 * count
 
-    prove @tables[..at + 1].sum(done => done.placements.size) <= @lookup_count()
     proof placements_can_be_read(table, shape, cells)
     total += table.score(weights, cells)
   }
@@ -341,9 +325,7 @@ fn Table.score(self, weights: [i16], cells: [u8]) -> Int {
   claim never panics
 
   var total = 0
-  for at, placement in @placements {
-    invariant -32_768 * at <= total <= 32_767 * at
-
+  for placement in @placements {
     proof index_is_inside(self, pick(cells, placement))
     total += weights[@index(cells, placement)]
   }
@@ -356,8 +338,6 @@ internal fn Table.has_equal_twins(self, weights: [i16]) -> Bool {
   claim if result { @are_twins_equal(weights) }
 
   for at in 1..@orders.size {
-    invariant every done in 1..at { @keeps_nonzero(weights, @orders[done]) }
-
     if not @has_equal_twins_in(weights, @orders[at]) { return false }
   }
 
@@ -369,16 +349,12 @@ fn Table.has_equal_twins_in(self, weights: [i16], order: [Int]) -> Bool {
   proved require is_listed(@orders, order)
   claim if result { @keeps_nonzero(weights, order) }
 
-  proof is_member(@orders, @placements[0].size, order)
-
   // Each half of a pattern's digits adds its own part to the twin's index.
   half = order.size / 2
   highs = @twin_offsets(order, 0, half)
   lows = @twin_offsets(order, half, order.size)
   own = weights[@start..@start + @size]
   for block, high in highs {
-    invariant every done in 0..block { is_block_kept(own, done, highs[done], lows) }
-
     if not has_equal_block(own, block, high, lows) { return false }
   }
 
@@ -395,7 +371,6 @@ inline fn has_equal_block(own: [i16], block: Size, high: Int, lows: [Int]) -> Bo
   claim if result { is_block_kept(own, block, high, lows) }
 
   run = own.chunk(block, lows.size)
-  prove every at, weight in run { weight == weight_at(own, block * lows.size + at) }
   if run.all(weight => weight == 0) { return true }
   for at, weight in run {
     if weight != 0 and own[high + lows[at]] != weight { return false }
@@ -412,8 +387,6 @@ fn Table.twin_offsets(self, order: [Int], first: Int, end: Int) -> List<Int> {
 
   var offsets: List<Int> = [0]
   for digit in first..end {
-    invariant are_offsets(offsets, order, @state_count, first, digit)
-
     place = order.find(digit) else panic("an order has every digit")
     stride = Int(@state_count).pow(order.size - 1 - place)
     proof stride_is_place_value(order, @state_count, place)
@@ -421,7 +394,6 @@ fn Table.twin_offsets(self, order: [Int], first: Int, end: Int) -> List<Int> {
       offsets[at / @state_count] + at % @state_count * stride
     })
 
-    proof one_more_digit(offsets, longer, order, @state_count, first, digit)
     offsets = longer
   }
 

@@ -24,7 +24,6 @@ pub fn Network.learn(edit self, game: Game, rate: Rate = 0.1) fails BoardError u
   var cells = copy game.start, undoing = List<Shift>()
   undoing.reserve(game.moves.size)
   for ply, move in game.moves {
-    invariant cells == game.position(ply) and undoing == game.undoing(ply)
     invariant game.moves[..ply].all(done => @shape.allows(done))
 
     for at, Change { cell, state } in move {
@@ -32,7 +31,6 @@ pub fn Network.learn(edit self, game: Game, rate: Rate = 0.1) fails BoardError u
         and @shape.allows(move[..at])
       invariant undoing == game.undoing(ply) + undoing_of(game.position(ply), move)[..at]
 
-      proof one_more_change(game.position(ply), move, at)
       @shape.check_move([Change { cell, state }])
       undoing.push(Shift.new(cell, state, replace(edit cells[cell], state)))
     }
@@ -82,7 +80,6 @@ pub proof fn nudge_never_overshoots(network: Network, cells: [u8], target: Int, 
   spec weights = nudged(network.layout, network.weights, cells, target, rate)
   claim min(before, target) <= network.layout.fresh_sum(weights, cells) <= max(before, target)
 
-  unfold nudged(network.layout, network.weights, cells, target, rate)
   count = network.layout.lookup_count()
   if count == 0 { return }
   share = (target - before) * rate.units / (10_000 * count)
@@ -90,7 +87,6 @@ pub proof fn nudge_never_overshoots(network: Network, cells: [u8], target: Int, 
 
   indexes = network.training.indexes_of(cells)[..count]
   lookups_give_fresh_sum(network.training, network.layout, network.shape, network.weights, cells)
-  lookups_give_fresh_sum(network.training, network.layout, network.shape, weights, cells)
   prove every at, index in indexes {
     network.layout.reaches(cells, index) and index < weights.size
   } by {
@@ -126,7 +122,6 @@ simd fn Network.learn_backward(edit self, game: Game, last: [u8], undoing: [Shif
   var indexes = @training.empty_indexes.repeat(2), scratch = List.filled(moved_count, i16(0))
   @training.shift_from_empty(edit indexes, last)
 
-  proof positions_fit(@shape, game, game.moves.size)
   proof lookups_give_fresh_sum(@training, @layout, @shape, @weights, last)
   prove indexes[..lookup_count] == @training.indexes_of(last)[..lookup_count]
 
@@ -143,7 +138,6 @@ simd fn Network.learn_backward(edit self, game: Game, last: [u8], undoing: [Shif
   // is nudged, so that its weights can be on their way from memory meanwhile.
   var here: Size = 0, earlier = @training.width(), left = undoing.size
   for ply in reverse 0..game.moves.size + 1 {
-    invariant min(here, earlier) == 0 and max(here, earlier) == @training.width()
     invariant @weights.size == old @weights.size and @layout.are_twins_equal(@weights)
     invariant if ply > 0 {
       @training.holds(indexes[here..], game.position(ply - 1))
@@ -160,9 +154,6 @@ simd fn Network.learn_backward(edit self, game: Game, last: [u8], undoing: [Shif
     if ply > 0 {
       shifts = undoing[left - game.moves[ply - 1].size..left]
       left -= shifts.size
-      prove undoing[..left] + shifts == game.undoing(ply)
-      prove shifts == undoing_of(game.position(ply - 1), game.moves[ply - 1])
-      proof positions_fit(@shape, game, ply - 1)
       step_back(
         @training,
         edit indexes,

@@ -55,10 +55,7 @@ internal fn Moves.single_changes(self) -> [Change]? {
   }
 
   if @changes.size != @count() or @has_pass { return none }
-  prove every at, bound in @bounds { bound == at } by {
-    bounds_rise(@bounds, 0, at)
-    bounds_rise(@bounds, at, @count())
-  }
+  prove every at, bound in @bounds { bound == at } by { bounds_rise(@bounds, 0, at) }
 
   @changes[..]
 }

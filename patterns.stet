@@ -53,17 +53,10 @@ internal proof fn picks_combine(items: [Int], outer: [Int], inner: [Int]) {
 
 internal proof fn picks_all(items: [Int]) { claim pick(items, range_list(0, items.size)) == items }
 
-internal proof fn picks_places(outer: [Int], inner: [Int], count: Int) {
-  require are_places(outer, count), are_places(inner, outer.size)
-  claim are_places(pick(outer, inner), count)
-}
-
 internal proof fn picks_cancel(items: [Int], a: [Int], b: [Int]) {
   require has_no_repeats(items), all_below(a, items.size), all_below(b, items.size)
   require pick(items, a) == pick(items, b)
   claim a == b
-
-  prove every at in 0..a.size { pick(items, a)[at] == pick(items, b)[at] and a[at] == b[at] }
 }
 
 internal spec fn is_listed(lists: [List<Int>], list: [Int]) -> Bool {
@@ -105,22 +98,11 @@ internal proof fn inverses_follow(all: [List<Int>], count: Int) {
 
     pigeonhole(all, other => pick(one, other), all)
   }
-
-  unfold are_all_combinations(all, count)
-}
-
-internal proof fn is_member(all: [List<Int>], count: Int, one: [Int]) {
-  require are_all_combinations(all, count), is_listed(all, one)
-  claim is_rearrangement(one, count)
-
-  unfold are_all_combinations(all, count)
 }
 
 internal proof fn combine(all: [List<Int>], count: Int, a: [Int], b: [Int]) {
   require are_all_combinations(all, count), is_listed(all, a), is_listed(all, b)
   claim is_listed(all, pick(a, b)) and is_rearrangement(a, count) and is_rearrangement(b, count)
-
-  unfold are_all_combinations(all, count)
 }
 
 // Returns the rearrangement that undoes this one.
@@ -140,12 +122,7 @@ internal proof fn inverse_undoes(all: [List<Int>], count: Int, one: [Int]) {
   unfold inverse(all, one)
   prove has_inverse(all, one)
   prove is_listed(all, back) and pick(one, back) == range_list(0, count)
-  is_member(all, count, back)
   picks_combine(one, back, one)
-  picks_places(back, one, count)
-  picks_all(one)
-  prove pick(range_list(0, count), one) == one
-  picks_cancel(one, pick(back, one), range_list(0, count))
 }
 
 internal proof fn rearrangement_has_all(places: [Int]) {
@@ -174,17 +151,11 @@ internal proof fn rearranging_keeps_sum(items: [Int], places: [Int]) {
   }
 
   prove is_permutation(places, all)
-  picks_permute(items, places, all)
-  picks_all(items)
 }
 
 internal proof fn picks_permute(items: [Int], a: [Int], b: [Int]) {
   require is_permutation(a, b)
   claim is_permutation(pick(items, a), pick(items, b))
-
-  unfold pick(items, a)
-  unfold pick(items, b)
-  permutation_map(a, b, place => items.get(place) else 0)
 }
 
 // Returns how much a packed pattern rises when the state of one cell rises by 1.
@@ -239,9 +210,6 @@ internal proof fn packed_is_unique(a: [Int], b: [Int], base: Int) {
 
   if a.size == 0 { return }
   front = a.size - 1
-  prove packed(a[..front], base) == packed(b[..front], base) by {
-    cases packed(a[..front], base) < packed(b[..front], base)
-  }
 
   packed_is_unique(a[..front], b[..front], base)
 }
@@ -254,7 +222,6 @@ internal proof fn packed_splits(digits: [Int], base: Int, at: Int) {
   if at == digits.size { return }
   front = digits[..digits.size - 1]
   packed_splits(front, base, at)
-  prove front[..at] == digits[..at] and front[at..] == digits[at..][..front.size - at]
 }
 
 internal proof fn zeros_pack_to_zero(digits: [Int], base: Int) {

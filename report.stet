@@ -60,7 +60,6 @@ pub fn Network.without(self, dropped: [Int]) -> Network {
 
   var weights = List.filled(layout.weight_count, i16(0))
   for at, table in layout.tables {
-    invariant weights.size == layout.weight_count
     invariant every done, placed in layout.tables[..at] {
       weights[placed.start..placed.start + placed.size] == @table(kept[done])
     }
@@ -111,8 +110,6 @@ simd fn Network.tally_game(self, game: Game, centers: [Int], edit tallies: [Tall
   // As in `learn_backward`, the next position's weights are fetched while this one is counted.
   var here: Size = 0, next = @scoring.width()
   for ply in 0..=game.moves.size {
-    invariant min(here, next) == 0 and max(here, next) == @scoring.width()
-
     if game.moves.get(ply + 8) is some(later) { later.prefetch(0) }
     if game.moves.get(ply) is some(move) {
       var tracked: Tracked = proof_only(cells)

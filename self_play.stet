@@ -62,8 +62,6 @@ pub fn Network.self_play<E>(
   var moves = Moves.new(), game = Game { start, moves: [], outcome: none }
   game.moves.reserve(64)
   loop {
-    invariant tracker.is_at(cells)
-
     moves.clear()
     turn = rules(cells, edit moves)
     if turn is :over(outcome) { game.outcome = outcome }

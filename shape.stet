@@ -3,8 +3,8 @@
 part proofs/shape
 
 import ./patterns {
-  are_all_combinations, inverses_follow, is_listed, is_member, is_rearrangement, pick, picks_all,
-  picks_combine, picks_places, rearrangement_has_all,
+  are_all_combinations, inverses_follow, is_listed, is_rearrangement, pick, picks_all,
+  picks_combine, rearrangement_has_all,
 }
 
 pub type StateCount = Int where 2 <= it <= 256
@@ -154,7 +154,6 @@ pub fn Shape.mirror_images(self, cells: [u8]) -> List<List<u8>> fails BoardError
   }
 
   @check_position(cells)
-  proof unfold are_all_combinations(@mirrors, @cell_count)
   @mirrors.map(mirror => image_in(mirror, cells))
 }
 

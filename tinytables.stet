@@ -9,14 +9,14 @@ import crc
 import parallel
 import random { Rng }
 import ./layout {
-  Layout, copying_keeps_twins, layout_is_mirrored, nudging_keeps_twins, order_keeps_places,
-  reached_is_inside, setting_keeps_twins, zeros_are_twins,
+  Layout, copying_keeps_twins, layout_is_mirrored, nudging_keeps_twins, reached_is_inside,
+  setting_keeps_twins,
 }
 import ./moves as move_lists
 import ./nudge as nudging { nudge, sum_moves_at_most }
 import ./patterns { pick, sum_at, within_limits }
 import ./shape { image_reads_back, is_image, move_keeps_fit, position_after }
-import ./tracker { Tracker, one_more_change, position_before }
+import ./tracker { Tracker, position_before }
 import ./weights as copying { copy_into_zeros, pack_into_zeros, unpack }
 import ./wiring {
   Shift, Tracked, Wiring, lookups_give_fresh_sum, lookups_give_twins, lookups_stay_inside, prefetch,
@@ -62,7 +62,6 @@ pub fn Network.new(take shape: Shape, groups: [List<Int>]) -> Network fails Grou
 
   layout = Layout.new(shape, groups)
   weights = List.filled(layout.weight_count, i16(0))
-  proof zeros_are_twins(layout, weights)
   Network.assemble(shape, layout, weights)
 }
 
@@ -111,7 +110,6 @@ pub fn Network.set_weight(edit self, group: Int, pattern: [u8], weight: i16) {
       now == if is_set { weight } else { (old @weights)[index] }
     }
 
-    proof order_keeps_places(table, table.placements[0], order)
     @weights[table.index(pattern, order)] = weight
   }
 

@@ -77,7 +77,6 @@ internal inline fn Tracker.undo(edit self, edit cells: [u8], overwritten: [Chang
   for at, Change { cell, state } in reverse overwritten {
     invariant cells == position_before(old cells, overwritten[at..]) and @is_at(cells)
 
-    proof one_more_undone(old cells, overwritten, at)
     proof shift_changes(@wiring, @weights, @indexes, cells, cell, state)
     @wiring.shift(edit @indexes, Shift.new(cell, replace(edit cells[cell], state), state))
   }
@@ -117,10 +116,6 @@ internal inline fn Tracker.play(
 
   var total = score
   for at, Change { cell, state } in move {
-    invariant cells == position_after(old cells, move[..at]) and @is_at(cells)
-    invariant total == @sum_for(cells) and can_undo(cells, overwritten, old cells, old overwritten)
-
-    proof one_more_change(old cells, move, at)
     proof one_more_overwritten(cells, overwritten, old cells, old overwritten, move[at])
     proof shift_changes(@wiring, @weights, @indexes, cells, cell, state)
     before = replace(edit cells[cell], state)
@@ -264,7 +259,6 @@ fn Tracker.gain_by_links(edit self, edit cells: [u8], move: [Change]) -> Int fai
     invariant gain == @sum_for(cells) - @sum_for(old cells)
     invariant @replaced == old @replaced + replaced_by(old cells, move)[..at]
 
-    proof one_more_change(old cells, move, at)
     proof shift_changes(@wiring, @weights, @indexes, cells, cell, state)
     before = replace(edit cells[cell], state)
     @replaced.push(before)
@@ -275,7 +269,6 @@ fn Tracker.gain_by_links(edit self, edit cells: [u8], move: [Change]) -> Int fai
     invariant cells == position_after(old cells, move[..at]) and @is_at(cells)
     invariant @replaced == old @replaced + replaced_by(old cells, move)[..at]
 
-    proof one_more_change(old cells, move, at)
     proof shift_changes(@wiring, @weights, @indexes, cells, cell, replaced_by(old cells, move)[at])
     cells[cell] = @replaced.pop() else panic("every change was recorded")
     @wiring.shift(edit @indexes, Shift.new(cell, state, cells[cell]))
@@ -303,17 +296,11 @@ simd fn Tracker.best_by_rows(edit self, cells: [u8], moves: Moves, sign: Int) ->
 
   width = @wiring.width()
   @indexes.grow_to((1 + min(moves.count(), moves_at_once)) * width, 0)
-  spec room = @indexes.size
 
   var best = Best {}, first = 0
   while first < moves.count() {
-    invariant 0 <= first <= moves.count() and @is_at(cells) and @indexes.size == room
-    invariant best.is_best(merits[..first], 0)
-    invariant every move in moves.list()[..first] { @shape.allows(move) }
-
     count = min(moves.count() - first, moves_at_once)
     for at in 0..count {
-      invariant @is_at(cells) and @indexes.size == room
       invariant every move in moves.list()[..first + at] { @shape.allows(move) }
       invariant every done in 0..at {
         has_looked_at(@wiring, @indexes, cells, moves.list()[first + done], 1 + done)
@@ -321,7 +308,6 @@ simd fn Tracker.best_by_rows(edit self, cells: [u8], moves: Moves, sign: Int) ->
 
       to = (1 + at) * width
       spec before = @indexes
-      prove width <= to and to + width <= room
       @look_at(cells, moves.at(first + at), to)
       prove every done in 0..at {
         has_looked_at(@wiring, @indexes, cells, moves.list()[first + done], 1 + done)
@@ -329,14 +315,12 @@ simd fn Tracker.best_by_rows(edit self, cells: [u8], moves: Moves, sign: Int) ->
         look_is_kept(@wiring, before, @indexes, cells, moves.list()[first + done], 1 + done, 1 + at)
       }
 
-      prove has_looked_at(@wiring, @indexes, cells, moves.list()[first + at], 1 + at)
       prefetch(@weights, @indexes[to..to + @wiring.lookup_count])
     }
 
     for at in 0..count {
       invariant best.is_best(merits[..first + at], 0)
 
-      prove has_looked_at(@wiring, @indexes, cells, moves.list()[first + at], 1 + at)
       next: Tracked = proof_only(position_after(cells, moves.list()[first + at]))
       best.offer(first + at, sign * @wiring.score(@indexes[(1 + at) * width..], @weights, next))
     }

@@ -8,12 +8,10 @@
 
 part proofs/wiring
 
-import ./layout {
-  Layout, Table, first_order_keeps_all, index_is_inside, order_keeps_places, reads_pattern,
-}
+import ./layout { Layout, Table, first_order_keeps_all, index_is_inside }
 import ./patterns {
-  has_no_repeats, packed, packed_moves, pick, picks_combine, stride_is_place_value, stride_is_zero,
-  stride_of, sum_at, weight_at, zeros_pack_to_zero,
+  has_no_repeats, packed_moves, pick, stride_is_place_value, stride_is_zero, stride_of, sum_at,
+  weight_at, zeros_pack_to_zero,
 }
 import ./shape { Shape }
 
@@ -132,14 +130,7 @@ internal fn Wiring.for_training(layout: Layout, cell_count: Size) -> Wiring {
   spec needed = lookups
 
   // A nudge works in whole batches, and moves a weight that's listed twice only once.
-  while lookups.size % batch_size != 0 {
-    invariant needed.size <= lookups.size and identical(lookups[..needed.size], needed)
-    invariant every at in needed.size..lookups.size {
-      needed.size > 0 and identical(lookups[at], needed[0])
-    }
-
-    lookups.push(lookups[0])
-  }
+  while lookups.size % batch_size != 0 { lookups.push(lookups[0]) }
 
   proof twins_are_complete(layout, needed[layout.lookup_count()..], lookups)
   Wiring.new(lookups, cell_count)
@@ -170,11 +161,7 @@ fn scored_lookups(layout: Layout) -> List<Lookup> {
   claim every lookup in result { lookup.is_valid() }
 
   var lookups = List<Lookup>()
-  for at, table in layout.tables {
-    invariant identical(lookups, lookups_of(layout.tables[..at]))
-    invariant lookups.size == layout.tables[..at].sum(done => done.placements.size)
-    invariant every lookup in lookups { lookup.is_valid() }
-
+  for table in layout.tables {
     lookups.append(table.placements.map(cells => Lookup { table, cells }))
   }
 
@@ -208,13 +195,11 @@ fn links_for(lookups: [Lookup], cell_count: Size) -> List<List<Link>> {
 
   var links = List.filled(cell_count, List<Link>())
   for number, lookup in lookups {
-    invariant links.size == cell_count
     invariant every cell, own in links { are_links_up_to(own, lookups, cell, number) }
 
     spec before = links
     var stride = lookup.table.size
     for at, cell in lookup.cells {
-      invariant links.size == cell_count
       invariant stride == Int(lookup.table.state_count).power(lookup.cells.size - at)
       invariant every other, own in links {
         if lookup.cells[..at].has(other) {
@@ -225,12 +210,8 @@ fn links_for(lookups: [Lookup], cell_count: Size) -> List<List<Link>> {
       }
 
       stride /= lookup.table.state_count
-      prove stride == Int(lookup.table.state_count).power(lookup.cells.size - 1 - at)
       link = Link { lookup: u32(number), stride: u32(stride) }
       proof stride_is_place_value(lookup.cells, lookup.table.state_count, at)
-      prove link.stride == stride_in(lookups, number, cell) by {
-        unfold stride_in(lookups, number, cell)
-      }
 
       links[cell].push(link)
       prove not lookup.cells[..at].has(cell)
@@ -257,11 +238,8 @@ fn rows_for(
   var rows = List<[u32; row_size]>()
   if row_count == 0 { return rows }
   for cell, own in links {
-    invariant are_rows(rows, row_count, lookups, cell)
-
     var strides = List.filled(row_count, [u32(0); row_size])
     for at, Link { lookup, stride } in own {
-      invariant strides.size == row_count
       invariant every row in 0..row_count {
         every k in 0..row_size {
           number = row * row_size + k
@@ -270,12 +248,9 @@ fn rows_for(
         }
       }
 
-      proof link_is_next(own, lookups, cell, at)
       strides[lookup / row_size][lookup % row_size] = stride
     }
 
-    proof links_are_over(own, lookups, cell)
-    proof rows_are_added(rows, strides, lookups, cell)
     rows.extend(strides)
   }
 
@@ -449,8 +424,6 @@ internal inline fn Wiring.shift(self, edit indexes: [u32], shift: Shift) {
     proof link_is_next(@links[shift.cell], @lookups, shift.cell, at)
     indexes[link.lookup] +%= shift.rise *% link.stride
   }
-
-  proof links_are_over(@links[shift.cell], @lookups, shift.cell)
 }
 
 // Returns how much the score would rise by that change, and leaves the indexes alone.
@@ -461,7 +434,6 @@ internal inline fn Wiring.gain(self, indexes: [u32], weights: [i16], shift: Shif
 
   var gain = 0
   for at, link in @links[shift.cell] {
-    invariant passed(@links[shift.cell], at) <= @lookup_count
     invariant gain
       == gain_up_to(weights, indexes, @shifted(indexes, shift), passed(@links[shift.cell], at))
 
@@ -502,7 +474,6 @@ internal inline fn Wiring.shift_with_gain(
   }
 
   proof rest_gains_nothing(self, weights, old indexes, shift)
-  prove indexes == @shifted(old indexes, shift)
 
   gain
 }
@@ -530,7 +501,6 @@ internal inline fn Wiring.score(self, indexes: [u32], weights: [i16], cells: Tra
   }
 
   proof padding_adds(self, weights, cells, @summed_count)
-  prove used == @indexes_of(cells)[..@summed_count]
   total - (@summed_count - @lookup_count) * (weights.first() else 0)
 }
 
@@ -541,14 +511,7 @@ internal simd fn Wiring.fresh_score(self, cells: [u8], weights: [i16]) -> Int {
 
   var indexes = [u32(0); max_width]
   @shift_from_empty(edit indexes, cells)
-  spec offsets = indexes
-  for at, start in @empty_indexes {
-    invariant every number in 0..@width() {
-      indexes[number] == if number < at { @indexes_of(cells)[number] } else { offsets[number] }
-    }
-
-    indexes[at] +%= start
-  }
+  for at, start in @empty_indexes { indexes[at] +%= start }
 
   @score(indexes, weights, proof_only(cells))
 }

@@ -5,8 +5,6 @@ part of layout
 proof fn first_mirror_moves_nothing(group: [Int], shape: Shape) {
   require are_places(group, shape.cell_count)
   claim shape.mirrors.size > 0 and pick(shape.mirrors[0], group) == group
-
-  unfold are_all_combinations(shape.mirrors, shape.cell_count)
 }
 
 proof fn sort_alike(a: [Int], b: [Int]) { claim (a.sorted() == b.sorted()) == is_permutation(a, b) }
@@ -30,11 +28,6 @@ proof fn placements_are_places(placements: [List<Int>], group: [Int], shape: Sha
   claim every placement in placements {
     placement.size == group.size and are_places(placement, shape.cell_count)
   }
-
-  prove every mirror in shape.mirrors { are_places(pick(mirror, group), shape.cell_count) } by {
-    is_member(shape.mirrors, shape.cell_count, mirror)
-    picks_places(mirror, group, shape.cell_count)
-  }
 }
 
 // Returns a mirror that takes the group to these cells.
@@ -51,11 +44,6 @@ spec fn mirror_to(cells: [Int], group: [Int], mirrors: [List<Int>]) -> [Int] {
 proof fn order_rearranges(order: [Int], group: [Int], mirrors: [List<Int>]) {
   require has_no_repeats(group), is_order(order, group, mirrors)
   claim is_rearrangement(order, group.size)
-
-  permutation_size(pick(group, order), group)
-  permutation_distinct(pick(group, order), group, cell => cell)
-  prove has_no_repeats(pick(group, order))
-  prove every at in 0..order.size { pick(group, order)[at] == group[order[at]] }
 }
 
 proof fn two_orders_combine(orders: [List<Int>], group: [Int], shape: Shape, a: [Int], b: [Int]) {
@@ -63,20 +51,15 @@ proof fn two_orders_combine(orders: [List<Int>], group: [Int], shape: Shape, a: 
   require is_order(a, group, shape.mirrors), is_order(b, group, shape.mirrors)
   claim is_listed(orders, pick(a, b))
 
-  order_rearranges(a, group, shape.mirrors)
-  order_rearranges(b, group, shape.mirrors)
   first = mirror_to(pick(group, a), group, shape.mirrors)
   second = mirror_to(pick(group, b), group, shape.mirrors)
   combine(shape.mirrors, shape.cell_count, first, second)
   both = pick(pick(first, second), group)
   picks_combine(first, second, group)
-  picks_combine(first, group, b)
-  picks_combine(group, a, b)
   prove both == pick(group, pick(a, b))
   picks_permute(first, pick(group, b), group)
   permutation_transitive(both, pick(group, a), group)
   prove is_reordered(both, group, orders)
-  picks_places(a, b, group.size)
   prove every order in orders {
     if both == pick(group, order) { order == pick(a, b) }
   } by {
@@ -118,22 +101,11 @@ internal proof fn index_is_inside(table: Table, pattern: [Int]) {
 internal proof fn reads_pattern(table: Table, shape: Shape, cells: [u8], places: [Int]) {
   require table.suits(shape), shape.fits(cells), places.size == table.placements[0].size
   claim table.accepts(pick(cells, places))
-
-  unfold table.suits(shape)
-}
-
-internal proof fn order_keeps_places(table: Table, placement: [Int], order: [Int]) {
-  require is_listed(table.placements, placement), is_listed(table.orders, order)
-  claim is_rearrangement(order, placement.size) and has_no_repeats(pick(placement, order))
-
-  is_member(table.orders, placement.size, order)
 }
 
 internal proof fn first_order_keeps_all(table: Table, items: [Int]) {
   require items.size == table.placements[0].size
   claim pick(items, table.orders[0]) == items
-
-  unfold are_all_combinations(table.orders, items.size)
 }
 
 spec fn Table.can_read(self, states: [u8], places: [Int]) -> Bool {
@@ -143,9 +115,7 @@ spec fn Table.can_read(self, states: [u8], places: [Int]) -> Bool {
 proof fn placements_can_be_read(table: Table, shape: Shape, cells: [u8]) {
   require table.suits(shape), shape.fits(cells)
   claim every placement in table.placements { table.can_read(cells, placement) } by {
-    unfold table.suits(shape)
     placements_are_places(table.placements, table.placements[0], shape)
-    reads_pattern(table, shape, cells, placement)
   }
 }
 
@@ -155,6 +125,5 @@ proof fn index_grows(table: Table, pattern: [Int], at: Int) {
     and packed(pattern[..at + 1], table.state_count) < table.size
 
   packed_fits(pattern[..at], table.state_count)
-  packed_fits(pattern[..at + 1], table.state_count)
   power_grows_with_exponent(table.state_count, at + 1, pattern.size)
 }

@@ -37,8 +37,6 @@ spec fn is_undone_up_to(tracked: [u32], cells: [u8], move: [Change], count: Int)
 proof fn one_more_shift_undone(tracked: [u32], cells: [u8], move: [Change], at: Int) {
   require is_undone_up_to(tracked, cells, move, at), at < move.size
   claim is_undone_up_to(undoing_of(cells, move)[at].applied_to(tracked), cells, move, at + 1)
-
-  one_more_change(cells, move, at)
 }
 
 proof fn positions_fit(shape: Shape, game: Game, ply: Int) {
@@ -56,8 +54,6 @@ proof fn positions_fit(shape: Shape, game: Game, ply: Int) {
 
 proof fn own_score_moves_nothing(layout: Layout, weights: [i16], cells: [u8], rate: Rate) {
   claim nudged(layout, weights, cells, layout.fresh_sum(weights, cells), rate) == weights
-
-  unfold nudged(layout, weights, cells, layout.fresh_sum(weights, cells), rate)
 }
 
 // Turns what `nudge` claims about some indexes into a fact about the position that has them.
@@ -91,19 +87,14 @@ proof fn nudges_position(
     and network.layout.are_twins_equal(after)
   claim sum_at(after, indexes[..count]) == network.layout.fresh_sum(after, cells)
 
-  prove indexes[..count] == network.training.indexes_of(cells)[..count]
   lookups_give_fresh_sum(network.training, network.layout, network.shape, before, cells)
-  lookups_give_fresh_sum(network.training, network.layout, network.shape, after, cells)
   prove every i in 0..after.size {
     network.layout.reaches(cells, i) == any index in indexes { index == i }
   } by {
     lookups_give_twins(network.training, network.layout, network.shape, cells, i)
   }
 
-  unfold nudged(network.layout, before, cells, target, rate)
-  if count == 0 {
-    prove after == before
-  } else {
+  if count == 0 {} else {
     share = (target - sum_at(before, indexes[..count])) * rate.units / (10_000 * count)
     nudging_keeps_twins(network.layout, network.shape, before, after, cells, share)
   }

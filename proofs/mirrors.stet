@@ -23,9 +23,6 @@ proof fn mirror_is_undone(shape: Shape, mirror: [Int], places: [Int]) {
 
   inverse_undoes(shape.mirrors, shape.cell_count, mirror)
   combine(shape.mirrors, shape.cell_count, mirror, back)
-  picks_combine(back, mirror, places)
-  picks_combine(mirror, back, places)
-  prove pick(range_list(0, shape.cell_count), places) == places
 }
 
 proof fn mirrors_again(shape: Shape, group: [Int], cells: [Int], mirror: [Int]) {
@@ -37,7 +34,6 @@ proof fn mirrors_again(shape: Shape, group: [Int], cells: [Int], mirror: [Int]) 
 
   first = mirror_to(cells, group, shape.mirrors)
   combine(shape.mirrors, shape.cell_count, mirror, first)
-  picks_combine(mirror, first, group)
 }
 
 // Two images of a group that have the same cells differ by one of its orders.
@@ -49,14 +45,12 @@ proof fn images_differ_by_order(table: Table, shape: Shape, cells: [Int], placem
 
   claim is_reordered(cells, placement, table.orders)
 
-  unfold table.suits(shape)
   mirror = mirror_to(placement, group, shape.mirrors)
   back = inverse(shape.mirrors, mirror)
   mirror_is_undone(shape, mirror, group)
   mirrors_again(shape, group, cells, back)
   mirror_is_undone(shape, mirror, cells)
   picks_permute(back, cells, placement)
-  prove is_reordered(pick(back, cells), group, table.orders)
   prove every order in table.orders {
     if pick(back, cells) == pick(group, order) { cells == pick(placement, order) }
   } by {
@@ -80,19 +74,16 @@ proof fn placement_is_mirrored(
   claim table.weight_for(weights, pick(pick(cells, mirror), table.placements[at]))
     == table.weight_for(weights, pick(cells, table.placements[table.placement_on(moved)]))
 
-  unfold table.suits(shape)
   mirrors_again(shape, table.placements[0], table.placements[at], mirror)
-  prove is_covered(moved, table.placements)
   other = table.placements[table.placement_on(moved)]
   images_differ_by_order(table, shape, moved, other)
-  is_member(shape.mirrors, shape.cell_count, mirror)
   picks_combine(cells, mirror, table.placements[at])
   reads_pattern(table, shape, cells, other)
   prove every order in table.orders {
     table.weight_for(weights, pick(cells, pick(other, order)))
       == table.weight_for(weights, pick(cells, other))
   } by {
-    picks_combine(cells, other, order)
+    // This is where the rule rests on twins being equal.
     twin_is_equal(table, weights, pick(cells, other), order)
   }
 }
@@ -107,12 +98,10 @@ proof fn placements_stay_apart(table: Table, shape: Shape, mirror: [Int], i: Int
 
   claim table.placement_on(a) != table.placement_on(b)
 
-  unfold table.suits(shape)
   placements_are_places(table.placements, table.placements[0], shape)
   mirror_is_undone(shape, mirror, table.placements[i])
   mirror_is_undone(shape, mirror, table.placements[j])
   if table.placement_on(a) == table.placement_on(b) {
-    permutation_transitive(a, table.placements[table.placement_on(a)], b)
     picks_permute(inverse(shape.mirrors, mirror), a, b)
   }
 }

@@ -31,10 +31,6 @@ spec fn is_searched(found: [List<Int>], given: [List<Int>], count: Int) -> Bool 
 proof fn sorts_to_identity(mirror: [Int], sorted: [Int], cell_count: Int) {
   require cell_count >= 0, is_permutation(sorted, mirror), sorted == range_list(0, cell_count)
   claim is_rearrangement(mirror, cell_count)
-
-  permutation_size(sorted, mirror)
-  permutation_has_same_items(sorted, mirror)
-  permutation_distinct(sorted, mirror, cell => cell)
 }
 
 proof fn finds_one_more(
@@ -48,15 +44,6 @@ proof fn finds_one_more(
   require is_listed(given, mirror), is_rearrangement(mirror, cell_count)
   require not is_listed(found, pick(mirror, found[next]))
   claim is_found_so_far(found + [pick(mirror, found[next])], given, cell_count)
-
-  longer = found + [pick(mirror, found[next])]
-  picks_places(mirror, found[next], cell_count)
-  prove every at in 0..found.size { longer[at] == found[at] }
-  prove every at in 1..found.size { has_source(longer, given, at) } by {
-    prove has_source(found, given, at)
-  }
-
-  prove has_source(longer, given, found.size)
 }
 
 proof fn search_is_complete(found: [List<Int>], given: [List<Int>], cell_count: Int) {
@@ -86,12 +73,8 @@ proof fn combination_is_found(
   decreases a
   claim is_listed(found, pick(found[a], found[b]))
 
-  if a == 0 {
-    prove pick(found[a], found[b]) == found[b]
-    return
-  }
+  if a == 0 { return }
 
-  prove has_source(found, given, a)
   prove every earlier in 0..a {
     every mirror in given {
       if found[a] == pick(mirror, found[earlier]) { is_listed(found, pick(found[a], found[b])) }
@@ -106,7 +89,5 @@ internal proof fn image_reads_back(shape: Shape, image: [u8], cells: [u8], mirro
   require shape.fits(cells), is_listed(shape.mirrors, mirror), is_image(image, cells, mirror)
   claim shape.fits(image) and pick(image, mirror) == cells
 
-  is_member(shape.mirrors, shape.cell_count, mirror)
   rearrangement_has_all(mirror)
-  prove every cell, state in image { state < shape.state_count } by { prove mirror.has(cell) }
 }

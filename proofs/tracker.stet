@@ -85,10 +85,7 @@ internal proof fn undoes_in_parts(cells: [u8], earlier: [Change], later: [Change
   claim position_before(cells, earlier + later)
     == position_before(position_before(cells, later), earlier)
 
-  if earlier.size > 0 {
-    undoes_in_parts(cells, earlier[1..], later)
-    prove (earlier + later)[1..] == earlier[1..] + later
-  }
+  if earlier.size > 0 { undoes_in_parts(cells, earlier[1..], later) }
 }
 
 proof fn one_more_overwritten(
@@ -107,9 +104,7 @@ proof fn one_more_overwritten(
   if not 0 <= change.cell < cells.size { return }
   changed = cells.with_item_at(change.cell, change.state)
   entry = Change { cell: change.cell, state: cells[change.cell] }
-  prove position_before(changed, [entry]) == cells
   undoes_in_parts(changed, log[earlier_log.size..], [entry])
-  prove (log + [entry])[earlier_log.size..] == log[earlier_log.size..] + [entry]
 }
 
 proof fn look_is_kept(
@@ -125,10 +120,6 @@ proof fn look_is_kept(
   require written * wiring.width() <= after.size == before.size
   require after[..written * wiring.width()] == before[..written * wiring.width()]
   claim has_looked_at(wiring, after, cells, move, slot)
-
-  start = slot * wiring.width()
-  prove start + wiring.width() <= written * wiring.width()
-  prove after[start..][..wiring.width()] == before[start..][..wiring.width()]
 }
 
 proof fn one_more_bit(bits: u64, bit: Int) {
@@ -158,7 +149,6 @@ proof fn one_more_seen(cells: [u8], move: [Change], at: Int, tracked: [u32], see
   }
 
   one_more_bit(seen, cell % 64)
-  one_more_change(cells, move, at)
   prove every other in 0..cells.size {
     has_bit(more, other) == (has_bit(seen, other) or other % 64 == cell % 64)
   } by {

@@ -8,28 +8,12 @@ proof fn order_keeps_pattern(table: Table, pattern: [Int], order: [Int]) {
   claim is_listed(table.orders, inverse(table.orders, order))
   claim pick(pick(pattern, order), inverse(table.orders, order)) == pattern
 
-  back = inverse(table.orders, order)
   inverse_undoes(table.orders, pattern.size, order)
-  combine(table.orders, pattern.size, order, back)
-  picks_combine(pattern, order, back)
-  picks_all(pattern)
 }
 
 internal proof fn twin_is_equal(table: Table, weights: [i16], pattern: [Int], order: [Int]) {
   require table.are_twins_equal(weights), table.accepts(pattern), is_listed(table.orders, order)
   claim table.weight_for(weights, pick(pattern, order)) == table.weight_for(weights, pattern)
-
-  unfold table.are_twins_equal(weights)
-  prove table.accepts(Pattern { states: pattern }.states)
-}
-
-internal proof fn zeros_are_twins(layout: Layout, weights: [i16]) {
-  require every weight in weights { weight == 0 }
-  claim layout.are_twins_equal(weights)
-
-  prove every table in layout.tables { table.are_twins_equal(weights) } by {
-    unfold table.are_twins_equal(weights)
-  }
 }
 
 proof fn twin_of_twin(table: Table, seed: [Int], pattern: [Int], order: [Int]) {
@@ -43,7 +27,6 @@ proof fn twin_of_twin(table: Table, seed: [Int], pattern: [Int], order: [Int]) {
       table.is_twin(seed, table.index_of(pick(pattern, order)))
     }
   } by {
-    order_keeps_pattern(table, seed, first)
     packed_is_unique(pattern, pick(seed, first), table.state_count)
     combine(table.orders, seed.size, first, order)
     picks_combine(seed, first, order)
@@ -77,12 +60,8 @@ proof fn twins_go_together(
   }
 
   index_is_inside(table, pattern)
-  index_is_inside(table, pick(pattern, order))
   prove every each in source.orders {
     source.start <= source.index_of(pick(seed, each)) < source.start + source.size
-  } by {
-    order_keeps_pattern(source, seed, each)
-    index_is_inside(source, pick(seed, each))
   }
 }
 
@@ -115,8 +94,6 @@ internal proof fn setting_keeps_twins(
       twins_go_together(layout, written, seed, group, pattern.states, order)
       twins_are_inside(table, pattern.states, order)
     }
-
-    unfold table.are_twins_equal(after)
   }
 }
 
@@ -125,9 +102,7 @@ proof fn twins_are_inside(table: Table, pattern: [Int], order: [Int]) {
   claim table.start <= table.index_of(pattern) < table.start + table.size
   claim table.start <= table.index_of(pick(pattern, order)) < table.start + table.size
 
-  order_keeps_pattern(table, pattern, order)
   index_is_inside(table, pattern)
-  index_is_inside(table, pick(pattern, order))
 }
 
 internal proof fn reached_is_inside(layout: Layout, shape: Shape, cells: [u8], index: Int) {
@@ -141,7 +116,6 @@ internal proof fn reached_is_inside(layout: Layout, shape: Shape, cells: [u8], i
       }
     }
   } by {
-    reads_pattern(table, shape, cells, placement)
     twins_are_inside(table, pick(cells, placement), order)
   }
 }
@@ -169,7 +143,6 @@ proof fn twins_are_reached_together(
         == source.is_twin(pick(cells, placement), table.index_of(pick(pattern, order)))
     }
   } by {
-    reads_pattern(source, shape, cells, placement)
     twins_go_together(layout, written, pick(cells, placement), group, pattern, order)
   }
 }
@@ -208,8 +181,6 @@ internal proof fn nudging_keeps_twins(
       twins_are_reached_together(layout, shape, cells, group, pattern.states, order)
       twins_are_inside(table, pattern.states, order)
     }
-
-    unfold table.are_twins_equal(after)
   }
 }
 
@@ -223,14 +194,7 @@ proof fn order_is_shared(a: Table, b: Table, shape: Shape, order: [Int]) {
 
   group = a.placements[0]
   unfold a.suits(shape)
-  unfold b.suits(shape)
-  prove is_order(order, group, shape.mirrors)
   prove is_reordered(pick(group, order), group, b.orders)
-  prove every other in b.orders {
-    if pick(group, order) == pick(group, other) { order == other }
-  } by {
-    picks_cancel(group, order, other)
-  }
 }
 
 internal proof fn copying_keeps_twins(
@@ -246,12 +210,6 @@ internal proof fn copying_keeps_twins(
   require after[to.start..to.start + to.size] == before[from.start..from.start + from.size]
   claim to.are_twins_equal(after)
 
-  prove from.state_count == to.state_count by {
-    unfold from.suits(shape)
-    unfold to.suits(shape)
-  }
-
-  prove every offset in 0..to.size { after[to.start + offset] == before[from.start + offset] }
   prove every pattern: Pattern {
     every order in to.orders {
       if to.accepts(pattern.states) {
@@ -263,8 +221,6 @@ internal proof fn copying_keeps_twins(
     twin_is_equal(from, before, pattern.states, order)
     twins_are_inside(to, pattern.states, order)
   }
-
-  unfold to.are_twins_equal(after)
 }
 
 spec fn Table.keeps_nonzero(self, weights: [i16], order: [Int]) -> Bool {
@@ -309,37 +265,6 @@ spec fn has_offset(
   offsets.get(packed(pattern[first..end], base)) == offset_of(pattern, order, base, first, end)
 }
 
-proof fn one_more_digit(
-  offsets: [Int],
-  longer: [Int],
-  order: [Int],
-  base: Int,
-  first: Int,
-  digit: Int,
-) {
-  require base >= 2, 0 <= first <= digit, are_offsets(offsets, order, base, first, digit)
-  require longer.size == offsets.size * base
-  require every at, offset in longer {
-    offset == (offsets.get(at / base) else 0) + at % base * stride_of(order, base, digit)
-  }
-
-  claim are_offsets(longer, order, base, first, digit + 1)
-
-  prove every pattern: Pattern {
-    has_offset(longer, pattern.states, order, base, first, digit + 1)
-  } by {
-    states = pattern.states
-    if all_below(states, base) and digit < states.size {
-      prove has_offset(offsets, states, order, base, first, digit)
-      front = packed(states[first..digit], base)
-      at = packed(states[first..digit + 1], base)
-      prove states[first..digit + 1][..digit - first] == states[first..digit]
-      prove at == front * base + states[digit]
-      prove 0 <= at < longer.size and at / base == front and at % base == states[digit]
-    }
-  }
-}
-
 proof fn offsets_add_up(pattern: [Int], order: [Int], base: Int, half: Int, end: Int) {
   require 0 <= half <= end
   decreases end
@@ -362,7 +287,6 @@ proof fn offset_is_packed(pattern: [Int], order: [Int], base: Int, end: Int) {
   padded = pattern[..end - 1] + [0]
   offset_is_packed(pattern, order, base, end - 1)
   packed_moves(padded, order, base, end - 1, pattern[end - 1])
-  prove padded.with_item_at(end - 1, pattern[end - 1]) == pattern[..end]
   prove pick(padded, order) == pick(pattern[..end - 1], order)
 }
 
@@ -390,14 +314,11 @@ proof fn block_has_pattern(
   block = packed(pattern[..half], base)
   at = packed(pattern[half..], base)
   prove has_offset(highs, Pattern { states: pattern }.states, order, base, 0, half)
-  prove has_offset(lows, Pattern { states: pattern }.states, order, base, half, pattern.size)
   packed_splits(pattern, base, half)
   offsets_add_up(pattern, order, base, half, pattern.size)
   offset_is_packed(pattern, order, base, pattern.size)
   twins_are_inside(table, pattern, order)
   prove packed(pattern, base) == block * lows.size + at
-  prove packed(pick(pattern, order), base) == highs[block] + lows[at]
-  prove is_block_kept(own, block, highs[block], lows)
 }
 
 // If a weight is 0 and its twin isn't, the check finds that from the twin's side.
@@ -405,13 +326,6 @@ proof fn nonzero_twins_are_enough(table: Table, weights: [i16]) {
   require every at in 1..table.orders.size { table.keeps_nonzero(weights, table.orders[at]) }
   claim table.are_twins_equal(weights)
 
-  prove every pattern: Pattern {
-    table.keeps_if_nonzero(weights, table.orders[0], pattern.states)
-  } by {
-    if table.accepts(pattern.states) { first_order_keeps_all(table, pattern.states) }
-  }
-
-  prove every order in table.orders { table.keeps_nonzero(weights, order) }
   prove every pattern: Pattern {
     every order in table.orders {
       if table.accepts(pattern.states) {
@@ -421,10 +335,8 @@ proof fn nonzero_twins_are_enough(table: Table, weights: [i16]) {
     }
   } by {
     order_keeps_pattern(table, pattern.states, order)
-    twin = Pattern { states: pick(pattern.states, order) }
-    prove table.keeps_if_nonzero(weights, order, pattern.states)
-    prove table.keeps_if_nonzero(weights, inverse(table.orders, order), twin.states)
-  }
 
-  unfold table.are_twins_equal(weights)
+    // The twin is checked in the order that leads back.
+    prove table.keeps_if_nonzero(weights, inverse(table.orders, order), pick(pattern.states, order))
+  }
 }

@@ -94,10 +94,6 @@ proof fn link_is_added(own: [Link], lookups: [Lookup], cell: Int, link: Link) {
   require are_links_up_to(own, lookups, cell, link.lookup)
   require link.stride == stride_in(lookups, link.lookup, cell)
   claim are_links_up_to(own + [link], lookups, cell, link.lookup + 1)
-
-  unfold are_links_up_to(own, lookups, cell, link.lookup)
-  unfold are_links_up_to(own + [link], lookups, cell, link.lookup + 1)
-  prove every at in 0..=own.size { passed(own + [link], at) == passed(own, at) }
 }
 
 proof fn link_is_skipped(own: [Link], lookups: [Lookup], cell: Int, number: Int) {
@@ -106,45 +102,11 @@ proof fn link_is_skipped(own: [Link], lookups: [Lookup], cell: Int, number: Int)
   claim are_links_up_to(own, lookups, cell, number + 1)
 
   stride_is_zero(lookups[number].cells, lookups[number].table.state_count, cell)
-  unfold stride_in(lookups, number, cell)
-  unfold are_links_up_to(own, lookups, cell, number)
-  unfold are_links_up_to(own, lookups, cell, number + 1)
 }
 
 proof fn link_is_next(own: [Link], lookups: [Lookup], cell: Int, at: Int) {
   require are_links(own, lookups, cell), 0 <= at < own.size
   claim is_next_link(own[at], lookups, cell, passed(own, at)) and own[at].lookup < lookups.size
-
-  unfold are_links_up_to(own, lookups, cell, lookups.size)
-}
-
-proof fn links_are_over(own: [Link], lookups: [Lookup], cell: Int) {
-  require are_links(own, lookups, cell)
-  claim skips(lookups, cell, passed(own, own.size), lookups.size)
-    and passed(own, own.size) <= lookups.size
-
-  unfold are_links_up_to(own, lookups, cell, lookups.size)
-}
-
-proof fn rows_are_added(
-  rows: [[u32; row_size]],
-  strides: [[u32; row_size]],
-  lookups: [Lookup],
-  cell: Int,
-) {
-  require cell >= 0,
-    are_rows(rows, strides.size, lookups, cell),
-    are_strides(strides, lookups, cell)
-  claim are_rows(rows + strides, strides.size, lookups, cell + 1)
-
-  prove every done in 0..cell { has_rows_of(rows + strides, strides.size, lookups, done) } by {
-    prove has_rows_of(rows, strides.size, lookups, done)
-    first = done * strides.size
-    prove (rows + strides)[first..first + strides.size] == rows[first..first + strides.size]
-  }
-
-  prove (rows + strides)[rows.size..] == strides
-  prove has_rows_of(rows + strides, strides.size, lookups, cell)
 }
 
 // Says that the indexes have changed by as much as those of these two positions differ.
@@ -209,10 +171,6 @@ proof fn rows_shift(
   require are_added(before, after, strides, shift.rise),
     are_strides(strides, wiring.lookups, shift.cell)
   claim flattened(after) == wiring.shifted(flattened(before), shift)
-
-  prove every at in 0..strides.size * row_size {
-    strides[at / row_size][at % row_size] == stride_in(wiring.lookups, at, shift.cell)
-  }
 }
 
 // The arithmetic wraps, so a fall can be added as a large rise.
@@ -222,7 +180,6 @@ proof fn wrapping_is_harmless(index: Int, stride: Int, state: u32, rise: u32) {
 
   whole = stride.floor_div(1 << 32)
   carry = Int(state + rise >= 1 << 32)
-  prove (state +% rise) - state == rise - carry * (1 << 32)
   prove ((state +% rise) - state) * stride
     == rise * wrapped(stride) + (1 << 32) * (rise * whole - carry * stride)
 }
@@ -247,9 +204,6 @@ proof fn index_moves(lookups: [Lookup], number: Int, cells: [u32], shift: Shift)
 
   lookup = lookups[number]
   base = lookup.table.state_count
-  unfold index_in(lookups, number, cells)
-  unfold index_in(lookups, number, shift.applied_to(cells))
-  unfold stride_in(lookups, number, shift.cell)
   packed_moves(cells, lookup.cells, base, shift.cell, cells[shift.cell] +% shift.rise)
   wrapping_is_harmless(
     lookup.table.index_of(pick(cells, lookup.cells)),
@@ -267,7 +221,6 @@ proof fn zeros_have_empty_indexes(wiring: Wiring, cells: [u32]) {
     index_in(wiring.lookups, number, cells) == wiring.empty_indexes[number]
   } by {
     zeros_pack_to_zero(pick(cells, lookup.cells), lookup.table.state_count)
-    unfold index_in(wiring.lookups, number, cells)
   }
 }
 
@@ -309,7 +262,6 @@ proof fn link_gains(wiring: Wiring, weights: [i16], indexes: [u32], shift: Shift
       + weight_at(weights, after[number])
       - weight_at(weights, indexes[number])
 
-  link_is_next(own, wiring.lookups, shift.cell, at)
   skipped_gain_nothing(wiring, weights, indexes, shift, passed(own, at), number)
 }
 
@@ -322,7 +274,6 @@ proof fn rest_gains_nothing(wiring: Wiring, weights: [i16], indexes: [u32], shif
   claim gain_up_to(weights, indexes, after, wiring.lookup_count)
     == gain_up_to(weights, indexes, after, passed(own, own.size))
 
-  links_are_over(own, wiring.lookups, shift.cell)
   skipped_gain_nothing(wiring, weights, indexes, shift, passed(own, own.size), wiring.lookup_count)
 }
 
@@ -348,12 +299,8 @@ internal proof fn shift_changes(
   if not 0 <= cell < cells.size { return }
   shift = Shift.new(cell, cells[cell], state)
   after = wiring.shifted(indexes, shift)
-  prove shift.applied_to(cells) == cells.with_item_at(cell, state)
   indexes_move(wiring, cells, shift)
   prove after[..wiring.width()] == wiring.indexes_of(cells.with_item_at(cell, state))
-  prove after[..wiring.lookup_count]
-    == wiring.indexes_of(cells.with_item_at(cell, state))[..wiring.lookup_count]
-  prove indexes[..wiring.lookup_count] == wiring.indexes_of(cells)[..wiring.lookup_count]
 }
 
 spec fn Lookup.index_in(self, cells: [Int]) -> Int { @table.index_of(pick(cells, @cells)) }
@@ -372,9 +319,7 @@ proof fn index_is_exact(lookups: [Lookup], number: Int, layout: Layout, shape: S
   claim index_in(lookups, number, cells) == lookups[number].index_in(cells)
 
   lookup = lookups[number]
-  reads_pattern(lookup.table, shape, cells, lookup.cells)
   index_is_inside(lookup.table, pick(cells, lookup.cells))
-  unfold index_in(lookups, number, cells)
 }
 
 proof fn lookups_add_up(tables: [Table], weights: [i16], cells: [u8]) {
@@ -490,8 +435,6 @@ proof fn twin_is_valid(lookup: Lookup, layout: Layout) {
 
   prove every placement in lookup.table.placements {
     every order in lookup.table.orders { has_no_repeats(pick(placement, order)) }
-  } by {
-    order_keeps_places(lookup.table, placement, order)
   }
 }
 
@@ -500,9 +443,6 @@ proof fn reads_in_order(table: Table, cells: [u8]) {
     every order in table.orders {
       pick(cells, pick(placement, order)) == pick(pick(cells, placement), order)
     }
-  } by {
-    order_keeps_places(table, placement, order)
-    picks_combine(cells, placement, order)
   }
 }
 
@@ -537,7 +477,6 @@ internal proof fn lookups_give_twins(
     }
   } by {
     reads_in_order(table, cells)
-    prove has_lookup(wiring.lookups, table, pick(placement, order))
   }
 }
 
@@ -551,8 +490,6 @@ internal proof fn lookups_stay_inside(wiring: Wiring, layout: Layout, shape: Sha
   prove every number, lookup in wiring.lookups {
     wiring.indexes_of(cells)[number] < layout.weight_count
   } by {
-    index_is_exact(wiring.lookups, number, layout, shape, cells)
-    reads_pattern(lookup.table, shape, cells, lookup.cells)
     index_is_inside(lookup.table, pick(cells, lookup.cells))
   }
 }
