@@ -17,6 +17,8 @@
 5. The same training games always produce the same tables.
 6. A nudge never takes a score away from its target, or past it.
 7. A move or a game that's refused changes nothing.
+8. Looking ahead leaves the board as it was.
+9. A board can't be used after its network has changed.
 
 ## Other rules
 - A group that is its own mirror image counts once on each set of cells, and a pattern there has the
@@ -31,5 +33,6 @@
   nudged.
 - A group that adds the same to every position is weak, however much it adds. Dropping a group
   shifts scores by its mean, until more training makes up for it.
+- Groups that are equally weak are reported in the order that they were given.
 - A cell has 2 to 256 states, and all the tables together hold at most 2^32 weights.
 - A saved network loads only for the same cells, states and mirrors.

@@ -107,23 +107,43 @@ is the games that are kept for the report.
   thread.
 
 ## What's proved, and what's tested
-Proved, for calls that return:
-- A nudge moves each weight that it's given by its share of the error, or stops it at -32,768 or
-  32,767. No weight moves the wrong way, and their sum ends up between where it was and the target.
-  That training gives it the right weights and the right target is only tested.
-- `play` and `learn` refuse exactly the moves and games that don't fit the board, and a refusal
-  changes nothing.
+Proved for every shape, group, position and game, on calls that return:
+- **The running score equals a fresh sum,** after any moves and undos, and so does `network.score`.
+  That sum has one weight for each set of cells that a mirror takes a group to. Claims define it on
+  their own (`fresh_sum` in layout.stet), so it shares no code with either way of keeping indexes.
+- **Undo gives back the position and the score** from before the move, as far back as the start.
+- **`score_after` gives the score that the move would get, and `best_move` the first of the best
+  moves.** Both leave the position, its score and what can be undone as they were, whether they
+  answer or refuse.
+- **Mirror images get the same score,** in a network that's new, set by hand, trained, pruned or
+  loaded. That covers the mirrors given to `Shape.new`, and all their combinations. That
+  `Shape.grid` picks the right reflections is only tested.
+- **The same games give the same tables.** `learn` leaves exactly the weights that a plain rule
+  gives (`learned` in learning.stet), from the old weights, the game and the rate. From the last
+  position to the first, each weight that the position reads, and that of each mirrored pattern,
+  moves once by its share of the error. No other weight moves.
+- **A weight stops at -32,768 or 32,767,** and a nudge never takes a score away from its target, or
+  past it.
+- `play`, `score_after`, `best_move`, `learn`, `score` and `board` refuse exactly the moves, games
+  and positions that don't fit the board, and a refusal changes nothing that a caller can see. Which
+  error they give is only tested.
+- A new network has the groups that it was given, with every weight 0. `set_weight` changes only its
+  pattern and the mirrored ones, and `without` keeps the other groups' tables as they were.
 
-The compiler also checks that `learn` uses no clock, randomness or other outside input.
+The claims are beside the code, with their longer reasons in proofs/ and patterns.stet. proved.stet
+puts some together for several calls. The compiler also checks that `learn` uses no clock, randomness
+or other outside input.
 
 Only tested, mostly against a plain model (tests/model.tests), on random boards, groups and games and
 on the three games in load/:
-- The running score equals a fresh sum, and undo restores the position and its score.
-- Mirror images get the same score, before and after training.
-- The same games give the same tables, and so do their mirror images.
-- Look-aheads, self-play, the report on groups, and saving and loading.
+- Self-play, and the report on groups.
+- A saved network loads with the same groups and weights, and damaged bytes are refused.
+- Which mirrors and groups are refused.
+- The mirror images of some games give the same tables as those games.
+- The compiler refuses a board whose network has changed since (test/stale_board.sh).
 - The whole of load/ gives the same answers and saved checksums as before the package was tuned
   (test/load.sh).
 
-Indexes and sums are checked at run time where they aren't proved. A group number, a move's index, a
-pattern or an `exploration` that's out of range is the caller's bug, and panics.
+`network.score` is proved never to panic. Elsewhere, indexes and sums are checked at run time where
+they aren't proved. A group number, a move's index, a pattern or an `exploration` that's out of range
+is the caller's bug, and panics.
