@@ -131,11 +131,11 @@ Proved for every shape, group, position and game, on calls that return:
   pattern and the mirrored ones, and `without` keeps the other groups' tables as they were.
 
 The claims are beside the code, with their longer reasons in proofs/ and patterns.stet. proved.stet
-puts some together for several calls. The compiler also checks that `learn` uses no clock, randomness
-or other outside input.
+puts some together for several calls. The compiler also checks that `learn` uses no clock,
+randomness or other outside input.
 
-Only tested, mostly against a plain model (tests/model.tests), on random boards, groups and games and
-on the three games in load/:
+Only tested, mostly against a plain model (tests/model.tests), on random boards, groups and games
+and on the three games in load/:
 - Self-play, and the report on groups.
 - A saved network loads with the same groups and weights, and damaged bytes are refused.
 - Which mirrors and groups are refused.
@@ -145,5 +145,5 @@ on the three games in load/:
   (test/load.sh).
 
 `network.score` is proved never to panic. Elsewhere, indexes and sums are checked at run time where
-they aren't proved. A group number, a move's index, a pattern or an `exploration` that's out of range
-is the caller's bug, and panics.
+they aren't proved. A group number, a move's index, a pattern or an `exploration` that's out of
+range is the caller's bug, and panics.
