@@ -74,3 +74,19 @@ test "a position has to fit the board" {
   expect shape.mirror_images([0, 0, 0]) fails :wrong_size(3)
   expect shape.mirror_images([2, 3]) fails :no_such_state(3)
 }
+
+// A board whose edges wrap around, described by a step sideways and two reflections.
+fn torus(side: Size) -> Shape {
+  Shape.new(side * side, 3, [
+    List.filled_by(side * side, cell => cell / side * side + (cell + 1) % side),
+    List.filled_by(side * side, cell => cell / side * side + side - 1 - cell % side),
+    List.filled_by(side * side, cell => cell % side * side + cell / side),
+  ])
+}
+
+// This fails by running out of the steps that a test may take.
+test "listing all 2,888 mirrors of a 19 by 19 torus doesn't stall" {
+  mirrors = torus(19).mirrors
+  expect mirrors.size == 2888
+  expect Shape.new(19 * 19, 3, mirrors).mirrors.sorted() == mirrors.sorted()
+}
