@@ -1,3 +1,4 @@
+import random
 import tinytables { Shape, Symmetry }
 
 fn images(width: Size, height: Size, symmetry: Symmetry) -> List<List<u8>> {
@@ -84,9 +85,33 @@ fn torus(side: Size) -> Shape {
   ])
 }
 
-// This fails by running out of the steps that a test may take.
+// This and the next would fail by running out of the steps that a test may take.
 test "listing all 2,888 mirrors of a 19 by 19 torus doesn't stall" {
   mirrors = torus(19).mirrors
   expect mirrors.size == 2888
   expect Shape.new(19 * 19, 3, mirrors).mirrors.sorted() == mirrors.sorted()
+}
+
+test "no list of a large shape's mirrors stalls, whatever its order and repeats" {
+  var rng = random.new(each(0..2))
+  shape = match each(0..3) {
+    0 => torus(20)
+    1 => ring(2000)
+    else => flipping_rows(11, 60)
+  }
+
+  var listed = shape.mirrors.flat_map(mirror => List.filled(rng.between(1, 2), mirror))
+  rng.shuffle(edit listed)
+  expect Shape.new(shape.cell_count, 3, listed).mirrors.sorted() == shape.mirrors.sorted()
+}
+
+fn ring(size: Size) -> Shape {
+  Shape.new(size, 3, [List.filled_by(size, cell => (cell + 1) % size)])
+}
+
+// Each row can be reversed on its own, so no fewer mirrors than rows can describe it.
+fn flipping_rows(rows: Size, width: Size) -> Shape {
+  Shape.new(rows * width, 3, List.filled_by(rows, row => List.filled_by(rows * width, cell => {
+    if cell / width == row { row * width + width - 1 - cell % width } else { cell }
+  })))
 }
