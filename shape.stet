@@ -3,7 +3,7 @@
 part proofs/shape
 
 import ./patterns {
-  are_all_combinations, inverses_follow, is_listed, is_rearrangement, pick, picks_all,
+  are_all_combinations, combine, inverses_follow, is_listed, is_rearrangement, pick, picks_all,
   picks_combine, rearrangement_has_all,
 }
 
@@ -74,6 +74,36 @@ pub fn Shape.new(
     sorts_to_identity(mirror, mirror.sorted(), cell_count)
   }
 
+  // A search's time grows with the mirrors that it's given, so it only gets those that add
+  // something. Each of them at least doubles what's found, which leaves few to search for.
+  var needed = List<List<Int>>(), found = combinations_of(needed, cell_count, max_mirrors)
+  var known = Set.of(found)
+  for at, mirror in mirrors {
+    invariant every one in needed { is_listed(mirrors, one) }
+    invariant are_combinations_of(found, needed, cell_count)
+    invariant every done in 0..at { is_listed(found, mirrors[done]) }
+    invariant every list: List<Int> { known.has(list) == is_listed(found, list) }
+
+    if known.has(mirror) { continue }
+    spec fewer = needed
+    spec earlier = found
+    needed.push(mirror)
+    found = combinations_of(needed, cell_count, max_mirrors)
+    known = Set.of(found)
+    proof combinations_are_among(earlier, fewer, found, cell_count, earlier.size)
+  }
+
+  Shape { cell_count, state_count, mirrors: found }
+}
+
+// Returns every way to combine these mirrors, starting with the identity.
+fn combinations_of(mirrors: [List<Int>], cell_count: Size, max_mirrors: Size) -> List<List<Int>>
+    fails ShapeError {
+  proved require every mirror in mirrors { is_rearrangement(mirror, cell_count) }
+  claim if succeeds { are_combinations_of(result, mirrors, cell_count) }
+
+  identity = List.filled_by(cell_count, cell => Int(cell))
+  prove identity == range_list(0, cell_count)
   var found: List<List<Int>> = [identity], seen = Set.of(found), next = 0
   while next < found.size {
     invariant next >= 0 and is_found_so_far(found, mirrors, cell_count)
@@ -99,7 +129,7 @@ pub fn Shape.new(
   }
 
   proof search_is_complete(found, mirrors, cell_count)
-  Shape { cell_count, state_count, mirrors: found }
+  found
 }
 
 // Describes a grid whose cells are numbered `row * width + column`. Any extra cells come after

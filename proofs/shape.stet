@@ -1,6 +1,13 @@
-// Why the search in `Shape.new` finds every combination of the mirrors.
+// Why `Shape.new` finds every combination of the mirrors.
 
 part of shape
+
+// Says that these are all the combinations of the given mirrors, and no others.
+spec fn are_combinations_of(found: [List<Int>], given: [List<Int>], cell_count: Int) -> Bool {
+  are_all_combinations(found, cell_count)
+    and is_built_from(found, given)
+    and every mirror in given { is_listed(found, mirror) }
+}
 
 // Each mirror after the first was found by adding a given mirror to an earlier one.
 spec fn is_built_from(found: [List<Int>], given: [List<Int>]) -> Bool {
@@ -82,6 +89,27 @@ proof fn combination_is_found(
   } by {
     combination_is_found(found, given, cell_count, earlier, b)
     picks_combine(mirror, found[earlier], found[b])
+  }
+}
+
+proof fn combinations_are_among(
+  found: [List<Int>],
+  given: [List<Int>],
+  all: [List<Int>],
+  cell_count: Int,
+  count: Int,
+) {
+  require are_combinations_of(found, given, cell_count), 0 <= count <= found.size
+  require are_all_combinations(all, cell_count), every mirror in given { is_listed(all, mirror) }
+  decreases count
+  claim every at in 0..count { is_listed(all, found[at]) }
+
+  if count == 0 { return }
+  combinations_are_among(found, given, all, cell_count, count - 1)
+  prove every earlier in 0..count - 1 {
+    every mirror in given { is_listed(all, pick(mirror, found[earlier])) }
+  } by {
+    combine(all, cell_count, mirror, found[earlier])
   }
 }
 
