@@ -55,3 +55,17 @@ test "a position and its mirror images all get the model's score" (seed: u32) {
     for image in network.shape.mirror_images(cells) { expect network.score(image) == expected }
   }
 }
+
+// This would fail by running out of the time that a test may take.
+test "a group that 120,960 mirrors take onto itself doesn't stall" {
+  // The first eight cells can be in any order, and the last three can turn.
+  mirrors: List<List<Int>> = [
+    [1, 0, 2, 3, 4, 5, 6, 7, 8, 9, 10],
+    [1, 2, 3, 4, 5, 6, 7, 0, 8, 9, 10],
+    [0, 1, 2, 3, 4, 5, 6, 7, 9, 10, 8],
+  ]
+  shape = Shape.new(11, 2, mirrors, max_mirrors: 120_960)
+  var network = Network.new(shape, [shape.mirrors[0]])
+  network.set_weight(0, [1, 0, 0, 0, 0, 0, 0, 0, 1, 0, 0], 7)
+  expect network.lookup_count() == 1 and network.table(0).count(weight => weight == 7) == 8 * 3
+}

@@ -102,3 +102,9 @@ test "a game that leaves the board gets no report" {
   games[0].moves[0][1].cell = cell
   expect three_groups().contributions(games) fails :no_such_cell(bad) and bad == cell
 }
+
+// This would fail by running out of the steps that a test may take.
+test "dropping most of 400,000 groups doesn't stall" {
+  network = Network.new(Shape.new(1, 2), List.filled(400_000, [0].list()))
+  expect network.without(List.filled_by(399_999, group => Int(group))).group_count() == 1
+}
