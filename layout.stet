@@ -247,7 +247,7 @@ fn orders_of(group: [Int], shape: Shape) -> List<List<Int>> {
 
   proof first_mirror_moves_nothing(group, shape)
   own_cells = group.sorted()
-  var orders = List<List<Int>>()
+  var orders = List<List<Int>>(), listed = Set<List<Int>>()
   for at, mirror in shape.mirrors {
     invariant if at > 0 {
       orders.size > 0 and orders[0] == range_list(0, group.size)
@@ -255,6 +255,7 @@ fn orders_of(group: [Int], shape: Shape) -> List<List<Int>> {
       orders.size == 0
     }
 
+    invariant every order: List<Int> { listed.has(order) == is_listed(orders, order) }
     invariant every done in 0..at {
       seen = pick(shape.mirrors[done], group)
       if is_permutation(seen, group) { is_reordered(seen, group, orders) }
@@ -265,7 +266,10 @@ fn orders_of(group: [Int], shape: Shape) -> List<List<Int>> {
     if image.sorted() == own_cells {
       order = image.map(cell => group.find(cell) else panic("they have the same cells"))
       prove all_below(order, group.size) and pick(group, order) == image
-      orders.push_unique(order)
+      if not listed.has(order) {
+        listed.add(order)
+        orders.push(order)
+      }
     }
   }
 

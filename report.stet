@@ -51,7 +51,8 @@ pub fn Network.without(self, dropped: [Int]) -> Network {
       and result.table(at) == @table(group)
   }
 
-  kept = List.filled_by(@group_count(), group => group).filter(group => not dropped.has(group))
+  unwanted = Set.of(dropped)
+  kept = List.filled_by(@group_count(), group => group).filter(group => not unwanted.has(group))
   prove kept == others
   groups = @groups()
   layout = Layout.new(@shape, kept.map(group => groups[group])) catch _ {
