@@ -108,3 +108,11 @@ test "dropping most of 400,000 groups doesn't stall" {
   network = Network.new(Shape.new(1, 2), List.filled(400_000, [0].list()))
   expect network.without(List.filled_by(399_999, group => Int(group))).group_count() == 1
 }
+
+test "a report counts the last of more games than fill its parts" {
+  var network = Network.new(Shape.new(1, 2), [[0]])
+  network.set_weight(0, [1], 30_000)
+  var games = List.filled(10_000, Game { start: [0], moves: [], outcome: none })
+  games[9999].start = [1]
+  expect network.contributions(games) == [Contribution { mean: 3, spread: 6 }]
+}

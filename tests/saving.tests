@@ -30,6 +30,18 @@ test "a network only loads for its own shape" {
   expect Network.from_bytes(Shape.grid(2, 1, 2, :asymmetric), saved) fails :other_shape
 }
 
+test "as many mirrors, but other ones, make another shape" {
+  saved = Network.new(Shape.grid(2, 2, 2, :left_right), [[0]]).to_bytes()
+  expect Network.from_bytes(Shape.grid(2, 2, 2, :top_bottom), saved) fails :other_shape
+}
+
+test "a network of many groups loads with all of them" {
+  var network = Network.new(Shape.new(300, 2), List.filled_by(300, cell => [Int(cell)].list()))
+  network.set_weight(299, [1], each(5, -500))
+  loaded = Network.from_bytes(network.shape, network.to_bytes())
+  expect loaded.groups() == network.groups() and tables_of(loaded) == tables_of(network)
+}
+
 test "a shape that's described by other mirrors is the same shape" {
   var network = Network.new(Shape.grid(2, 2, 3, :full), [[0, 1]]), rng = random.new(1)
   for _ in 0..20 { network.learn(any_game(network.shape, edit rng)) }

@@ -124,3 +124,31 @@ fn trained_tables(seed: Int) -> List<List<i16>> {
 test "the seed decides what self-play learns" {
   expect trained_tables(1) == trained_tables(1) and trained_tables(1) != trained_tables(2)
 }
+
+test "a random move can be any of many, and each is about as likely" {
+  turn = each(Turn.chance, Turn.player(:maximizer))
+  var rng = random.new(1), counts = List.filled(100, 0)
+  game = Network.new(Shape.new(100, 2), [[0]]).self_play(
+    List.filled(100, u8(0)),
+    (_, edit moves) => {
+      for cell in 0..100 { moves.add([Change { cell, state: 1 }]) }
+      turn
+    },
+    edit rng,
+    exploration: 1.0,
+    max_moves: 10_000,
+  )
+
+  for move in game.moves { counts[move[0].cell] += 1 }
+  expect counts.all(count => 60 <= count <= 140)
+}
+
+test "self-play refuses a bad change anywhere in a move, however it's chosen" {
+  turn = each(Turn.chance, Turn.player(:maximizer))
+  var rng = random.new(1), move = List.filled(3, Change { cell: 0, state: 1 })
+  move[each(0..3)].state = 4
+  expect two_cells().self_play([0, 0], (_, edit moves) => {
+    moves.add(move)
+    turn
+  }, edit rng, each(0.0, 1.0)) fails :no_such_state(4)
+}
