@@ -87,6 +87,8 @@ fn decode(body: [u8]) -> SavedNetwork? {
 
 // Reads the groups and weights that `to_bytes` wrote for a board of this shape.
 pub fn Network.from_bytes(take shape: Shape, input: [u8]) -> Network fails LoadError {
+  claim if succeeds { identical(result.shape, shape) }
+
   checksum = input.le32(input.size - 4) else fail :damaged
   body = input[..input.size - 4]
   if crc.crc32(0, body) != checksum { fail :damaged }

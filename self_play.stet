@@ -56,6 +56,15 @@ pub fn Network.self_play<E>(
 ) -> Game fails BoardError | NoMoves | E {
   require 0.0 <= exploration <= 1.0
 
+  // `learn` accepts the game, which lacks an outcome only if it reached `max_moves`.
+  claim if succeeds {
+    result.start == start and @shape.fits(start) and result.moves.all(move => @shape.allows(move))
+  }
+
+  claim if succeeds {
+    result.moves.size == max_moves or result.moves.size < max_moves and result.outcome is not none
+  }
+
   // Nothing here needs an undo or a running score, so there's no Board.
   @shape.check_position(start)
   var cells = copy start, tracker = Tracker.new(@shape, @scoring, @weights, start)

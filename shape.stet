@@ -64,6 +64,15 @@ pub fn Shape.new(
     every mirror in mirrors { result.mirrors.has(mirror) }
   }
 
+  // It adds no mirror that a shape could do without, which would give unlike positions one score.
+  claim if succeeds {
+    every other: Shape {
+      if other.cell_count == cell_count and are_among(mirrors, other.mirrors) {
+        are_among(result.mirrors, other.mirrors)
+      }
+    }
+  }
+
   identity = List.filled_by(cell_count, cell => Int(cell))
   if mirrors.find_where(mirror => mirror.sorted() != identity) is some(index) {
     fail :not_a_mirror(index)
@@ -79,7 +88,7 @@ pub fn Shape.new(
   var needed = List<List<Int>>(), found = combinations_of(needed, cell_count, max_mirrors)
   var known = Set.of(found)
   for at, mirror in mirrors {
-    invariant every one in needed { is_listed(mirrors, one) }
+    invariant are_among(needed, mirrors)
     invariant are_combinations_of(found, needed, cell_count)
     invariant every done in 0..at { is_listed(found, mirrors[done]) }
     invariant every list: List<Int> { known.has(list) == is_listed(found, list) }
@@ -91,6 +100,16 @@ pub fn Shape.new(
     found = combinations_of(needed, cell_count, max_mirrors)
     known = Set.of(found)
     proof combinations_are_among(earlier, fewer, found, cell_count, earlier.size)
+  }
+
+  prove every other: Shape {
+    if other.cell_count == cell_count and are_among(mirrors, other.mirrors) {
+      are_among(found, other.mirrors)
+    }
+  } by {
+    if other.cell_count == cell_count and are_among(mirrors, other.mirrors) {
+      combinations_are_among(found, needed, other.mirrors, cell_count, found.size)
+    }
   }
 
   Shape { cell_count, state_count, mirrors: found }

@@ -2,11 +2,15 @@
 
 part of shape
 
+spec fn are_among(mirrors: [List<Int>], all: [List<Int>]) -> Bool {
+  every mirror in mirrors { is_listed(all, mirror) }
+}
+
 // Says that these are all the combinations of the given mirrors, and no others.
 spec fn are_combinations_of(found: [List<Int>], given: [List<Int>], cell_count: Int) -> Bool {
   are_all_combinations(found, cell_count)
     and is_built_from(found, given)
-    and every mirror in given { is_listed(found, mirror) }
+    and are_among(given, found)
 }
 
 // Each mirror after the first was found by adding a given mirror to an earlier one.
@@ -100,7 +104,7 @@ proof fn combinations_are_among(
   count: Int,
 ) {
   require are_combinations_of(found, given, cell_count), 0 <= count <= found.size
-  require are_all_combinations(all, cell_count), every mirror in given { is_listed(all, mirror) }
+  require are_all_combinations(all, cell_count), are_among(given, all)
   decreases count
   claim every at in 0..count { is_listed(all, found[at]) }
 
