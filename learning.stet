@@ -24,8 +24,6 @@ pub fn Network.learn(edit self, game: Game, rate: Rate = 0.1) fails BoardError u
   var cells = copy game.start, undoing = List<Shift>()
   undoing.reserve(game.moves.size)
   for ply, move in game.moves {
-    invariant game.moves[..ply].all(done => @shape.allows(done))
-
     for at, Change { cell, state } in move {
       invariant cells == position_after(game.position(ply), move[..at])
         and @shape.allows(move[..at])
@@ -83,6 +81,8 @@ pub proof fn nudge_never_overshoots(network: Network, cells: [u8], target: Int, 
   count = network.layout.lookup_count()
   if count == 0 { return }
   share = (target - before) * rate.units / (10_000 * count)
+
+  // A share rounds toward zero, so all of them together are within the error.
   prove min(0, target - before) <= share * count <= max(0, target - before)
 
   indexes = network.training.indexes_of(cells)[..count]

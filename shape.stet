@@ -3,7 +3,7 @@
 part proofs/shape
 
 import ./patterns {
-  are_all_combinations, combine, inverses_follow, is_listed, is_rearrangement, pick, picks_all,
+  are_all_combinations, inverses_follow, is_listed, is_rearrangement, pick, picks_all,
   picks_combine, rearrangement_has_all,
 }
 
@@ -78,18 +78,15 @@ pub fn Shape.new(
     fail :not_a_mirror(index)
   }
 
-  prove identity == range_list(0, cell_count)
-  prove every mirror in mirrors { is_rearrangement(mirror, cell_count) } by {
-    sorts_to_identity(mirror, mirror.sorted(), cell_count)
-  }
+  prove every mirror in mirrors { is_rearrangement(mirror, cell_count) }
 
   // A search's time grows with the mirrors that it's given, so it only gets those that add
   // something. Each of them at least doubles what's found, which leaves few to search for.
   var needed = List<List<Int>>(), found = combinations_of(needed, cell_count, max_mirrors)
   var known = Set.of(found)
   for at, mirror in mirrors {
-    invariant are_among(needed, mirrors)
-    invariant are_combinations_of(found, needed, cell_count)
+    // What's found comes from just the needed mirrors, and still has each one that was skipped.
+    invariant are_among(needed, mirrors) and are_combinations_of(found, needed, cell_count)
     invariant every done in 0..at { is_listed(found, mirrors[done]) }
     invariant every list: List<Int> { known.has(list) == is_listed(found, list) }
 

@@ -307,13 +307,7 @@ simd fn Tracker.best_by_rows(edit self, cells: [u8], moves: Moves, sign: Int) ->
       }
 
       to = (1 + at) * width
-      spec before = @indexes
       @look_at(cells, moves.at(first + at), to)
-      prove every done in 0..at {
-        has_looked_at(@wiring, @indexes, cells, moves.list()[first + done], 1 + done)
-      } by {
-        look_is_kept(@wiring, before, @indexes, cells, moves.list()[first + done], 1 + done, 1 + at)
-      }
 
       prefetch(@weights, @indexes[to..to + @wiring.lookup_count])
     }

@@ -421,7 +421,6 @@ internal inline fn Wiring.shift(self, edit indexes: [u32], shift: Shift) {
   for at, link in @links[shift.cell] {
     invariant is_moved_up_to(indexes, old indexes, @lookups, shift, passed(@links[shift.cell], at))
 
-    proof link_is_next(@links[shift.cell], @lookups, shift.cell, at)
     indexes[link.lookup] +%= shift.rise *% link.stride
   }
 }

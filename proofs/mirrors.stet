@@ -49,7 +49,6 @@ proof fn images_differ_by_order(table: Table, shape: Shape, cells: [Int], placem
   back = inverse(shape.mirrors, mirror)
   mirror_is_undone(shape, mirror, group)
   mirrors_again(shape, group, cells, back)
-  mirror_is_undone(shape, mirror, cells)
   picks_permute(back, cells, placement)
   prove every order in table.orders {
     if pick(back, cells) == pick(group, order) { cells == pick(placement, order) }

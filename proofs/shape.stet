@@ -39,11 +39,6 @@ spec fn is_searched(found: [List<Int>], given: [List<Int>], count: Int) -> Bool 
   }
 }
 
-proof fn sorts_to_identity(mirror: [Int], sorted: [Int], cell_count: Int) {
-  require cell_count >= 0, is_permutation(sorted, mirror), sorted == range_list(0, cell_count)
-  claim is_rearrangement(mirror, cell_count)
-}
-
 proof fn finds_one_more(
   found: [List<Int>],
   given: [List<Int>],
@@ -110,11 +105,6 @@ proof fn combinations_are_among(
 
   if count == 0 { return }
   combinations_are_among(found, given, all, cell_count, count - 1)
-  prove every earlier in 0..count - 1 {
-    every mirror in given { is_listed(all, pick(mirror, found[earlier])) }
-  } by {
-    combine(all, cell_count, mirror, found[earlier])
-  }
 }
 
 internal proof fn image_reads_back(shape: Shape, image: [u8], cells: [u8], mirror: [Int]) {

@@ -107,21 +107,6 @@ proof fn one_more_overwritten(
   undoes_in_parts(changed, log[earlier_log.size..], [entry])
 }
 
-proof fn look_is_kept(
-  wiring: Wiring,
-  before: [u32],
-  after: [u32],
-  cells: [u8],
-  move: [Change],
-  slot: Int,
-  written: Int,
-) {
-  require has_looked_at(wiring, before, cells, move, slot), 0 <= slot < written
-  require written * wiring.width() <= after.size == before.size
-  require after[..written * wiring.width()] == before[..written * wiring.width()]
-  claim has_looked_at(wiring, after, cells, move, slot)
-}
-
 proof fn one_more_bit(bits: u64, bit: Int) {
   require 0 <= bit < 64
   claim (bits | (u64(1) << bit)).count_ones()

@@ -311,14 +311,10 @@ proof fn block_has_pattern(
   claim table.keeps_if_nonzero(weights, order, pattern)
 
   base = table.state_count
-  block = packed(pattern[..half], base)
-  at = packed(pattern[half..], base)
-  prove has_offset(highs, Pattern { states: pattern }.states, order, base, 0, half)
   packed_splits(pattern, base, half)
   offsets_add_up(pattern, order, base, half, pattern.size)
   offset_is_packed(pattern, order, base, pattern.size)
   twins_are_inside(table, pattern, order)
-  prove packed(pattern, base) == block * lows.size + at
 }
 
 // If a weight is 0 and its twin isn't, the check finds that from the twin's side.

@@ -104,11 +104,6 @@ proof fn link_is_skipped(own: [Link], lookups: [Lookup], cell: Int, number: Int)
   stride_is_zero(lookups[number].cells, lookups[number].table.state_count, cell)
 }
 
-proof fn link_is_next(own: [Link], lookups: [Lookup], cell: Int, at: Int) {
-  require are_links(own, lookups, cell), 0 <= at < own.size
-  claim is_next_link(own[at], lookups, cell, passed(own, at)) and own[at].lookup < lookups.size
-}
-
 // Says that the indexes have changed by as much as those of these two positions differ.
 spec fn Wiring.moves_with(self, before: [u32], after: [u32], from: [u32], to: [u32]) -> Bool {
   before.size >= @width()
@@ -178,6 +173,7 @@ proof fn wrapping_is_harmless(index: Int, stride: Int, state: u32, rise: u32) {
   claim wrapped(index + ((state +% rise) - state) * stride)
     == wrapped(index) +% rise *% wrapped(stride)
 
+  // The two products differ by a multiple of 2^32.
   whole = stride.floor_div(1 << 32)
   carry = Int(state + rise >= 1 << 32)
   prove ((state +% rise) - state) * stride
