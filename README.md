@@ -69,9 +69,12 @@ That's examples/tic_tac_toe.stet. The demo learns Connect Four in about four sec
 | `network.to_bytes()`, `Network.from_bytes(shape, bytes)` | Save and load. |
 | `network.table(group)`, `set_weight(group, pattern, weight)` | Read and set weights by hand. |
 
-- **Give outcomes on the scale of `win`,** which is 100,000. A nudge moves each weight by
-  `error * rate / network.lookup_count()`, rounded toward zero, so smaller errors teach nothing. With
-  many hundreds of lookups or a low rate, use larger outcomes.
+- **Scale outcomes to the network.** `win`, which is 100,000, suits 4 to about 50 lookups. Otherwise
+  give a win about `4000 * network.lookup_count()`, and more for long games or a low rate.
+  - A score can't pass 32,767 for each lookup, so outcomes beyond that all look alike.
+  - A nudge moves each weight by `error * rate / network.lookup_count()`, rounded toward zero. So an
+    error under `lookup_count / rate` teaches nothing, and an outcome can fade by that much with each
+    move back from a game's end, however long you train.
 - **A board borrows its network.** The compiler refuses to let you score or move on a board after its
   network has been trained, so make a new one.
 
@@ -116,12 +119,12 @@ Proved for every shape, group, position and game, on calls that return:
   moves.** Both leave the position, its score and what can be undone as they were, whether they
   answer or refuse.
 - **Mirror images get the same score,** in a network that's new, set by hand, trained, pruned or
-  loaded. That covers the mirrors given to `Shape.new`, and all their combinations. That
-  `Shape.grid` picks the right reflections is only tested.
-- **The same games give the same tables.** `learn` leaves exactly the weights that a plain rule
-  gives (`learned` in learning.stet), from the old weights, the game and the rate. From the last
-  position to the first, each weight that the position reads, and that of each mirrored pattern,
-  moves once by its share of the error. No other weight moves.
+  loaded. That covers the mirrors given to `Shape.new` and all their combinations, and a shape has
+  no others. That `Shape.grid` picks the right reflections is only tested.
+- **The same games, in the same order, give the same tables.** `learn` leaves exactly the weights
+  that a plain rule gives (`learned` in learning.stet), from the old weights, the game and the rate.
+  From the last position to the first, each weight that the position reads, and that of each
+  mirrored pattern, moves once by its share of the error. No other weight moves.
 - **A weight stops at -32,768 or 32,767,** and a nudge never takes a score away from its target, or
   past it.
 - `play`, `score_after`, `best_move`, `learn`, `score` and `board` refuse exactly the moves, games
@@ -129,6 +132,8 @@ Proved for every shape, group, position and game, on calls that return:
   error they give is only tested.
 - A new network has the groups that it was given, with every weight 0. `set_weight` changes only its
   pattern and the mirrored ones, and `without` keeps the other groups' tables as they were.
+- A game that `self_play` returns is one that `learn` accepts, and has an outcome unless it reached
+  `max_moves`.
 
 The claims are beside the code, with their longer reasons in proofs/ and patterns.stet. proved.stet
 puts some together for several calls. The compiler also checks that `learn` uses no clock,
@@ -136,9 +141,10 @@ randomness or other outside input.
 
 Only tested, mostly against a plain model (tests/model.tests), on random boards, groups and games
 and on the three games in load/:
-- Self-play, and the report on groups.
+- Which moves self-play picks, which outcome it records and when it fails.
+- The report on groups.
 - A saved network loads with the same groups and weights, and damaged bytes are refused.
-- Which mirrors and groups are refused.
+- Which mirrors and groups are refused, and that very many of them don't stall a call.
 - The mirror images of some games give the same tables as those games.
 - The compiler refuses a board whose network has changed since (test/stale_board.sh).
 - The whole of load/ gives the same answers and saved checksums as before the package was tuned

@@ -2,8 +2,9 @@
 
 part of tinytables
 
-// A good outcome to give a win, and its negative to a loss. Weights are whole numbers, so outcomes
-// as small as 1 and -1 would teach them nothing.
+// An outcome to give a win, and its negative to a loss, in a network of 4 to about 50 lookups. For
+// others, use about 4,000 for each lookup. Weights are whole numbers, so outcomes as small as 1 and
+// -1 would teach them nothing.
 pub const win = 100_000
 
 // The outcome is the score that the last position deserves, or none if the game was cut short. All
@@ -11,7 +12,7 @@ pub const win = 100_000
 pub data Game { start: List<u8>, moves: List<List<Change>>, outcome: i32? }
 
 // Nudges the last position's score toward the outcome, and each earlier one's toward that of the
-// position after it. It works backward, so that one game carries its outcome to the opening.
+// position after it. It works backward, so that each target has already been nudged.
 pub fn Network.learn(edit self, game: Game, rate: Rate = 0.1) fails BoardError uses nothing {
   claim succeeds == (@shape.fits(game.start) and game.moves.all(move => @shape.allows(move)))
   claim if fails { identical(self, old self) }
