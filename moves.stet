@@ -3,7 +3,14 @@
 import ./shape { Change }
 
 // They're kept end to end in one list, so a list that's cleared and reused stops allocating.
-pub type Moves { changes: List<Change>, bounds: List<Size>, has_pass: Bool = false }
+pub type Moves {
+  changes: List<Change>,
+  bounds: List<Size>,
+  has_pass: Bool = false,
+  // It stops at the last move that has one, so a game without rewards doesn't pay for them.
+  rewards: List<i32> = [],
+}
+  claim @rewards.size < @bounds.size
   claim @bounds.size > 0 and @bounds[0] == 0 and @bounds[@bounds.size - 1] == @changes.size
   claim every bound in @bounds { bound <= @changes.size }
   claim every at in 1..@bounds.size {
@@ -31,8 +38,16 @@ pub fn Moves.new() -> Moves {
   moves
 }
 
-pub fn Moves.add(edit self, move: [Change]) {
-  claim @list() == (old self).list() + [move]
+// A reward is from the same player's point of view as an outcome, whoever makes the move.
+pub fn Moves.add(edit self, move: [Change], reward: i32 = 0) {
+  spec added = (old self).count()
+  claim @list() == (old self).list() + [move] and @reward_at(added) == reward
+  claim every index in 0..added { @reward_at(index) == (old self).reward_at(index) }
+
+  if reward != 0 {
+    @rewards.grow_to(@count(), 0)
+    @rewards.push(reward)
+  }
 
   @changes.extend(move)
   @bounds.push(@changes.size)
@@ -46,6 +61,12 @@ pub fn Moves.at(self, index: Int) -> [Change] {
   claim result == @list()[index]
 
   @changes[@bounds[index]..@bounds[index + 1]]
+}
+
+pub inline fn Moves.reward_at(self, index: Int) -> i32 {
+  require 0 <= index < @count()
+
+  @rewards.get(index) else 0
 }
 
 // Returns each move's one change, or none if some move has more or fewer.
@@ -74,4 +95,5 @@ pub fn Moves.clear(edit self) {
   @changes.clear()
   @bounds.truncate(1)
   @has_pass = false
+  @rewards.clear()
 }

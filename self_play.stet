@@ -18,22 +18,29 @@ NoMoves is Shown {
   }
 }
 
-// Returns the index of the move with the best score for a player, or none if there are no moves. Of
-// moves that tie, it picks the first.
+// Returns each move's worth, which is its reward plus the score after it.
+pub spec fn Network.worths(self, cells: [u8], moves: Moves) -> [Int] {
+  range_list(0, moves.count()).map(at => {
+    moves.reward_at(at) + @fresh_sum(position_after(cells, moves.list()[at]))
+  })
+}
+
+// Returns the index of the move with the best worth for a player, or none if there are no moves. A
+// move's worth is its reward plus the score after it. Of moves that tie, it picks the first.
 pub fn Board.best_move(edit self, moves: Moves, player: Player) -> Int? fails BoardError {
-  spec scores = moves.list().map(move => (old @network).fresh_sum(position_after(old @cells, move)))
+  spec worths = (old @network).worths(old @cells, moves)
   claim succeeds == every move in moves.list() { @network.shape.allows(move) }
-  claim if succeeds { (result is none) == (scores.size == 0) }
+  claim if succeeds { (result is none) == (worths.size == 0) }
   claim if succeeds and result is some(best) {
-    0 <= best < scores.size and every other, score in scores {
-      is_worse = if player is :maximizer { score < scores[best] } else { score > scores[best] }
-      is_worse or score == scores[best] and other >= best
+    0 <= best < worths.size and every other, worth in worths {
+      is_worse = if player is :maximizer { worth < worths[best] } else { worth > worths[best] }
+      is_worse or worth == worths[best] and other >= best
     }
   }
 
   spec merits = @tracker.merits(@cells, moves, player.sign())
   prove every at, move in moves.list() {
-    if @network.shape.allows(move) { merits[at] == player.sign() * scores[at] }
+    if @network.shape.allows(move) { merits[at] == player.sign() * worths[at] }
   } by {
     scores_agree_after(@network, @cells, move)
   }

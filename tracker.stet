@@ -171,7 +171,7 @@ internal inline fn Tracker.score_after(
   }
 }
 
-// Returns the index of the first move whose score, times `sign`, is the highest. The moves are
+// Returns the index of the first move whose worth, times `sign`, is the highest. The moves are
 // compared all by their gains or all by their scores, so the position's own score isn't needed.
 internal inline fn Tracker.best_move(edit self, edit cells: [u8], moves: Moves, sign: Int) -> Int?
     fails BoardError {
@@ -192,7 +192,7 @@ internal inline fn Tracker.best_move(edit self, edit cells: [u8], moves: Moves, 
       invariant every move in moves.list()[..index] { @shape.allows(move) }
 
       prove moves.list()[index] == [change]
-      best.offer(index, sign * @gain(cells, change))
+      best.offer(index, sign * (moves.reward_at(index) + @gain(cells, change)))
     }
   } else if @wiring.has_rows() {
     return @best_by_rows(cells, moves, sign)
@@ -202,7 +202,8 @@ internal inline fn Tracker.best_move(edit self, edit cells: [u8], moves: Moves, 
       invariant best.is_best(merits[..index], sign * @sum_for(cells))
       invariant every move in moves.list()[..index] { @shape.allows(move) }
 
-      best.offer(index, sign * @gain_by_links(edit cells, moves.at(index)))
+      gain = @gain_by_links(edit cells, moves.at(index))
+      best.offer(index, sign * (moves.reward_at(index) + gain))
     }
   }
 
@@ -316,7 +317,8 @@ simd fn Tracker.best_by_rows(edit self, cells: [u8], moves: Moves, sign: Int) ->
       invariant best.is_best(merits[..first + at], 0)
 
       next: Tracked = proof_only(position_after(cells, moves.list()[first + at]))
-      best.offer(first + at, sign * @wiring.score(@indexes[(1 + at) * width..], @weights, next))
+      score = @wiring.score(@indexes[(1 + at) * width..], @weights, next)
+      best.offer(first + at, sign * (moves.reward_at(first + at) + score))
     }
 
     first += count

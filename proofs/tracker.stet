@@ -4,11 +4,13 @@ part of tracker
 
 internal spec fn Tracker.sum_for(self, cells: [u8]) -> Int { @wiring.sum_for(@weights, cells) }
 
-// Returns each move's score, times `sign`.
+// Returns each move's worth, times `sign`.
 internal spec fn Tracker.merits(self, cells: [u8], moves: Moves, sign: Int) -> [Int] {
   claim result.size == moves.list().size
 
-  moves.list().map(move => sign * @sum_for(position_after(cells, move)))
+  range_list(0, moves.count()).map(at => {
+    sign * (moves.reward_at(at) + @sum_for(position_after(cells, moves.list()[at])))
+  })
 }
 
 internal spec fn is_first_highest(merits: [Int], index: Int) -> Bool {

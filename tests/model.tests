@@ -96,6 +96,13 @@ pub fn any_move(shape: Shape, edit rng: Rng) -> List<Change> {
   })
 }
 
+// Many are 0, and some are at a limit.
+pub fn any_reward(edit rng: Rng) -> i32 {
+  small = i32(rng.between(-99, 99))
+  large = i32(rng.between(-99_999, 99_999))
+  [0, 0, small, small, large, large, i32.min_value(), i32.max_value()][rng.below(8)]
+}
+
 pub fn position_after(cells: [u8], move: [Change]) -> List<u8> {
   var next = copy cells
   for change in move { next[change.cell] = change.state }

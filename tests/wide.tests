@@ -3,7 +3,9 @@
 
 import random { Rng }
 import tinytables { Change, Game, Moves, Network, Shape }
-import ./model { Model, any_cells, any_position, position_after, positions_of, with_any_weights }
+import ./model {
+  Model, any_cells, any_position, any_reward, position_after, positions_of, with_any_weights,
+}
 
 // With no mirrors, each group is one lookup.
 fn wide_network(lookups: Size, cell_count: Size, edit rng: Rng) -> (Network, Model) {
@@ -133,5 +135,21 @@ test "self-play makes the model's best moves, with rows and without" {
   positions = positions_of(game)
   for at, listed in choices {
     expect listed.max_by(move => model.score(position_after(positions[at], move))) == game.moves[at]
+  }
+}
+
+test "rewards count in the best of many moves, however they're compared" {
+  var rng = random.new(each(0..6)), moves = Moves.new(), worths = List<Int>()
+  (network, _) = wide_network(each(20, 140), 12, edit rng)
+  are_single = each(false, true)
+  var board = network.board(any_position(network.shape, edit rng))
+  for _ in 0..40 {
+    change = Change { cell: rng.below(12), state: u8(rng.below(3)) }
+    move = if are_single { [change].list() } else { long_move(network.shape, edit rng) }
+    reward = any_reward(edit rng)
+    moves.add(move, reward)
+    worths.push(reward + network.score(position_after(board.cells, move)))
+    expect board.best_move(moves, :maximizer) == worths.find_max_by(worth => worth)
+    expect board.best_move(moves, :minimizer) == worths.find_min_by(worth => worth)
   }
 }

@@ -1,0 +1,42 @@
+import random
+import tinytables { Moves, Player }
+import ./one_cell { one_cell, to }
+
+test "the best move is the first with the best reward plus score" {
+  network = one_cell()
+  var board = network.board([0]), moves = Moves.new()
+  moves.add(to(1))
+  moves.add(to(2), reward: 60)
+  moves.add(to(3), reward: 50)
+  expect board.best_move(moves, :maximizer) == 2 and board.best_move(moves, :minimizer) == 0
+  expect board.score_after(moves.at(2)) == 70
+}
+
+test "a reward is 0 unless it's given, also in a list that's reused" {
+  var moves = Moves.new()
+  for _ in 0..3 { moves.add(to(1), reward: 9) }
+  moves.clear()
+  moves.add(to(1))
+  moves.add(to(2), reward: -5)
+  moves.add(to(3))
+  expect [0, 1, 2].map(index => moves.reward_at(index)) == [0, -5, 0]
+}
+
+test "self-play picks by worth" {
+  player = each(Player.all)
+  var rng = random.new(1)
+  game = one_cell().self_play(
+    [0],
+    (_, edit moves) => {
+      moves.add(to(1), reward: i32.min_value())
+      moves.add(to(2), reward: i32.max_value())
+      moves.add(to(3))
+      :player(player)
+    },
+    edit rng,
+    exploration: 0.0,
+    max_moves: 1,
+  )
+
+  expect game.moves == [to(if player is :maximizer { 2 } else { 1 })]
+}
