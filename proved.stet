@@ -16,15 +16,26 @@ pub proof fn images_score_alike(network: Network, cells: [u8]) {
   }
 }
 
-// A look-ahead gives the score that the move then gets, and an undo gives back the position and the
-// score, whatever was looked at in between.
-pub fn move_is_taken_back(edit board: Board, move: [Change], reply: [Change]) -> Bool {
+// A look-ahead gives the score that the move then gets, and an undo gives back the position, the
+// score and the total, whatever was looked at in between.
+pub fn move_is_taken_back(
+  edit board: Board,
+  move: [Change],
+  reply: [Change],
+  reward: i32 = 0,
+) -> Bool {
   claim if succeeds { result }
 
   cells = copy board.cells
   score = board.score()
+  total = board.total()
   expected = board.score_after(move)
-  board.play(move)
+  board.play(move, reward)
   _ = board.score_after(reply) catch _ {}
-  board.score() == expected and board.undo() and board.cells == cells and board.score() == score
+  board.score() == expected
+    and board.total() == total + reward
+    and board.undo()
+    and board.cells == cells
+    and board.score() == score
+    and board.total() == total
 }

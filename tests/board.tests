@@ -1,7 +1,7 @@
 import parallel
 import random
 import tinytables { Change, Network, Shape }
-import ./model { any_move, any_network, any_position, position_after }
+import ./model { any_move, any_network, any_position, any_reward, position_after }
 
 fn corner_network() -> Network {
   var network = Network.new(Shape.grid(3, 3, 3, :full), [[0]])
@@ -55,18 +55,21 @@ test "the running score is the model's fresh sum after every step" (seed: u32, s
   var rng = random.new(seed)
   (network, model) = any_network(edit rng)
   var positions: List<List<u8>> = [any_position(network.shape, edit rng)]
-  var board = network.board(positions[0])
+  var board = network.board(positions[0]), rewards = List<Int>()
   for step in steps {
     move = any_move(network.shape, edit rng)
     next = position_after(positions[positions.size - 1], move)
     match step {
       :play => {
-        board.play(move)
+        reward = any_reward(edit rng)
+        board.play(move, reward)
+        rewards.push(reward)
         positions.push(next)
       }
       :undo => {
         expect board.undo() == (positions.size > 1)
         if positions.size > 1 { _ = positions.pop() }
+        _ = rewards.pop()
       }
       :look_ahead => expect board.score_after(move) == model.score(next)
     }
@@ -74,6 +77,7 @@ test "the running score is the model's fresh sum after every step" (seed: u32, s
     expect board.cells == positions[positions.size - 1]
     expect board.move_count() == positions.size - 1
     expect board.score() == model.score(board.cells)
+    expect board.total() == rewards.sum()
   }
 }
 

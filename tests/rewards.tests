@@ -40,3 +40,14 @@ test "self-play picks by worth" {
 
   expect game.moves == [to(if player is :maximizer { 2 } else { 1 })]
 }
+
+test "a board's total is exact, and apart from its score" {
+  network = one_cell()
+  var board = network.board([0])
+  board.play(to(3), reward: 50)
+  for _ in 0..2 { board.play([], reward: 2_147_483_647) }
+  expect board.total() == 4_294_967_344 and board.score() == 70
+  expect board.play(to(4), reward: 5) fails :no_such_state(4)
+  expect board.total() == 4_294_967_344 and board.score() == 70
+  for total in [2_147_483_697, 50, 0] { expect board.undo() and board.total() == total }
+}
