@@ -7,10 +7,12 @@ pub type Moves {
   changes: List<Change>,
   bounds: List<Size>,
   has_pass: Bool = false,
-  // It stops at the last move that has one, so a game without rewards doesn't pay for them.
+  // These stop at the last move that differs from the default, so they cost nothing until they're
+  // used.
   rewards: List<i32> = [],
+  odds: List<u16> = [],
 }
-  claim @rewards.size < @bounds.size
+  claim @rewards.size < @bounds.size and @odds.size < @bounds.size
   claim @bounds.size > 0 and @bounds[0] == 0 and @bounds[@bounds.size - 1] == @changes.size
   claim every bound in @bounds { bound <= @changes.size }
   claim every at in 1..@bounds.size {
@@ -38,15 +40,25 @@ pub fn Moves.new() -> Moves {
   moves
 }
 
-// A reward is from the same player's point of view as an outcome, whoever makes the move.
-pub fn Moves.add(edit self, move: [Change], reward: i32 = 0) {
+// A reward is from the same player's point of view as an outcome, whoever makes the move. Odds say
+// how likely chance is to make it, and a player ignores them.
+pub fn Moves.add(edit self, move: [Change], reward: i32 = 0, odds: u16 = 1) {
   spec added = (old self).count()
-  claim @list() == (old self).list() + [move] and @reward_at(added) == reward
-  claim every index in 0..added { @reward_at(index) == (old self).reward_at(index) }
+  claim @list() == (old self).list() + [move]
+  claim @reward_at(added) == reward and @odds_at(added) == odds
+  claim every index in 0..added {
+    @reward_at(index) == (old self).reward_at(index)
+      and @odds_at(index) == (old self).odds_at(index)
+  }
 
   if reward != 0 {
     @rewards.grow_to(@count(), 0)
     @rewards.push(reward)
+  }
+
+  if odds != 1 {
+    @odds.grow_to(@count(), 1)
+    @odds.push(odds)
   }
 
   @changes.extend(move)
@@ -67,6 +79,46 @@ pub inline fn Moves.reward_at(self, index: Int) -> i32 {
   require 0 <= index < @count()
 
   @rewards.get(index) else 0
+}
+
+pub inline fn Moves.odds_at(self, index: Int) -> u16 {
+  require 0 <= index < @count()
+
+  @odds.get(index) else 1
+}
+
+// Adds up the odds of the moves before this one.
+pub spec fn Moves.odds_before(self, index: Int) -> Int {
+  decreases index
+  claim result >= 0
+
+  if 0 < index <= @count() { @odds_before(index - 1) + @odds_at(index - 1) } else { 0 }
+}
+
+internal inline fn Moves.total_odds(self) -> Int {
+  claim result == @odds_before(@count())
+
+  @odds.sum(odds => Int(odds)) + (@count() - @odds.size)
+}
+
+// Returns the index of the move that would be in this place, if each were listed as many times as
+// its odds.
+internal inline fn Moves.index_by_odds(self, place: Int) -> Int {
+  proved require 0 <= place < @odds_before(@count())
+  claim 0 <= result < @count() and @odds_before(result) <= place < @odds_before(result + 1)
+
+  // A move that can't happen is never drawn.
+  claim @odds_at(result) > 0
+
+  var left = place
+  for index, odds in @odds {
+    invariant 0 <= left == place - @odds_before(index)
+
+    if left < odds { return index }
+    left -= odds
+  }
+
+  @odds.size + left
 }
 
 // Returns each move's one change, or none if some move has more or fewer.
@@ -96,4 +148,5 @@ pub fn Moves.clear(edit self) {
   @bounds.truncate(1)
   @has_pass = false
   @rewards.clear()
+  @odds.clear()
 }

@@ -5,11 +5,12 @@ part of tinytables
 // The maximizer wants a high score, and the minimizer a low one.
 pub type Player = maximizer | minimizer
 
-// What comes next in a position. By `chance`, each listed move is as likely as the others. `over`
+// What comes next in a position. By `chance`, a move is drawn in proportion to its odds. `over`
 // holds the game's outcome.
 pub type Turn = player(Player) | chance | over(i32)
 
-// The rules said that the game goes on from this position, but listed no move.
+// The rules said that the game goes on from this position, but listed no move, or gave chance only
+// moves with odds of 0.
 pub data NoMoves { cells: List<u8> }
 
 NoMoves is Shown {
@@ -82,12 +83,17 @@ pub fn Network.self_play<E>(
     turn = rules(cells, edit moves)
     if turn is :over(outcome) { game.outcome = outcome }
     if turn is :over(_) or game.moves.size == max_moves { break }
-    if moves.count() == 0 { fail NoMoves { cells } }
 
-    choice = if turn is :player(player) and not rng.chance(exploration) {
+    // Chance draws as if each move were listed as many times as its odds.
+    count = if turn is :chance { moves.total_odds() } else { moves.count() }
+    if count == 0 { fail NoMoves { cells } }
+
+    choice = if turn is :chance {
+      moves.index_by_odds(rng.below(count))
+    } else if turn is :player(player) and not rng.chance(exploration) {
       tracker.best_move(edit cells, moves, player.sign()) else panic("there's at least one move")
     } else {
-      rng.below(moves.count())
+      rng.below(count)
     }
 
     move = moves.at(choice)
