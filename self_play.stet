@@ -49,6 +49,40 @@ pub fn Board.best_move(edit self, moves: Moves, player: Player) -> Int? fails Bo
   @tracker.best_move(edit @cells, moves, player.sign())
 }
 
+// Returns the moves' average worth, weighted by their odds and rounded toward zero, or none if the
+// odds add up to 0. It refuses a move that doesn't fit, whatever its odds.
+pub fn Board.average_worth(edit self, moves: Moves) -> Int? fails BoardError {
+  spec worths = (old @network).worths(old @cells, moves)
+  spec odds = moves.odds_before(moves.count())
+  claim succeeds == every move in moves.list() { @network.shape.allows(move) }
+  claim if succeeds { (result is none) == (odds == 0) }
+  claim if succeeds and result is some(mean) {
+    odds > 0 and mean == weighted_sum(worths, moves, moves.count()) / odds
+  }
+
+  // An Int would overflow after about 65,000 moves with the largest reward and odds.
+  var sum: i128 = 0
+  for index in 0..moves.count() {
+    invariant sum == weighted_sum(worths, moves, index)
+    invariant every move in moves.list()[..index] { @network.shape.allows(move) }
+
+    worth = moves.reward_at(index) + @score_after(moves.at(index))
+    sum += i128(worth) * moves.odds_at(index)
+  }
+
+  total_odds = moves.total_odds()
+  if total_odds == 0 { return none }
+  Int(sum / total_odds)
+}
+
+// Adds up the first `count` worths, each times its move's odds.
+pub spec fn weighted_sum(worths: [Int], moves: Moves, count: Int) -> Int {
+  decreases count
+
+  if not 0 < count <= worths.size == moves.count() { return 0 }
+  weighted_sum(worths, moves, count - 1) + worths[count - 1] * moves.odds_at(count - 1)
+}
+
 inline fn Player.sign(self) -> Int { 1 - 2 * Int(self is :minimizer) }
 
 // Plays one game, to be given to `learn`. For each position, `rules` adds the legal moves to an

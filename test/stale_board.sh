@@ -34,9 +34,11 @@ for change in \
 do
   for use in \
     '_ = board.score()' \
+    '_ = board.total()' \
     'board.play([])' \
     '_ = board.undo()' \
     '_ = board.score_after([])' \
+    '_ = board.average_worth(tinytables.Moves.new())' \
     '_ = board.best_move(tinytables.Moves.new(), :maximizer)'
   do
     # The same lines have to pass in the other order, or any mistake in them would look like a pass.
