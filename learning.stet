@@ -7,9 +7,28 @@ part of tinytables
 // -1 would teach them nothing.
 pub const win = 100_000
 
-// The outcome is the score that the last position deserves, or none if the game was cut short. All
-// scores are from one player's point of view, whoever's turn it is.
-pub data Game { start: List<u8>, moves: List<List<Change>>, outcome: i32? }
+// The outcome is the score that the last position deserves, or none if the game was cut short. It
+// leaves out the rewards. Both are from one player's point of view, whoever's turn it is.
+pub data Game {
+  start: List<u8>,
+  moves: List<List<Change>>,
+  outcome: i32?,
+  // These go with `moves`, by position. A move past their end has no reward, and isn't chance's.
+  rewards: List<i32> = [],
+  by_chance: List<Bool> = [],
+}
+
+pub inline fn Game.reward_at(self, ply: Int) -> i32 {
+  require 0 <= ply < @moves.size
+
+  @rewards.get(ply) else 0
+}
+
+pub inline fn Game.is_by_chance(self, ply: Int) -> Bool {
+  require 0 <= ply < @moves.size
+
+  @by_chance.get(ply) else false
+}
 
 // Nudges the last position's score toward the outcome, and each earlier one's toward that of the
 // position after it. It works backward, so that each target has already been nudged.

@@ -87,7 +87,8 @@ inline fn Player.sign(self) -> Int { 1 - 2 * Int(self is :minimizer) }
 
 // Plays one game, to be given to `learn`. For each position, `rules` adds the legal moves to an
 // empty list and says whose turn it is. Each player makes its best move, or with a probability of
-// `exploration` a random one. A game that isn't over after `max_moves` has no outcome.
+// `exploration` a random one. A game that isn't over after `max_moves` has no outcome. Its
+// `rewards` are left empty if all are 0, and so is `by_chance` if chance made no move.
 pub fn Network.self_play<E>(
   self,
   start: [u8],
@@ -133,9 +134,21 @@ pub fn Network.self_play<E>(
     move = moves.at(choice)
     @shape.check_move(move)
     tracker.follow(edit cells, move)
+    record(edit game.rewards, game.moves.size, moves.reward_at(choice), 0)
+    record(edit game.by_chance, game.moves.size, turn is :chance, false)
     game.moves.push(move)
   }
 
-  game.moves.shrink_to_fit()  // Callers keep thousands of games for a report.
+  // Callers keep thousands of games for a report.
+  game.moves.shrink_to_fit()
+  game.rewards.shrink_to_fit()
+  game.by_chance.shrink_to_fit()
   game
+}
+
+// Adds a move's entry to one of a game's lists, which stays empty while every entry is `usual`.
+inline fn record<T: Plain + Equal>(edit entries: List<T>, ply: Size, entry: T, usual: T) {
+  if entries.is_empty() and entry == usual { return }
+  entries.grow_to(ply, usual)
+  entries.push(entry)
 }

@@ -44,7 +44,8 @@ test "a chance turn whose odds are all 0 has no moves" {
 test "a player ignores odds, even when exploring" {
   turn = Turn.player(:maximizer)
   exploration = each(0.0, 0.5, 1.0)
-  expect play(turn, [(1, 0)], 1, exploration).moves == List.filled(50, to(1))
+  forced = play(turn, [(1, 0)], 1, exploration)
+  expect forced.moves == List.filled(50, to(1)) and not forced.by_chance.has(true)
   expect play(turn, [(1, 0), (2, 900), (3, 1)], 1, exploration)
     == play(turn, [(1, 1), (2, 1), (3, 1)], 1, exploration)
 }

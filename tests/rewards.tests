@@ -1,5 +1,5 @@
 import random
-import tinytables { Moves, Player }
+import tinytables { Game, Moves, Player, Turn }
 import ./one_cell { one_cell, to }
 
 test "the best move is the first with the best reward plus score" {
@@ -50,4 +50,38 @@ test "a board's total is exact, and apart from its score" {
   expect board.play(to(4), reward: 5) fails :no_such_state(4)
   expect board.total() == 4_294_967_344 and board.score() == 70
   for total in [2_147_483_697, 50, 0] { expect board.undo() and board.total() == total }
+}
+
+test "self-play records each move's reward, and whether chance made it" (
+  steps: List<(Bool, i32?)>,
+) {
+  var rng = random.new(1), ply = 0
+  game = one_cell().self_play([0], (_, edit moves) => {
+    (is_chance, reward) = steps.get(ply) else return :over(20)
+    ply += 1
+    moves.add(to(1), reward else 0)
+    if is_chance { :chance } else { :player(:minimizer) }
+  }, edit rng, exploration: 0.5)
+
+  expect game.moves.size == steps.size and game.outcome == 20
+  for at, (is_chance, reward) in steps {
+    expect game.reward_at(at) == (reward else 0) and game.is_by_chance(at) == is_chance
+  }
+}
+
+test "a random move gets its own reward" {
+  turn = each(Turn.chance, Turn.player(:maximizer))
+  var rng = random.new(1)
+  game = one_cell().self_play(
+    [0],
+    (_, edit moves) => {
+      for state in 0..4 { moves.add(to(u8(state)), reward: i32(state), odds: 3) }
+      turn
+    },
+    edit rng,
+    exploration: 1.0,
+    max_moves: 50,
+  )
+
+  expect game.rewards == game.moves.map(move => i32(move[0].state))
 }
