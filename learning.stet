@@ -30,8 +30,8 @@ pub inline fn Game.is_by_chance(self, ply: Int) -> Bool {
   @by_chance.get(ply) else false
 }
 
-// Nudges the last position's score toward the outcome, and each earlier one's toward that of the
-// position after it. It works backward, so that each target has already been nudged.
+// Nudges the last position's score toward the outcome, and each earlier one's toward the worth of
+// the move played from it. It works backward, so that each target has already been nudged.
 pub fn Network.learn(edit self, game: Game, rate: Rate = 0.1) fails BoardError uses nothing {
   claim succeeds == (@shape.fits(game.start) and game.moves.all(move => @shape.allows(move)))
   claim if fails { identical(self, old self) }
@@ -68,7 +68,7 @@ spec fn learned(layout: Layout, weights: [i16], game: Game, rate: Rate, ply: Int
   }
 
   later = learned(layout, weights, game, rate, ply + 1)
-  target = layout.fresh_sum(later, game.position(ply + 1))
+  target = game.reward_at(ply) + layout.fresh_sum(later, game.position(ply + 1))
   nudged(layout, later, game.position(ply), target, rate)
 }
 
@@ -207,6 +207,7 @@ simd fn Network.learn_backward(edit self, game: Game, last: [u8], undoing: [Shif
       aim,
       rate,
     )
+    if ply > 0 { target += game.reward_at(ply - 1) }
     (here, earlier) = (earlier, here)
   }
 }

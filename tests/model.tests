@@ -40,7 +40,9 @@ pub fn Model.score(self, cells: [u8]) -> Int { @keys(cells).sum(key => @weights.
 pub fn Model.learn(edit self, game: Game, percent: Int) {
   positions = positions_of(game)
   if game.outcome is some(outcome) { @nudge(positions[game.moves.size], outcome, percent) }
-  for at in reverse 0..game.moves.size { @nudge(positions[at], @score(positions[at + 1]), percent) }
+  for at in reverse 0..game.moves.size {
+    @nudge(positions[at], (game.rewards.get(at) else 0) + @score(positions[at + 1]), percent)
+  }
 }
 
 fn Model.nudge(edit self, cells: [u8], target: Int, percent: Int) {
@@ -76,12 +78,15 @@ pub fn tables_of(network: Network) -> List<List<i16>> {
   List.filled_by(network.group_count(), group => copy network.table(group))
 }
 
+// It may list more rewards or chance flags than moves, or fewer.
 pub fn any_game(shape: Shape, edit rng: Rng) -> Game {
   outcomes: List<i32?> = [none, 0, 100_000, -100_000, i32.min_value(), i32.max_value()]
   Game {
     start: any_position(shape, edit rng),
     moves: List.filled_by(rng.below(6), _ => any_move(shape, edit rng)),
     outcome: outcomes[rng.below(outcomes.size)],
+    rewards: List.filled_by(rng.below(8), _ => any_reward(edit rng)),
+    by_chance: List.filled_by(rng.below(8), _ => rng.chance(0.5)),
   }
 }
 

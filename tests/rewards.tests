@@ -1,6 +1,6 @@
 import random
 import tinytables { Game, Moves, Player, Turn }
-import ./one_cell { one_cell, to }
+import ./one_cell { one_cell, rewarded_game, to }
 
 test "the best move is the first with the best reward plus score" {
   network = one_cell()
@@ -84,4 +84,10 @@ test "a random move gets its own reward" {
   )
 
   expect game.rewards == game.moves.map(move => i32(move[0].state))
+}
+
+test "each position is nudged toward the worth of the move played from it" {
+  var network = one_cell([0; 4])
+  network.learn(rewarded_game(), rate: 0.5)
+  expect network.table(0) == [35, 31, 55, 10]
 }
