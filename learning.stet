@@ -30,14 +30,28 @@ pub inline fn Game.is_by_chance(self, ply: Int) -> Bool {
   @by_chance.get(ply) else false
 }
 
+// Says whether the position after this many moves is left out. The start never is.
+inline fn Game.skips(self, ply: Int, skip_chance: Bool) -> Bool {
+  require ply <= @moves.size
+
+  skip_chance and ply > 0 and @is_by_chance(ply - 1)
+}
+
 // Nudges the last position's score toward the outcome, and each earlier one's toward the worth of
 // the move played from it. It works backward, so that each target has already been nudged.
-pub fn Network.learn(edit self, game: Game, rate: Rate = 0.1) fails BoardError uses nothing {
+//
+// With `skip_chance`, a position that a chance move led to is neither nudged nor a target. The one
+// before it aims at the next kept position, or the outcome, plus all the rewards on the way there.
+pub fn Network.learn(edit self, game: Game, rate: Rate = 0.1, skip_chance: Bool = false)
+    fails BoardError uses nothing {
   claim succeeds == (@shape.fits(game.start) and game.moves.all(move => @shape.allows(move)))
   claim if fails { identical(self, old self) }
 
-  // The new tables depend on nothing but the old ones, the game and the rate.
-  claim if succeeds { @weights == learned(@layout, old @weights, game, rate, 0) }
+  // The new tables depend on nothing but the old ones, the game, the rate and what's skipped.
+  claim if succeeds {
+    @weights == learned(@layout, old @weights, game, rate, skip_chance, 0)
+  }
+
   claim identical(@shape, old @shape) and identical(@layout, old @layout)
 
   @shape.check_position(game.start)
@@ -54,22 +68,45 @@ pub fn Network.learn(edit self, game: Game, rate: Rate = 0.1) fails BoardError u
     }
   }
 
-  @learn_backward(game, cells, undoing, rate)
+  @learn_backward(game, cells, undoing, rate, skip_chance)
 }
 
 // Returns the weights once the game's positions have been nudged, from the last back to `ply`.
-spec fn learned(layout: Layout, weights: [i16], game: Game, rate: Rate, ply: Int) -> [i16] {
-  decreases game.moves.size - ply
+spec fn learned(
+  layout: Layout,
+  weights: [i16],
+  game: Game,
+  rate: Rate,
+  skip_chance: Bool,
+  ply: Int,
+) -> [i16] {
+  decreases game.moves.size + 1 - ply
   claim result.size == weights.size
 
-  if ply >= game.moves.size {
-    outcome = game.outcome else return weights
-    return nudged(layout, weights, game.position(ply), outcome, rate)
-  }
-
-  later = learned(layout, weights, game, rate, ply + 1)
-  target = game.reward_at(ply) + layout.fresh_sum(later, game.position(ply + 1))
+  if ply > game.moves.size { return weights }
+  later = learned(layout, weights, game, rate, skip_chance, ply + 1)
+  if game.skips(ply, skip_chance) { return later }
+  target = target_for(layout, later, game, skip_chance, ply) else return later
   nudged(layout, later, game.position(ply), target, rate)
+}
+
+// Returns the next kept position's score, or else the outcome, plus the rewards on the way there.
+spec fn target_for(
+  layout: Layout,
+  weights: [i16],
+  game: Game,
+  skip_chance: Bool,
+  ply: Int,
+) -> Int? {
+  decreases game.moves.size - ply
+
+  if not 0 <= ply < game.moves.size { return Int(try game.outcome) }
+  game.reward_at(ply)
+    + if game.skips(ply + 1, skip_chance) {
+      try target_for(layout, weights, game, skip_chance, ply + 1)
+    } else {
+      layout.fresh_sum(weights, game.position(ply + 1))
+    }
 }
 
 // Each weight that the position reads moves by its share of the error, and so do its twins.
@@ -132,41 +169,37 @@ spec fn Game.position(self, ply: Int) -> [u8] {
 
 // Starts from the game's `last` position. `undoing` has a shift that takes back each of its
 // changes.
-simd fn Network.learn_backward(edit self, game: Game, last: [u8], undoing: [Shift], rate: Rate) {
+simd fn Network.learn_backward(
+  edit self,
+  game: Game,
+  last: [u8],
+  undoing: [Shift],
+  rate: Rate,
+  skip_chance: Bool,
+) {
   proved require @shape.fits(game.start), game.moves.all(move => @shape.allows(move))
   proved require last == game.position(game.moves.size), undoing == game.undoing(game.moves.size)
-  claim @weights == learned(@layout, old @weights, game, rate, 0)
+  claim @weights == learned(@layout, old @weights, game, rate, skip_chance, 0)
 
   lookup_count = @lookup_count()
   moved_count = @training.lookup_count
   var indexes = @training.empty_indexes.repeat(2), scratch = List.filled(moved_count, i16(0))
   @training.shift_from_empty(edit indexes, last)
 
-  proof lookups_give_fresh_sum(@training, @layout, @shape, @weights, last)
-  prove indexes[..lookup_count] == @training.indexes_of(last)[..lookup_count]
-
-  // With no outcome, the last position's target is its own score, which leaves it alone.
-  var target = if game.outcome is some(outcome) {
-    Int(outcome)
-  } else {
-    sum_of(@weights, indexes[..lookup_count])
-  }
-
-  proof if game.outcome is none { own_score_moves_nothing(@layout, @weights, last, rate) }
+  // With no outcome, there's no target until the last kept position has been scored.
+  var target = game.outcome.map(outcome => Int(outcome))
 
   // The two halves of `indexes` take turns. The earlier position's are worked out before this one
   // is nudged, so that its weights can be on their way from memory meanwhile.
   var here: Size = 0, earlier = @training.width(), left = undoing.size
   for ply in reverse 0..game.moves.size + 1 {
     invariant @weights.size == old @weights.size and @layout.are_twins_equal(@weights)
+    invariant @weights == learned(@layout, old @weights, game, rate, skip_chance, ply)
     invariant if ply > 0 {
       @training.holds(indexes[here..], game.position(ply - 1))
         and 0 <= left <= undoing.size
         and undoing[..left] == game.undoing(ply - 1)
-        and nudged(@layout, @weights, game.position(ply - 1), target, rate)
-          == learned(@layout, old @weights, game, rate, ply - 1)
-    } else {
-      @weights == learned(@layout, old @weights, game, rate, 0)
+        and target == target_for(@layout, @weights, game, skip_chance, ply - 1)
     }
 
     spec cells = game.position(ply)
@@ -187,27 +220,21 @@ simd fn Network.learn_backward(edit self, game: Game, last: [u8], undoing: [Shif
       prefetch(@weights, indexes[earlier..earlier + moved_count])
     }
 
-    spec before = @weights
-    spec aim = target
-    prove indexes[here..here + moved_count] == @training.indexes_of(cells)[..moved_count]
-    target = nudge(
-      edit @weights,
-      indexes[here..here + moved_count],
-      lookup_count,
-      target,
-      rate,
-      edit scratch,
-    )
-    proof nudges_position(
-      old self,
-      before,
-      @weights,
-      cells,
-      indexes[here..here + moved_count],
-      aim,
-      rate,
-    )
-    if ply > 0 { target += game.reward_at(ply - 1) }
+    if not game.skips(ply, skip_chance) {
+      spec before = @weights
+      own = indexes[here..here + moved_count]
+      prove own == @training.indexes_of(cells)[..moved_count]
+      if target is some(aim) {
+        target = nudge(edit @weights, own, lookup_count, aim, rate, edit scratch)
+        proof nudges_position(old self, before, @weights, cells, own, aim, rate)
+      } else {
+        target = sum_of(@weights, own[..lookup_count])
+        proof lookups_give_fresh_sum(@training, @layout, @shape, @weights, cells)
+        prove own[..lookup_count] == @training.indexes_of(cells)[..lookup_count]
+      }
+    }
+
+    if ply > 0 and target is some(later) { target = game.reward_at(ply - 1) + later }
     (here, earlier) = (earlier, here)
   }
 }

@@ -83,9 +83,12 @@ inline fn step_size(error: Int, rate: Rate, lookup_count: Int) -> Int {
   claim result == error * rate.units / (10_000 * lookup_count)
   claim min(0, error) <= result * lookup_count <= max(0, error)
 
+  // The rewards of a long run of skipped moves can add up to an error that overflows here.
+  divisor = Rate(1.0).units * lookup_count
+  scaled = error.abs().checked_mul(rate.units) else return Int(i128(error) * rate.units / divisor)
+
   // The division branches on whether its operands fit in 32 bits, which a negative one wouldn't.
-  size = error.abs() * rate.units / (Rate(1.0).units * lookup_count)
-  size * (1 - 2 * Int(error < 0))
+  scaled / divisor * (1 - 2 * Int(error < 0))
 }
 
 inline fn sum(gathered: [i16]) -> Int { gathered.sum(weight => Int(weight)) }

@@ -52,10 +52,6 @@ proof fn positions_fit(shape: Shape, game: Game, ply: Int) {
   }
 }
 
-proof fn own_score_moves_nothing(layout: Layout, weights: [i16], cells: [u8], rate: Rate) {
-  claim nudged(layout, weights, cells, layout.fresh_sum(weights, cells), rate) == weights
-}
-
 // Turns what `nudge` claims about some indexes into a fact about the position that has them.
 proof fn nudges_position(
   network: Network,

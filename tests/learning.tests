@@ -52,13 +52,17 @@ test "a game with a bad move teaches nothing" {
   expect network.table(0) == [0, 0, 0]
 }
 
-test "learning agrees with the model, in every mirror" (seed: u32, percent: Percent) {
+test "learning agrees with the model, in every mirror" (
+  seed: u32,
+  percent: Percent,
+  skip_chance: Bool,
+) {
   var rng = random.new(seed)
   var (network, model) = any_network(edit rng)
   for _ in 0..2 {
     game = any_game(network.shape, edit rng)
-    network.learn(game, rate_of(percent))
-    model.learn(game, percent)
+    network.learn(game, rate_of(percent), skip_chance)
+    model.learn(game, percent, skip_chance)
     for cells in positions_of(game) + [any_position(network.shape, edit rng)] {
       expected = model.score(cells)
       for image in network.shape.mirror_images(cells) {
@@ -78,16 +82,19 @@ fn mirrored(game: Game, mirror: [Int]) -> Game {
   image
 }
 
-test "the same games give the same tables, and so do their mirror images" (seed: u32) {
+test "the same games give the same tables, and so do their mirror images" (
+  seed: u32,
+  skip_chance: Bool,
+) {
   var rng = random.new(seed)
   (untrained, _) = any_network(edit rng)
   mirrors = untrained.shape.mirrors
   var first = copy untrained, again = copy untrained, from_images = copy untrained
   for _ in 0..5 {
     game = any_game(untrained.shape, edit rng)
-    first.learn(game)
-    again.learn(game)
-    from_images.learn(mirrored(game, mirrors[rng.below(mirrors.size)]))
+    first.learn(game, 0.1, skip_chance)
+    again.learn(game, 0.1, skip_chance)
+    from_images.learn(mirrored(game, mirrors[rng.below(mirrors.size)]), 0.1, skip_chance)
   }
 
   expect tables_of(again) == tables_of(first) and tables_of(from_images) == tables_of(first)

@@ -37,12 +37,30 @@ pub fn Model.keys(self, cells: [u8]) -> List<(Int, List<u8>)> {
 
 pub fn Model.score(self, cells: [u8]) -> Int { @keys(cells).sum(key => @weights.get(key) else 0) }
 
-pub fn Model.learn(edit self, game: Game, percent: Int) {
+pub fn Model.learn(edit self, game: Game, percent: Int, skip_chance: Bool = false) {
   positions = positions_of(game)
-  if game.outcome is some(outcome) { @nudge(positions[game.moves.size], outcome, percent) }
-  for at in reverse 0..game.moves.size {
-    @nudge(positions[at], (game.rewards.get(at) else 0) + @score(positions[at + 1]), percent)
+  kept = kept_plies(game, skip_chance)
+  for at, ply in reverse kept {
+    if kept.get(at + 1) is some(next) {
+      @nudge(positions[ply], @score(positions[next]) + rewards_between(game, ply, next), percent)
+    } else if game.outcome is some(outcome) {
+      @nudge(positions[ply], outcome + rewards_between(game, ply, game.moves.size), percent)
+    }
   }
+}
+
+// Returns how many moves come before each position that isn't skipped.
+fn kept_plies(game: Game, skip_chance: Bool) -> List<Int> {
+  var kept: List<Int> = [0]
+  for at in 0..game.moves.size {
+    if not skip_chance or game.by_chance.get(at) != true { kept.push(at + 1) }
+  }
+
+  kept
+}
+
+fn rewards_between(game: Game, from: Int, to: Int) -> Int {
+  List.filled_by(to - from, at => Int(game.rewards.get(from + at) else 0)).sum()
 }
 
 fn Model.nudge(edit self, cells: [u8], target: Int, percent: Int) {
