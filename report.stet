@@ -14,14 +14,17 @@ NoGames is Shown {
   fn text(self) -> Text { "groups can't be measured without any games" }
 }
 
-// Measures each group over every position of these games.
-pub fn Network.contributions(self, games: [Game]) -> List<Contribution> fails BoardError | NoGames {
+// Measures each group over every position of these games. As in `learn`, `skip_chance` leaves out
+// those that a chance move led to.
+pub fn Network.contributions(self, games: [Game], skip_chance: Bool = false) -> List<Contribution>
+    fails BoardError | NoGames {
   if games.is_empty() { fail NoGames {} }
 
   // A spread needs the mean. Playing the games twice saves keeping a score for every position.
-  count = games.sum(game => game.moves.size + 1)
-  means = @tally(games, List.filled(@group_count(), 0)).map(tally => average(tally.sum, count))
-  tallies = @tally(games, means)
+  count = games.sum(game => game.kept_count(skip_chance))
+  means = @tally(games, List.filled(@group_count(), 0), skip_chance)
+    .map(tally => average(tally.sum, count))
+  tallies = @tally(games, means, skip_chance)
   List.filled_by(means.size, group => Contribution {
     mean: means[group],
     spread: average(tallies[group].distance, count),
@@ -29,10 +32,14 @@ pub fn Network.contributions(self, games: [Game]) -> List<Contribution> fails Bo
 }
 
 // Returns the groups whose spread over these games is less than `min_spread`, weakest first.
-pub fn Network.weak_groups(self, games: [Game], min_spread: Int) -> List<Int>
-    fails BoardError | NoGames {
+pub fn Network.weak_groups(
+  self,
+  games: [Game],
+  min_spread: Int,
+  skip_chance: Bool = false,
+) -> List<Int> fails BoardError | NoGames {
   var weak = List<Int>()
-  contributions = @contributions(games)
+  contributions = @contributions(games, skip_chance)
   for group, contribution in contributions {
     if contribution.spread < min_spread { weak.push(group) }
   }
@@ -85,12 +92,13 @@ type Tally { sum: Int = 0, distance: Int = 0 }
 const games_in_a_part = 32
 const max_parts = 256
 
-fn Network.tally(self, games: [Game], centers: [Int]) -> List<Tally> fails BoardError {
+fn Network.tally(self, games: [Game], centers: [Int], skip_chance: Bool) -> List<Tally>
+    fails BoardError {
   parallel.fold(
     games.size,
     min(games.size.ceil_div(games_in_a_part), max_parts),
     List.filled(centers.size, Tally {}),
-    (edit tallies, at) => @tally_game(games[at], centers, edit tallies),
+    (edit tallies, at) => @tally_game(games[at], centers, skip_chance, edit tallies),
     (edit tallies, take more) => {
       for group, edit tally in tallies {
         tally.sum += more[group].sum
@@ -100,8 +108,13 @@ fn Network.tally(self, games: [Game], centers: [Int]) -> List<Tally> fails Board
   )
 }
 
-simd fn Network.tally_game(self, game: Game, centers: [Int], edit tallies: [Tally])
-    fails BoardError {
+simd fn Network.tally_game(
+  self,
+  game: Game,
+  centers: [Int],
+  skip_chance: Bool,
+  edit tallies: [Tally],
+) fails BoardError {
   require centers.size == @layout.tables.size, tallies.size == centers.size
 
   @shape.check_position(game.start)
@@ -124,6 +137,8 @@ simd fn Network.tally_game(self, game: Game, centers: [Int], edit tallies: [Tall
     }
 
     var from = here
+    (here, next) = (next, here)
+    if game.skips(ply, skip_chance) { continue }
     for group, table in @layout.tables {
       to = from + table.placements.size
       var part = 0
@@ -132,9 +147,13 @@ simd fn Network.tally_game(self, game: Game, centers: [Int], edit tallies: [Tall
       tallies[group].distance += (part - centers[group]).abs()
       from = to
     }
-
-    (here, next) = (next, here)
   }
+}
+
+fn Game.kept_count(self, skip_chance: Bool) -> Int {
+  var count = 0
+  for ply in 0..=@moves.size { count += Int(not @skips(ply, skip_chance)) }
+  count
 }
 
 fn average(total: Int, count: Int) -> Int {

@@ -72,8 +72,12 @@ fn Model.nudge(edit self, cells: [u8], target: Int, percent: Int) {
   }
 }
 
-pub fn Model.contributions(self, games: [Game]) -> List<Contribution> {
-  keys = games.flat_map(positions_of).map(cells => @keys(cells))
+pub fn Model.contributions(self, games: [Game], skip_chance: Bool = false) -> List<Contribution> {
+  keys = games.flat_map(game => {
+    positions = positions_of(game)
+    kept_plies(game, skip_chance).map(ply => @keys(positions[ply]))
+  })
+
   List.filled_by(@groups.size, group => {
     parts =
       keys.map(used => used.filter(key => key.0 == group).sum(key => @weights.get(key) else 0))

@@ -79,6 +79,7 @@ test "a report on enough games for several threads agrees with the model" {
   (network, model) = any_network(edit rng)
   games = List.filled_by(100, _ => any_game(network.shape, edit rng))
   expect network.contributions(games) == model.contributions(games)
+  expect network.contributions(games, skip_chance: true) == model.contributions(games, true)
 }
 
 test "of several bad games, the first is reported" {

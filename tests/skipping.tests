@@ -1,6 +1,6 @@
 // Leaving out the positions that a chance move led to.
 
-import tinytables { Change, Game, Rate }
+import tinytables { Change, Contribution, Game, Rate }
 import ./one_cell { one_cell, rewarded_game, to }
 
 fn learned_table(game: Game, rate: Rate = 0.5) -> List<i16> {
@@ -51,5 +51,15 @@ test "a bad move to a skipped position is still refused" {
   game.moves[1] = to(4)
   game.moves.truncate(each(2, 3))
   expect network.learn(game, skip_chance: true) fails :no_such_state(4)
+  expect network.contributions([game], skip_chance: true) fails :no_such_state(4)
   expect network.table(0) == [0, 100, 40, 70]
+}
+
+test "the report can skip the same positions" {
+  network = one_cell()
+  games = [rewarded_game()]
+  expect network.contributions(games) == [Contribution { mean: 52, spread: 32 }]
+  expect network.contributions(games, skip_chance: true) == [Contribution { mean: 57, spread: 38 }]
+  expect network.weak_groups(games, 35) == [0]
+  expect network.weak_groups(games, 35, skip_chance: true) == []
 }
