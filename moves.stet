@@ -42,7 +42,7 @@ pub fn Moves.new() -> Moves {
 
 // A reward is from the same player's point of view as an outcome, whoever makes the move. Odds say
 // how likely chance is to make it, and a player ignores them.
-pub fn Moves.add(edit self, move: [Change], reward: i32 = 0, odds: u16 = 1) {
+pub inline fn Moves.add(edit self, move: [Change], reward: i32 = 0, odds: u16 = 1) {
   spec added = (old self).count()
   claim @list() == (old self).list() + [move]
   claim @reward_at(added) == reward and @odds_at(added) == odds
