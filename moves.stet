@@ -51,13 +51,14 @@ pub inline fn Moves.add(edit self, move: [Change], reward: i32 = 0, odds: u16 = 
       and @odds_at(index) == (old self).odds_at(index)
   }
 
+  earlier = @count()
   if reward != 0 {
-    @rewards.grow_to(@count(), 0)
+    @rewards.grow_to(earlier, 0)
     @rewards.push(reward)
   }
 
   if odds != 1 {
-    @odds.grow_to(@count(), 1)
+    @odds.grow_to(earlier, 1)
     @odds.push(odds)
   }
 
