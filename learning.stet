@@ -20,6 +20,7 @@ pub data Game {
 
 pub inline fn Game.reward_at(self, ply: Int) -> i32 {
   require 0 <= ply < @moves.size
+  claim result == if ply < @rewards.size { @rewards[ply] } else { 0 }
 
   @rewards.get(ply) else 0
 }
@@ -33,6 +34,7 @@ pub inline fn Game.is_by_chance(self, ply: Int) -> Bool {
 // Says whether the position after this many moves is left out. The start never is.
 inline fn Game.skips(self, ply: Int, skip_chance: Bool) -> Bool {
   require ply <= @moves.size
+  claim result == (skip_chance and 1 <= ply <= @by_chance.size and @by_chance[ply - 1])
 
   skip_chance and ply > 0 and @is_by_chance(ply - 1)
 }
@@ -153,6 +155,28 @@ pub proof fn nudge_never_overshoots(network: Network, cells: [u8], target: Int, 
   }
 
   sum_moves_at_most(network.weights, weights, indexes, share)
+}
+
+// A weight that only skipped positions read, or none at all, is left as it was.
+pub proof fn only_kept_positions_teach(
+  network: Network,
+  game: Game,
+  rate: Rate,
+  index: Int,
+  from: Int,
+) {
+  require 0 <= index < network.weights.size, from >= 0
+  require every ply in 0..=game.moves.size {
+    game.skips(ply, true) or not network.layout.reaches(game.position(ply), index)
+  }
+
+  decreases game.moves.size + 1 - from
+  claim learned(network.layout, network.weights, game, rate, true, from)[index]
+    == network.weights[index]
+
+  if from <= game.moves.size {
+    only_kept_positions_teach(network, game, rate, index, from + 1)
+  }
 }
 
 // Returns the position after this many moves.

@@ -83,6 +83,20 @@ pub spec fn weighted_sum(worths: [Int], moves: Moves, count: Int) -> Int {
   weighted_sum(worths, moves, count - 1) + worths[count - 1] * moves.odds_at(count - 1)
 }
 
+// An average is never outside the range of the worths that can happen.
+pub proof fn average_is_between(worths: [Int], moves: Moves, count: Int, low: Int, high: Int) {
+  require 0 <= count <= worths.size == moves.count()
+  require every at, worth in worths { moves.odds_at(at) == 0 or low <= worth <= high }
+  decreases count
+
+  spec odds = moves.odds_before(count)
+  spec sum = weighted_sum(worths, moves, count)
+  claim low * odds <= sum <= high * odds
+  claim if odds > 0 { low <= sum / odds <= high }
+
+  if count > 0 { average_is_between(worths, moves, count - 1, low, high) }
+}
+
 inline fn Player.sign(self) -> Int { 1 - 2 * Int(self is :minimizer) }
 
 // Plays one game, to be given to `learn`. For each position, `rules` adds the legal moves to an
