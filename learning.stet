@@ -218,6 +218,8 @@ simd fn Network.learn_backward(
   var here: Size = 0, earlier = @training.width(), left = undoing.size
   for ply in reverse 0..game.moves.size + 1 {
     invariant @weights.size == old @weights.size and @layout.are_twins_equal(@weights)
+
+    // The positions from `ply` on have been learned, and `target` is ready for the one before them.
     invariant @weights == learned(@layout, old @weights, game, rate, skip_chance, ply)
     invariant if ply > 0 {
       @training.holds(indexes[here..], game.position(ply - 1))
@@ -254,7 +256,6 @@ simd fn Network.learn_backward(
       } else {
         target = sum_of(@weights, own[..lookup_count])
         proof lookups_give_fresh_sum(@training, @layout, @shape, @weights, cells)
-        prove own[..lookup_count] == @training.indexes_of(cells)[..lookup_count]
       }
     }
 

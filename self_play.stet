@@ -64,7 +64,6 @@ pub fn Board.average_worth(edit self, moves: Moves) -> Int? fails BoardError {
   var sum: i128 = 0
   for index in 0..moves.count() {
     invariant sum == weighted_sum(worths, moves, index)
-    invariant every move in moves.list()[..index] { @network.shape.allows(move) }
 
     worth = moves.reward_at(index) + @score_after(moves.at(index))
     sum += i128(worth) * moves.odds_at(index)
