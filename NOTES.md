@@ -3,6 +3,10 @@
 ## Open questions
 - Should a game be refused if it lists more `rewards` or `by_chance` flags than moves? The extra ones
   are ignored, since a program that shortens a self-played game's `moves` has to work as before.
+- May a pattern that lists all of a `Game`'s fields stop compiling? Recording rewards in a `Game` took
+  two new fields, so `Game { start, moves, outcome } = game` now needs `..`. A self-played game with
+  chance moves also no longer equals a hand-written one without `by_chance`. The alternative is a
+  second type of game, with its own self-play, learning and report.
 
 ## Rules that always hold
 1. The running score equals a fresh sum over the board, after any moves and undos.

@@ -58,12 +58,15 @@ That's examples/tic_tac_toe.stet. The demo learns Connect Four in about four sec
 | `Shape.grid(width, height, states, symmetry)` | Describes a grid. `extra_cells` adds cells that no mirror moves, for facts such as whose turn it is. |
 | `Shape.new(cells, states, mirrors)` | Describes any other board, such as a hexagon or a torus. |
 | `Network.new(shape, groups)` | Makes a table of `states ^ cells` zeros for each group. Leave out a group's mirror images. |
+| `moves.add(move, reward, odds)` | Lists a move, which is a list of changes. Its reward is 0 and its odds are 1, unless they're given. `at`, `reward_at` and `odds_at` read them back. |
 | `network.self_play(start, rules, edit rng)` | Plays one game, with some random moves (`exploration`, 0.1). |
-| `network.learn(game)` | Nudges each position's score toward the next one's (`rate`, 0.1). The `Game` can come from anywhere. |
+| `network.learn(game)` | Nudges each position's score toward the worth of the move played from it (`rate`, 0.1). The `Game` can come from anywhere. |
 | `network.score(cells)` | Scores a position by a fresh sum. |
 | `network.board(cells)` | Starts a board with a running score. Many boards and threads can share a network. |
-| `board.play(move)`, `undo()`, `score()` | Make a move, take it back, and read the score. A move is a list of changes. |
-| `board.score_after(move)`, `best_move(moves, player)` | Look one move ahead. |
+| `board.play(move, reward)`, `undo()` | Make a move, and take it back. The reward is 0 unless it's given. |
+| `board.score()`, `total()` | Read the score, and the sum of the rewards played. |
+| `board.score_after(move)` | Gives the score that a move leads to, without its reward. |
+| `board.best_move(moves, player)`, `average_worth(moves)` | Find the first move with the best worth, and the average worth by the moves' odds. |
 | `network.contributions(games)` | Gives each group's mean part of the score, and its spread around that mean. |
 | `network.weak_groups(games, min_spread)`, `without(groups)` | List the groups that contribute too little, and drop them. |
 | `network.to_bytes()`, `Network.from_bytes(shape, bytes)` | Save and load. |
@@ -77,6 +80,62 @@ That's examples/tic_tac_toe.stet. The demo learns Connect Four in about four sec
     move back from a game's end, however long you train.
 - **A board borrows its network.** The compiler refuses to let you score or move on a board after its
   network has been trained, so make a new one.
+- **Saving can take memory for every weight,** even those that were never trained, if no weight is
+  under -128, as in an untrained network. That's 192 MB for 2048's tables, and 12 GB at the limit.
+- **Only load files that you trust.** `from_bytes` has no limit on groups, and 1 MB of them can take
+  over 100 MB, or far more on a board with many mirrors.
+
+## Rewards and odds
+A move may carry a **reward**, which is an i32 from the same point of view as an outcome. A score then
+stands for what's still to come, and a move's **worth** is its reward plus the score after it. The
+outcome leaves out the rewards.
+
+At a `:chance` turn, a move's **odds** (0 to 65,535) play exactly as listing it that many times would.
+Players ignore them.
+
+```stet
+moves.add(slide, reward: 8)
+moves.add([Change { cell, state: 1 }], odds: 9)
+network.learn(game, skip_chance: true)
+```
+
+A `Game` has the lists `rewards` and `by_chance` beside its `moves`. A move past their end has no
+reward and isn't chance's, so a game written by hand can leave them out. Self-play leaves one empty if
+no move needs it, so read them by `game.reward_at(ply)` and `game.is_by_chance(ply)`. A pattern that
+takes a `Game` apart has to name them, or end with `..`.
+
+With **`skip_chance: true`**, `learn`, `contributions` and `weak_groups` leave out each position that a
+chance move led to. A kept position is nudged toward the next kept one's score, or else the outcome,
+plus the rewards in between. Use it when players never choose between such positions. Their scores
+are then untrained, so a search should stop after a player's move, and not take the `average_worth`
+of chance's moves.
+
+### Learning 2048, and scaling rewards
+examples/twenty48.stet trains for 60,000 games in about two minutes, and by then averages over 53,000
+points, with no search:
+
+    stet build examples/twenty48.stet -o tmp/twenty48 && tmp/twenty48
+
+These are its average points at rate 0.1, from one seed. The first row is the example as it stands.
+
+| Reward for a point | Skipping | Games 1 to 10,000 | 10,001 to 20,000 | 50,001 to 60,000 |
+|-:|-|-:|-:|-:|
+| 1 | yes | 9,042 | 24,075 | 53,356 |
+| 4 | yes | 14,375 | 26,795 | 53,956 |
+| 8 | yes | 15,137 | 26,974 | 53,298 |
+| 16 | yes | 15,569 | 27,407 | 50,734 |
+| 64 | yes | 16,524 | 27,930 | 42,601 |
+| 1 | no | 4,167 | 10,525 | 24,329 |
+| 8 | no | 14,518 | 24,397 | 42,424 |
+
+**Scale rewards so that a good game's add up to about `4000 * network.lookup_count()`,** with its
+outcome. Here, with 28 lookups, half to four times that did about equally well in the end.
+- Small rewards learn slowly at first, since an error under `lookup_count / rate` teaches nothing.
+  That's 280 here.
+- Large ones hold back a strong player, since a score can't pass 32,767 for each lookup. That's
+  917,476 here, which at 64 for a point is only about 14,000 points still to come.
+
+Chance's moves count toward `max_moves` (10,000), so raise it for games as long as these.
 
 ## Speed
 Millions of random moves a second, on one core of an AMD EPYC:
@@ -96,7 +155,7 @@ scores a million afresh, reports on 10,000 games, and drops a group, saves and l
 |-|-|-:|-:|-:|-:|
 | Connect Four | 500,000 games | 3.2 | 1.7 | 0.2 | 14 MB |
 | Othello | 50,000 games | 2.9 | 4.9 | 0.2 | 49 MB |
-| 2048 | 5 million slides | 3.9 | 2.6 | 0.9 | 620 MB |
+| 2048 | 5 million slides | 3.9 | 2.6 | 0.9 | 630 MB |
 
     stet build load/main.stet -o tmp/load && tmp/load
 
@@ -114,22 +173,26 @@ Proved for every shape, group, position and game, on calls that return:
 - **The running score equals a fresh sum,** after any moves and undos, and so does `network.score`.
   That sum has one weight for each set of cells that a mirror takes a group to. Claims define it on
   their own (`fresh_sum` in layout.stet), so it shares no code with either way of keeping indexes.
-- **Undo gives back the position and the score** from before the move, as far back as the start.
-- **`score_after` gives the score that the move would get, and `best_move` the first of the best
-  moves.** Both leave the position, its score and what can be undone as they were, whether they
-  answer or refuse.
+- **A board's total is the sum of the rewards** of the moves that were played and not undone.
+- **Undo gives back the position, the score and the total** from before the move, as far back as the
+  start.
+- **`score_after` gives the score that the move would get, and `best_move` the first move with the
+  best worth.** `average_worth` gives the exact average by the odds, rounded toward zero, or none if
+  they add up to 0. It's never outside the range of the worths that can happen. All three leave the
+  position, its score, the total and what can be undone as they were, whether they answer or refuse.
 - **Mirror images get the same score,** in a network that's new, set by hand, trained, pruned or
   loaded. That covers the mirrors given to `Shape.new` and all their combinations, and a shape has
   no others. That `Shape.grid` picks the right reflections is only tested.
-- **The same games, in the same order, give the same tables.** `learn` leaves exactly the weights
-  that a plain rule gives (`learned` in learning.stet), from the old weights, the game and the rate.
-  From the last position to the first, each weight that the position reads, and that of each
-  mirrored pattern, moves once by its share of the error. No other weight moves.
+- **The same games, learned the same way, give the same tables.** `learn` leaves exactly the weights
+  that a plain rule gives (`learned` in learning.stet), from the old weights, the game, the rate and
+  `skip_chance`. From the last kept position to the first, each weight that the position reads, and
+  that of each mirrored pattern, moves once by its share of the error. No other weight moves, even
+  if a skipped position reads it.
 - **A weight stops at -32,768 or 32,767,** and a nudge never takes a score away from its target, or
-  past it.
-- `play`, `score_after`, `best_move`, `learn`, `score` and `board` refuse exactly the moves, games
-  and positions that don't fit the board, and a refusal changes nothing that a caller can see. Which
-  error they give is only tested.
+  past it, whatever the rewards.
+- `play`, `score_after`, `best_move`, `average_worth`, `learn`, `score` and `board` refuse exactly
+  the moves, games and positions that don't fit the board, and a refusal changes nothing that a
+  caller can see. Which error they give is only tested.
 - A new network has the groups that it was given, with every weight 0. `set_weight` changes only its
   pattern and the mirrored ones, and `without` keeps the other groups' tables as they were.
 - A game that `self_play` returns is one that `learn` accepts, and has an outcome unless it reached
@@ -141,8 +204,11 @@ randomness or other outside input.
 
 Only tested, mostly against a plain model (tests/model.tests), on random boards, groups and games
 and on the three games in load/:
-- Which moves self-play picks, which outcome it records and when it fails.
-- The report on groups.
+- Which moves self-play picks, which rewards, chance flags and outcome it records, and when it fails.
+  Of a draw by odds, only the step from the random number to its move is proved.
+- The report on groups, with skipping and without.
+- Very many of the largest rewards and odds don't overflow an average or a nudge.
+- 2048 averages over 20,000 points in games 10,001 to 20,000 (test/twenty48.sh).
 - A saved network loads with the same groups and weights, and damaged bytes are refused.
 - Which mirrors and groups are refused, and that very many of them don't stall a call.
 - The mirror images of some games give the same tables as those games.
@@ -151,5 +217,5 @@ and on the three games in load/:
   (test/load.sh).
 
 `network.score` is proved never to panic. Elsewhere, indexes and sums are checked at run time where
-they aren't proved. A group number, a move's index, a pattern or an `exploration` that's out of
-range is the caller's bug, and panics.
+they aren't proved. A group number, a move's index or ply, a pattern or an `exploration` that's out
+of range is the caller's bug, and panics.
