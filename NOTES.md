@@ -1,12 +1,13 @@
 # Notes
 
 ## Open questions
-- Should a game be refused if it lists more `rewards` or `by_chance` flags than moves? The extra ones
-  are ignored, since a program that shortens a self-played game's `moves` has to work as before.
-- May a pattern that lists all of a `Game`'s fields stop compiling? Recording rewards in a `Game` took
-  two new fields, so `Game { start, moves, outcome } = game` now needs `..`. A self-played game with
-  chance moves also no longer equals a hand-written one without `by_chance`. The alternative is a
-  second type of game, with its own self-play, learning and report.
+- Should a game be refused if it lists more `rewards` or `by_chance` flags than moves? The extra
+  ones are ignored, since a program that shortens a self-played game's `moves` has to work as
+  before.
+- May a pattern that lists all of a `Game`'s fields stop compiling? Recording rewards in a `Game`
+  took two new fields, so `Game { start, moves, outcome } = game` now needs `..`. A self-played game
+  with chance moves also no longer equals a hand-written one without `by_chance`. The alternative is
+  a second type of game, with its own self-play, learning and report.
 
 ## Rules that always hold
 1. The running score equals a fresh sum over the board, after any moves and undos.
@@ -29,9 +30,9 @@
 - Two groups that are equal, or mirror images of each other, get separate tables.
 - A group with no cells is a constant, and a network with no groups scores every position 0.
 - A weight that a position reads several times moves only once in a nudge.
-- `learn` goes from a game's last position to its first. Each kept position is nudged toward the next
-  kept one's new score plus the rewards in between, and the last toward the outcome plus the rewards
-  after it. With no outcome, the last kept position isn't nudged.
+- `learn` goes from a game's last position to its first. Each kept position is nudged toward the
+  next kept one's new score plus the rewards in between, and the last toward the outcome plus the
+  rewards after it. With no outcome, the last kept position isn't nudged.
 - Every position is kept, unless the caller asks `learn` or the report to skip those that a chance
   move led to. The start is never skipped, and every move is still checked.
 - An exploring move is learned like any other, keeps its reward, and isn't chance's.
@@ -42,7 +43,8 @@
 - A move may be empty, as a pass is. If it changes a cell twice, the later change wins.
 - Of moves that tie in worth, `best_move` and self-play pick the first.
 - A self-played game that reaches `max_moves` (10,000) has no outcome. Chance's moves count too.
-- A group contributes too little if its part of the score varies by less than the caller's threshold.
+- A group contributes too little if its part of the score varies by less than the caller's
+  threshold.
 - A group that adds the same to every position is weak, however much it adds. Dropping a group
   shifts scores by its mean, until more training makes up for it.
 - Groups that are equally weak are reported in the order that they were given.

@@ -75,23 +75,23 @@ That's examples/tic_tac_toe.stet. The demo learns Connect Four in about four sec
 - **Scale outcomes to the network.** `win`, which is 100,000, suits 4 to about 50 lookups. Otherwise
   give a win about `4000 * network.lookup_count()`, and more for long games or a low rate.
   - A score can't pass 32,767 for each lookup, so outcomes beyond that all look alike.
-  - A nudge moves each weight by `error * rate / network.lookup_count()`, rounded toward zero. So an
-    error under `lookup_count / rate` teaches nothing, and an outcome can fade by that much with each
-    move back from a game's end, however long you train.
-- **A board borrows its network.** The compiler refuses to let you score or move on a board after its
-  network has been trained, so make a new one.
+- A nudge moves each weight by `error * rate / network.lookup_count()`, rounded toward zero. So an
+error under `lookup_count / rate` teaches nothing, and an outcome can fade by that much with each
+move back from a game's end, however long you train.
+- **A board borrows its network.** The compiler refuses to let you score or move on a board after
+  its network has been trained, so make a new one.
 - **Saving can take memory for every weight,** even those that were never trained, if no weight is
   under -128, as in an untrained network. That's 192 MB for 2048's tables, and 12 GB at the limit.
 - **Only load files that you trust.** `from_bytes` has no limit on groups, and 1 MB of them can take
   over 100 MB, or far more on a board with many mirrors.
 
 ## Rewards and odds
-A move may carry a **reward**, which is an i32 from the same point of view as an outcome. A score then
-stands for what's still to come, and a move's **worth** is its reward plus the score after it. The
-outcome leaves out the rewards.
+A move may carry a **reward**, which is an i32 from the same point of view as an outcome. A score
+then stands for what's still to come, and a move's **worth** is its reward plus the score after it.
+The outcome leaves out the rewards.
 
-At a `:chance` turn, a move's **odds** (0 to 65,535) play exactly as listing it that many times would.
-Players ignore them.
+At a `:chance` turn, a move's **odds** (0 to 65,535) play exactly as listing it that many times
+would. Players ignore them.
 
 ```stet
 moves.add(slide, reward: 8)
@@ -100,19 +100,19 @@ network.learn(game, skip_chance: true)
 ```
 
 A `Game` has the lists `rewards` and `by_chance` beside its `moves`. A move past their end has no
-reward and isn't chance's, so a game written by hand can leave them out. Self-play leaves one empty if
-no move needs it, so read them by `game.reward_at(ply)` and `game.is_by_chance(ply)`. A pattern that
-takes a `Game` apart has to name them, or end with `..`.
+reward and isn't chance's, so a game written by hand can leave them out. Self-play leaves one empty
+if no move needs it, so read them by `game.reward_at(ply)` and `game.is_by_chance(ply)`. A pattern
+that takes a `Game` apart has to name them, or end with `..`.
 
-With **`skip_chance: true`**, `learn`, `contributions` and `weak_groups` leave out each position that a
-chance move led to. A kept position is nudged toward the next kept one's score, or else the outcome,
-plus the rewards in between. Use it when players never choose between such positions. Their scores
-are then untrained, so a search should stop after a player's move, and not take the `average_worth`
-of chance's moves.
+With **`skip_chance: true`**, `learn`, `contributions` and `weak_groups` leave out each position
+that a chance move led to. A kept position is nudged toward the next kept one's score, or else the
+outcome, plus the rewards in between. Use it when players never choose between such positions. Their
+scores are then untrained, so a search should stop after a player's move, and not take the
+`average_worth` of chance's moves.
 
 ### Learning 2048, and scaling rewards
-examples/twenty48.stet trains for 60,000 games in about two minutes, and by then averages over 53,000
-points, with no search:
+examples/twenty48.stet trains for 60,000 games in about two minutes, and by then averages over
+53,000 points, with no search:
 
     stet build examples/twenty48.stet -o tmp/twenty48 && tmp/twenty48
 
@@ -162,9 +162,9 @@ scores a million afresh, reports on 10,000 games, and drops a group, saves and l
 The games' own rules take about a quarter of that time, and half of Othello's. Most of 2048's memory
 is the games that are kept for the report.
 
-- **Moves of several cells are fastest with 8 to 128 lookups that overlap well,** as these do. Vector
-  instructions then update all the lookups' indexes from the changed cells, and their weights are
-  added up again. Otherwise only the lookups that include a changed cell are read.
+- **Moves of several cells are fastest with 8 to 128 lookups that overlap well,** as these do.
+  Vector instructions then update all the lookups' indexes from the changed cells, and their weights
+  are added up again. Otherwise only the lookups that include a changed cell are read.
 - **A report on more than 32 games uses several cores.** Everything else stays on the caller's
   thread.
 
@@ -204,8 +204,8 @@ randomness or other outside input.
 
 Only tested, mostly against a plain model (tests/model.tests), on random boards, groups and games
 and on the three games in load/:
-- Which moves self-play picks, which rewards, chance flags and outcome it records, and when it fails.
-  Of a draw by odds, only the step from the random number to its move is proved.
+- Which moves self-play picks, which rewards, chance flags and outcome it records, and when it
+  fails. Of a draw by odds, only the step from the random number to its move is proved.
 - The report on groups, with skipping and without.
 - Very many of the largest rewards and odds don't overflow an average or a nudge.
 - 2048 averages over 20,000 points in games 10,001 to 20,000 (test/twenty48.sh).
