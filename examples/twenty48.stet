@@ -19,7 +19,7 @@ const tiles_due = 16
 fn start() -> List<u8> { List.filled(16, u8(0)) + [2] }
 
 fn rules(cells: [u8], edit moves: Moves) -> Turn {
-  require cells.size == 17, cells.all(state => state <= highest_state)
+  require cells.size == 17
 
   if cells[tiles_due] > 0 {
     one_fewer = Change { cell: tiles_due, state: cells[tiles_due] - 1 }
