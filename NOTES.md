@@ -1,13 +1,9 @@
 # Notes
 
 ## Open questions
-- Should a game be refused if it lists more `rewards` or `by_chance` flags than moves? The extra
-  ones are ignored, since a program that shortens a self-played game's `moves` has to work as
-  before.
-- May a pattern that lists all of a `Game`'s fields stop compiling? Recording rewards in a `Game`
-  took two new fields, so `Game { start, moves, outcome } = game` now needs `..`. A self-played game
-  with chance moves also no longer equals a hand-written one without `by_chance`. The alternative is
-  a second type of game, with its own self-play, learning and report.
+- Should `set_table` refuse a list that gives a pattern and its mirrored pattern different weights?
+  It does, since such a table can't both read back as given (rule 11) and score mirror images alike
+  (rule 3). So weights from a program that keeps the two apart have to be merged by the caller.
 
 ## Rules that always hold
 1. The running score equals a fresh sum over the board, after any moves and undos.
@@ -16,10 +12,11 @@
 4. A weight stops at its limit, and never wraps around, whatever the rewards.
 5. The same training games, learned in the same order and the same way, always give the same tables.
 6. A nudge never takes a score away from its target, or past it, whatever the rewards.
-7. A move or a game that's refused changes nothing.
+7. A move, a game or a list of weights that's refused changes nothing.
 8. Looking ahead leaves the board as it was.
 9. A board can't be used after its network has changed.
 10. A board's total is exactly the sum of the rewards of the moves played and not undone.
+11. A table that's accepted reads back exactly as it was given, and no other table changes.
 
 ## Other rules
 - Mirror images are rearranged cells, which includes rotations. Swapping the players' colors isn't
@@ -35,6 +32,7 @@
   rewards after it. With no outcome, the last kept position isn't nudged.
 - Every position is kept, unless the caller asks `learn` or the report to skip those that a chance
   move led to. The start is never skipped, and every move is still checked.
+- Rewards and chance flags past a game's last move are ignored.
 - An exploring move is learned like any other, keeps its reward, and isn't chance's.
 - A move's worth is its reward (an i32, 0 unless given) plus the score after it.
 - Odds (0 to 65,535, and 1 unless given) only count at a chance turn and in an average worth. Odds
