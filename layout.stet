@@ -144,6 +144,22 @@ internal spec fn Table.are_twins_equal(self, weights: [i16]) -> Bool {
   }
 }
 
+// Says the same of a list of just this table's weights.
+internal spec fn Table.is_symmetric(self, own: [i16]) -> Bool {
+  opaque
+  every pattern: Pattern {
+    every order in @orders {
+      if @accepts(pattern.states) {
+        @own_weight(own, pick(pattern.states, order)) == @own_weight(own, pattern.states)
+      }
+    }
+  }
+}
+
+spec fn Table.own_weight(self, own: [i16], pattern: [Int]) -> Int {
+  weight_at(own, packed(pattern, @state_count))
+}
+
 spec data Pattern { states: List<Int> }
 
 internal spec fn Table.weight_for(self, weights: [i16], pattern: [Int]) -> Int {
@@ -337,50 +353,53 @@ fn Table.score(self, weights: [i16], cells: [u8]) -> Int {
   total
 }
 
-// It's enough to check the weights that aren't 0, since being twins goes both ways.
-internal fn Table.has_equal_twins(self, weights: [i16]) -> Bool {
-  claim if result { @are_twins_equal(weights) }
+// Looks through a list of just this table's weights, and returns the indexes of two twins that
+// differ. It's enough to check the weights that aren't 0, since being twins goes both ways.
+internal fn Table.find_unequal_twins(self, own: [i16]) -> (Int, Int)? {
+  require own.size == @size
+  claim if result is none { @is_symmetric(own) }
 
   for at in 1..@orders.size {
-    if not @has_equal_twins_in(weights, @orders[at]) { return false }
+    if @find_unequal_twins_in(own, @orders[at]) is some(twins) { return twins }
   }
 
-  proof nonzero_twins_are_enough(self, weights)
-  true
+  proof nonzero_twins_are_enough(self, own)
+  none
 }
 
-fn Table.has_equal_twins_in(self, weights: [i16], order: [Int]) -> Bool {
-  proved require is_listed(@orders, order)
-  claim if result { @keeps_nonzero(weights, order) }
+fn Table.find_unequal_twins_in(self, own: [i16], order: [Int]) -> (Int, Int)? {
+  proved require is_listed(@orders, order), own.size == @size
+  claim if result is none { @keeps_nonzero(own, order) }
 
   // Each half of a pattern's digits adds its own part to the twin's index.
   half = order.size / 2
   highs = @twin_offsets(order, 0, half)
   lows = @twin_offsets(order, half, order.size)
-  own = weights[@start..@start + @size]
   for block, high in highs {
-    if not has_equal_block(own, block, high, lows) { return false }
-  }
-
-  prove every pattern: Pattern { @keeps_if_nonzero(weights, order, pattern.states) } by {
-    if @accepts(pattern.states) {
-      block_has_pattern(self, weights, order, half, highs, lows, pattern.states)
+    if find_unequal_in_block(own, block, high, lows) is some(at) {
+      return (block * lows.size + at, high + lows[at])
     }
   }
 
-  true
-}
-
-inline fn has_equal_block(own: [i16], block: Size, high: Int, lows: [Int]) -> Bool {
-  claim if result { is_block_kept(own, block, high, lows) }
-
-  run = own.chunk(block, lows.size)
-  if run.all(weight => weight == 0) { return true }
-  for at, weight in run {
-    if weight != 0 and own[high + lows[at]] != weight { return false }
+  prove every pattern: Pattern { @keeps_if_nonzero(own, order, pattern.states) } by {
+    if @accepts(pattern.states) {
+      block_has_pattern(self, own, order, half, highs, lows, pattern.states)
+    }
   }
 
-  true
+  none
+}
+
+inline fn find_unequal_in_block(own: [i16], block: Size, high: Int, lows: [Int]) -> Int? {
+  claim if result is none { is_block_kept(own, block, high, lows) }
+
+  run = own.chunk(block, lows.size)
+  if run.all(weight => weight == 0) { return none }
+  for at, weight in run {
+    if weight != 0 and own[high + lows[at]] != weight { return at }
+  }
+
+  none
 }
 
 // For each value of a pattern's digits from `first` up to `end`, returns what they add to the index

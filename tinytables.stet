@@ -10,7 +10,7 @@ import parallel
 import random { Rng }
 import ./layout {
   Layout, copying_keeps_twins, layout_is_mirrored, nudging_keeps_twins, reached_is_inside,
-  setting_keeps_twins,
+  setting_keeps_twins, symmetric_means_equal_twins,
 }
 import ./moves as move_lists
 import ./nudge as nudging { nudge, sum_moves_at_most }

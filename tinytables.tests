@@ -73,11 +73,13 @@ test "one weight that differs from its twins is always found" {
     pattern = List.filled_by(5, digit => u8(index / 3.pow(4 - digit) % 3))
     has_twin = pattern[1..].any(state => state != pattern[1])
     network.set_weight(1, pattern, 7)
-    expect table.has_equal_twins(network.weights)
+    expect table.find_unequal_twins(network.table(1)) is none
     for wrong in [0, 8] {
-      var weights = copy network.weights
-      weights[table.start + index] = i16(wrong)
-      expect table.has_equal_twins(weights) != has_twin
+      var weights = copy network.table(1)
+      weights[index] = i16(wrong)
+      found = table.find_unequal_twins(weights)
+      expect (found is not none) == has_twin
+      if found is some((one, other)) { expect (one == index) != (other == index) }
     }
   }
 }

@@ -223,13 +223,35 @@ internal proof fn copying_keeps_twins(
   }
 }
 
-spec fn Table.keeps_nonzero(self, weights: [i16], order: [Int]) -> Bool {
-  every pattern: Pattern { @keeps_if_nonzero(weights, order, pattern.states) }
+internal proof fn symmetric_means_equal_twins(table: Table, weights: [i16]) {
+  require table.start + table.size <= weights.size
+
+  spec own = weights[table.start..table.start + table.size]
+
+  claim table.is_symmetric(own) == table.are_twins_equal(weights)
+
+  unfold table.is_symmetric(own)
+  unfold table.are_twins_equal(weights)
+  prove every pattern: Pattern {
+    every order in table.orders {
+      twin = pick(pattern.states, order)
+      if table.accepts(pattern.states) {
+        table.own_weight(own, pattern.states) == table.weight_for(weights, pattern.states)
+          and table.own_weight(own, twin) == table.weight_for(weights, twin)
+      }
+    }
+  } by {
+    twins_are_inside(table, pattern.states, order)
+  }
 }
 
-spec fn Table.keeps_if_nonzero(self, weights: [i16], order: [Int], pattern: [Int]) -> Bool {
-  weight = @weight_for(weights, pattern)
-  not @accepts(pattern) or weight == 0 or @weight_for(weights, pick(pattern, order)) == weight
+spec fn Table.keeps_nonzero(self, own: [i16], order: [Int]) -> Bool {
+  every pattern: Pattern { @keeps_if_nonzero(own, order, pattern.states) }
+}
+
+spec fn Table.keeps_if_nonzero(self, own: [i16], order: [Int], pattern: [Int]) -> Bool {
+  weight = @own_weight(own, pattern)
+  not @accepts(pattern) or weight == 0 or @own_weight(own, pick(pattern, order)) == weight
 }
 
 spec fn is_block_kept(own: [i16], block: Int, high: Int, lows: [Int]) -> Bool {
@@ -292,7 +314,7 @@ proof fn offset_is_packed(pattern: [Int], order: [Int], base: Int, end: Int) {
 
 proof fn block_has_pattern(
   table: Table,
-  weights: [i16],
+  own: [i16],
   order: [Int],
   half: Int,
   highs: [Int],
@@ -300,15 +322,12 @@ proof fn block_has_pattern(
   pattern: [Int],
 ) {
   require table.accepts(pattern), is_listed(table.orders, order), 0 <= half <= pattern.size
-  require table.start + table.size <= weights.size
+  require own.size == table.size
   require are_offsets(highs, order, table.state_count, 0, half),
     are_offsets(lows, order, table.state_count, half, pattern.size)
-
-  spec own = weights[table.start..table.start + table.size]
-
   require every block, high in highs { is_block_kept(own, block, high, lows) }
 
-  claim table.keeps_if_nonzero(weights, order, pattern)
+  claim table.keeps_if_nonzero(own, order, pattern)
 
   base = table.state_count
   packed_splits(pattern, base, half)
@@ -318,21 +337,20 @@ proof fn block_has_pattern(
 }
 
 // If a weight is 0 and its twin isn't, the check finds that from the twin's side.
-proof fn nonzero_twins_are_enough(table: Table, weights: [i16]) {
-  require every at in 1..table.orders.size { table.keeps_nonzero(weights, table.orders[at]) }
-  claim table.are_twins_equal(weights)
+proof fn nonzero_twins_are_enough(table: Table, own: [i16]) {
+  require every at in 1..table.orders.size { table.keeps_nonzero(own, table.orders[at]) }
+  claim table.is_symmetric(own)
 
   prove every pattern: Pattern {
     every order in table.orders {
       if table.accepts(pattern.states) {
-        table.weight_for(weights, pick(pattern.states, order))
-          == table.weight_for(weights, pattern.states)
+        table.own_weight(own, pick(pattern.states, order)) == table.own_weight(own, pattern.states)
       }
     }
   } by {
     order_keeps_pattern(table, pattern.states, order)
 
     // The twin is checked in the order that leads back.
-    prove table.keeps_if_nonzero(weights, inverse(table.orders, order), pick(pattern.states, order))
+    prove table.keeps_if_nonzero(own, inverse(table.orders, order), pick(pattern.states, order))
   }
 }
