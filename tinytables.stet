@@ -116,6 +116,35 @@ pub fn Network.set_weight(edit self, group: Int, pattern: [u8], weight: i16) {
   proof setting_keeps_twins(@layout, old @weights, @weights, group, pattern, weight)
 }
 
+// The numbers in `unequal_mirrors` are indexes in the list.
+pub type TableError = wrong_length(given: Int, expected: Int) | unequal_mirrors(Int, Int)
+
+TableError is Shown {
+  fn text(self) -> Text {
+    match self {
+      :wrong_length(given, expected) =>
+        "the list has {given.with_noun("weight", "weights")}, but this group's table has {expected}"
+      :unequal_mirrors(first, second) =>
+        "the weights at indexes {first} and {second} differ, but their patterns are mirror images"
+    }
+  }
+}
+
+// Replaces a group's table with these weights, which are in the order that `table` gives. If the
+// group is its own mirror image, a pattern must have the same weight as its mirrored patterns, or
+// mirror-image positions would get different scores.
+pub fn Network.set_table(edit self, group: Int, weights: [i16]) fails TableError {
+  require 0 <= group < @group_count()
+
+  table = @layout.tables[group]
+  if weights.size != table.size { fail :wrong_length(weights.size, table.size) }
+  if table.find_unequal_twins(weights) is some((one, other)) {
+    fail :unequal_mirrors(min(one, other), max(one, other))
+  }
+
+  @weights[table.start..table.start + table.size].copy_from(weights)
+}
+
 // Scores a position by a fresh sum over the whole board.
 pub fn Network.score(self, cells: [u8]) -> Int fails BoardError {
   claim succeeds == @shape.fits(cells)

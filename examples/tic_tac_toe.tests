@@ -35,3 +35,11 @@ test "it prints what README.md shows" {
     "X takes the center, and O takes an edge: 94162",
   ]
 }
+
+test "trained tables carry over to a network with one more group" {
+  trained = train()
+  var network = Network.new(trained.shape, trained.groups() + [[4]])
+  for group in 0..2 { network.set_table(group, trained.table(group)) }
+  expect network.score([2, 0, 0, 0, 1, 0, 0, 0, 0]) == 26_067
+  expect network.score([0, 2, 0, 0, 1, 0, 0, 0, 0]) == 94_162
+}

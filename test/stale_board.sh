@@ -30,6 +30,7 @@ give_up() {
 for change in \
   'network.learn(tinytables.Game { start: [0], moves: [], outcome: 100 })' \
   'network.set_weight(0, [0], 100)' \
+  'network.set_table(0, [100, 0])' \
   'network = network.without([0])'
 do
   for use in \
