@@ -37,6 +37,32 @@ pub fn Model.keys(self, cells: [u8]) -> List<(Int, List<u8>)> {
 
 pub fn Model.score(self, cells: [u8]) -> Int { @keys(cells).sum(key => @weights.get(key) else 0) }
 
+// Returns the key for each of a table's weights. Its patterns are in dictionary order.
+pub fn Model.table_keys(self, shape: Shape, group: Int) -> List<(Int, List<u8>)> {
+  var positions: List<List<u8>> = [shape.empty_position()]
+  for cell in @groups[group] {
+    positions = positions.flat_map(cells => List.filled_by(shape.state_count, state => {
+      position_after(cells, [Change { cell, state: u8(state) }])
+    }))
+  }
+
+  positions.map(cells => @key(group, @groups[group], cells))
+}
+
+// Returns false if the list is refused, because it wouldn't read back as it was given.
+pub fn Model.set_table(edit self, shape: Shape, group: Int, weights: [i16]) -> Bool {
+  keys = @table_keys(shape, group)
+  if weights.size != keys.size { return false }
+  var changed = copy @weights
+  for at, key in keys { changed[key] = weights[at] }
+  for at, key in keys {
+    if changed.get(key) != Int(weights[at]) { return false }
+  }
+
+  @weights = changed
+  true
+}
+
 pub fn Model.learn(edit self, game: Game, percent: Int, skip_chance: Bool = false) {
   positions = positions_of(game)
   kept = kept_plies(game, skip_chance)
@@ -130,6 +156,10 @@ pub fn any_reward(edit rng: Rng) -> i32 {
   [0, 0, small, small, large, large, i32.min_value(), i32.max_value()][rng.below(8)]
 }
 
+pub fn any_weight(edit rng: Rng) -> i16 {
+  i16([-32_768, 32_767, rng.between(-32_768, 32_767), rng.between(-99, 99)][rng.below(4)])
+}
+
 pub fn position_after(cells: [u8], move: [Change]) -> List<u8> {
   var next = copy cells
   for change in move { next[change.cell] = change.state }
@@ -167,8 +197,8 @@ pub fn with_any_weights(shape: Shape, groups: [List<Int>], edit rng: Rng) -> (Ne
   for group, area in groups {
     for _ in 0..20 {
       cells = any_position(shape, edit rng)
-      weight = [-32_768, 32_767, rng.between(-32_768, 32_767), rng.between(-99, 99)][rng.below(4)]
-      network.set_weight(group, area.map(cell => cells[cell]), i16(weight))
+      weight = any_weight(edit rng)
+      network.set_weight(group, area.map(cell => cells[cell]), weight)
       model.weights[model.key(group, area, cells)] = weight
     }
   }

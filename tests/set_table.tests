@@ -1,7 +1,8 @@
+import random { Rng }
 import sim
 import tasks
 import tinytables { Change, Game, Network, Shape, TableError }
-import ./model { tables_of }
+import ./model { any_game, any_network, any_weight, tables_of }
 import ./one_cell { one_cell, to }
 
 test "a list replaces a table, and reads back as it was given" {
@@ -89,4 +90,63 @@ test "every weight of the 2048 example's network can start at 1,000" {
   expect network.score(cells) == 28_000
   cells[5] = 1
   expect network.score(cells) == 28_000
+}
+
+// Half of these lists suit the table. The rest have a weight changed, added or removed.
+fn any_list(keys: [(Int, List<u8>)], edit rng: Rng) -> List<i16> {
+  var chosen = Map<(Int, List<u8>), i16>(), weights = List<i16>()
+  for key in keys {
+    weight = if rng.chance(0.3) { 0 } else { any_weight(edit rng) }
+    weights.push(chosen.get_or_insert(key, weight))
+  }
+
+  at = rng.below(weights.size)
+  match rng.below(8) {
+    0 => weights[at] = 0
+    1 => weights[at] = any_weight(edit rng)
+    2 => weights.push(0)
+    3 => weights.truncate(weights.size - 1)
+    else => {}
+  }
+
+  weights
+}
+
+test "lists are accepted, refused, scored and learned from as in the model" (seed: u32) {
+  var rng = random.new(seed)
+  var (network, model) = any_network(edit rng)
+  var tables = tables_of(network)
+  for group in 0..network.group_count() {
+    keys = model.table_keys(network.shape, group)
+    weights = any_list(keys, edit rng)
+    if model.set_table(network.shape, group, weights) {
+      network.set_table(group, weights)
+      tables[group] = weights
+    } else if weights.size != keys.size {
+      expect refusal(edit network, group, weights) == :wrong_length(weights.size, keys.size)
+    } else {
+      expect refusal(edit network, group, weights) is some(:unequal_mirrors(first, second))
+        and first < second
+        and keys[first] == keys[second]
+        and weights[first] != weights[second]
+    }
+
+    expect tables_of(network) == tables
+  }
+
+  expect tables_of(Network.from_bytes(network.shape, network.to_bytes())) == tables
+  game = any_game(network.shape, edit rng)
+  expect network.contributions([game]) == model.contributions([game])
+  network.learn(game, rate: 0.5)
+  model.learn(game, 50)
+  var board = network.board(game.start)
+  for move in game.moves {
+    board.play(move)
+    expect board.score() == model.score(board.cells)
+  }
+}
+
+fn refusal(edit network: Network, group: Int, weights: [i16]) -> TableError? {
+  network.set_table(group, weights) catch error { return error }
+  none
 }
