@@ -17,7 +17,7 @@ import ./nudge as nudging { nudge, sum_moves_at_most }
 import ./patterns { pick, sum_at, within_limits }
 import ./shape { image_reads_back, is_image, move_keeps_fit, position_after }
 import ./tracker { Tracker, position_before }
-import ./weights as copying { copy_into_zeros, pack_into_zeros, unpack }
+import ./weights as copying { copy_into_zeros, overwrite, pack_into_zeros, unpack }
 import ./wiring {
   Shift, Tracked, Wiring, lookups_give_fresh_sum, lookups_give_twins, lookups_stay_inside, prefetch,
 }
@@ -142,7 +142,7 @@ pub fn Network.set_table(edit self, group: Int, weights: [i16]) fails TableError
     fail :unequal_mirrors(min(one, other), max(one, other))
   }
 
-  @weights[table.start..table.start + table.size].copy_from(weights)
+  overwrite(weights, edit @weights[table.start..table.start + table.size])
 }
 
 // Scores a position by a fresh sum over the whole board.

@@ -16,6 +16,15 @@ test "a list replaces a table, and reads back as it was given" {
   expect loaded.table(0) == [-32_768, 32_767, 0, 5] and loaded.score([2]) == 0
 }
 
+test "long runs of zeros replace old weights too" {
+  var network = Network.new(Shape.new(2, 100), [[], [0, 1], []])
+  network.set_table(1, List.filled(10_000, each(i16(0), 9)))
+  var weights = List.filled(10_000, i16(0))
+  weights[each(0, 2047, 2048, 9999)] = 5
+  network.set_table(1, weights)
+  expect tables_of(network) == [[0], weights, [0]]
+}
+
 test "a list of the wrong length is refused, and changes nothing" {
   var network = one_cell()
   saved = network.to_bytes()
