@@ -8,10 +8,11 @@
 part proofs/layout, proofs/twins, proofs/mirrors
 
 import ./patterns {
-  all_below, are_all_combinations, are_places, combine, has_no_repeats, inverse, inverse_undoes,
-  inverses_follow, is_listed, is_rearrangement, packed, packed_fits, packed_is_unique, packed_moves,
-  packed_splits, pick, picks_cancel, picks_combine, picks_permute, rearranging_keeps_sum,
-  stride_is_place_value, stride_of, weight_at, within_limits, zeros_pack_to_zero,
+  all_below, are_all_combinations, are_places, combine, digits_of, has_no_repeats, inverse,
+  inverse_undoes, inverses_follow, is_listed, is_rearrangement, packed, packed_fits,
+  packed_is_unique, packed_moves, packed_splits, pick, picks_cancel, picks_combine, picks_permute,
+  rearranging_keeps_sum, stride_is_place_value, stride_of, weight_at, within_limits,
+  zeros_pack_to_zero,
 }
 import ./shape { Shape, StateCount }
 
@@ -357,7 +358,7 @@ fn Table.score(self, weights: [i16], cells: [u8]) -> Int {
 // differ. It's enough to check the weights that aren't 0, since being twins goes both ways.
 internal fn Table.find_unequal_twins(self, own: [i16]) -> (Int, Int)? {
   require own.size == @size
-  claim if result is none { @is_symmetric(own) }
+  claim (result is none) == @is_symmetric(own)
 
   for at in 1..@orders.size {
     if @find_unequal_twins_in(own, @orders[at]) is some(twins) { return twins }
@@ -369,7 +370,7 @@ internal fn Table.find_unequal_twins(self, own: [i16]) -> (Int, Int)? {
 
 fn Table.find_unequal_twins_in(self, own: [i16], order: [Int]) -> (Int, Int)? {
   proved require is_listed(@orders, order), own.size == @size
-  claim if result is none { @keeps_nonzero(own, order) }
+  claim if result is none { @keeps_nonzero(own, order) } else { not @is_symmetric(own) }
 
   // Each half of a pattern's digits adds its own part to the twin's index.
   half = order.size / 2
@@ -377,6 +378,7 @@ fn Table.find_unequal_twins_in(self, own: [i16], order: [Int]) -> (Int, Int)? {
   lows = @twin_offsets(order, half, order.size)
   for block, high in highs {
     if find_unequal_in_block(own, block, high, lows) is some(at) {
+      proof unequal_pair_is_twins(self, own, order, half, highs, lows, block, at)
       return (block * lows.size + at, high + lows[at])
     }
   }
@@ -392,6 +394,10 @@ fn Table.find_unequal_twins_in(self, own: [i16], order: [Int]) -> (Int, Int)? {
 
 inline fn find_unequal_in_block(own: [i16], block: Size, high: Int, lows: [Int]) -> Int? {
   claim if result is none { is_block_kept(own, block, high, lows) }
+  claim if result is some(at) {
+    0 <= at < lows.size
+      and weight_at(own, block * lows.size + at) != weight_at(own, high + lows[at])
+  }
 
   run = own.chunk(block, lows.size)
   if run.all(weight => weight == 0) { return none }

@@ -18,6 +18,17 @@ internal spec fn packed(digits: [Int], base: Int) -> Int {
   packed(digits[..digits.size - 1], base) * base + last
 }
 
+// Returns the pattern of `count` digits that packs to this index.
+internal spec fn digits_of(index: Int, base: Int, count: Int) -> [Int] {
+  decreases count
+  claim if base >= 1 and count >= 0 and 0 <= index < base.power(count) {
+    result.size == count and all_below(result, base) and packed(result, base) == index
+  }
+
+  if base < 1 or count <= 0 { return [] }
+  digits_of(index / base, base, count - 1) + [index % base]
+}
+
 internal spec fn weight_at(weights: [i16], index: Int) -> Int { weights.get(index) else 0 }
 
 internal spec fn within_limits(weight: Int) -> i16 { i16(max(-32_768, min(32_767, weight))) }

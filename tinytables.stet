@@ -10,7 +10,7 @@ import parallel
 import random { Rng }
 import ./layout {
   Layout, copying_keeps_twins, layout_is_mirrored, nudging_keeps_twins, reached_is_inside,
-  setting_keeps_twins, symmetric_means_equal_twins,
+  replacing_keeps_twins, setting_keeps_twins, symmetric_means_equal_twins,
 }
 import ./moves as move_lists
 import ./nudge as nudging { nudge, sum_moves_at_most }
@@ -135,6 +135,13 @@ TableError is Shown {
 // mirror-image positions would get different scores.
 pub fn Network.set_table(edit self, group: Int, weights: [i16]) fails TableError {
   require 0 <= group < @group_count()
+  claim identical(@shape, old @shape) and identical(@layout, old @layout)
+  claim succeeds
+    == (weights.size == @table(group).size and @layout.tables[group].is_symmetric(weights))
+  claim if succeeds { @table(group) == weights } else { identical(self, old self) }
+  claim every other in 0..@group_count() {
+    other == group or @table(other) == (old self).table(other)
+  }
 
   table = @layout.tables[group]
   if weights.size != table.size { fail :wrong_length(weights.size, table.size) }
@@ -143,6 +150,7 @@ pub fn Network.set_table(edit self, group: Int, weights: [i16]) fails TableError
   }
 
   overwrite(weights, edit @weights[table.start..table.start + table.size])
+  proof replacing_keeps_twins(@layout, old @weights, @weights, group)
 }
 
 // Scores a position by a fresh sum over the whole board.

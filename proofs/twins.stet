@@ -1,4 +1,5 @@
-// Why twins stay equal when weights change, and why the check on loading finds any that aren't.
+// Why twins stay equal when weights change, and why the check on a list finds just those that
+// aren't.
 
 part of layout
 
@@ -245,6 +246,27 @@ internal proof fn symmetric_means_equal_twins(table: Table, weights: [i16]) {
   }
 }
 
+internal proof fn replacing_keeps_twins(layout: Layout, before: [i16], after: [i16], written: Int) {
+  require 0 <= written < layout.tables.size
+  require layout.are_twins_equal(before), after.size == before.size == layout.weight_count
+
+  spec start = layout.tables[written].start
+  spec end = start + layout.tables[written].size
+
+  require layout.tables[written].is_symmetric(after[start..end])
+  require every index in 0..after.size { start <= index < end or after[index] == before[index] }
+
+  claim layout.are_twins_equal(after)
+
+  prove every group, table in layout.tables { table.are_twins_equal(after) } by {
+    prove group == written
+      or after[table.start..table.start + table.size]
+        == before[table.start..table.start + table.size]
+    symmetric_means_equal_twins(table, before)
+    symmetric_means_equal_twins(table, after)
+  }
+}
+
 spec fn Table.keeps_nonzero(self, own: [i16], order: [Int]) -> Bool {
   every pattern: Pattern { @keeps_if_nonzero(own, order, pattern.states) }
 }
@@ -334,6 +356,40 @@ proof fn block_has_pattern(
   offsets_add_up(pattern, order, base, half, pattern.size)
   offset_is_packed(pattern, order, base, pattern.size)
   twins_are_inside(table, pattern, order)
+}
+
+// Each place in each block is some pattern's, and the check compares it with that pattern's twin.
+proof fn unequal_pair_is_twins(
+  table: Table,
+  own: [i16],
+  order: [Int],
+  half: Int,
+  highs: [Int],
+  lows: [Int],
+  block: Int,
+  at: Int,
+) {
+  require is_listed(table.orders, order), 0 <= half <= order.size
+  require are_offsets(highs, order, table.state_count, 0, half),
+    are_offsets(lows, order, table.state_count, half, order.size)
+  require 0 <= block < highs.size, 0 <= at < lows.size
+  require weight_at(own, block * lows.size + at) != weight_at(own, highs[block] + lows[at])
+  claim not table.is_symmetric(own)
+
+  base = table.state_count
+  front = digits_of(block, base, half)
+  back = digits_of(at, base, order.size - half)
+  pattern = Pattern { states: front + back }
+  combine(table.orders, table.placements[0].size, order, order)
+  prove table.accepts(pattern.states)
+  prove pattern.states[0..half] == front and pattern.states[half..order.size] == back
+  prove has_offset(highs, pattern.states, order, base, 0, half)
+  prove has_offset(lows, pattern.states, order, base, half, order.size)
+  packed_splits(pattern.states, base, half)
+  offsets_add_up(pattern.states, order, base, half, order.size)
+  offset_is_packed(pattern.states, order, base, order.size)
+  prove table.own_weight(own, pick(pattern.states, order)) != table.own_weight(own, pattern.states)
+  unfold table.is_symmetric(own)
 }
 
 // If a weight is 0 and its twin isn't, the check finds that from the twin's side.
