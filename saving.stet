@@ -103,9 +103,7 @@ pub fn Network.from_bytes(take shape: Shape, input: [u8]) -> Network fails LoadE
   // Anyone can write a correct checksum, and unequal twins would score mirror images differently.
   layout = Layout.new(shape, saved.groups) catch _ { fail :damaged }
   if saved.weights.size != layout.weight_count { fail :damaged }
-  for at, table in layout.tables {
-    invariant every done in layout.tables[..at] { done.are_twins_equal(saved.weights) }
-
+  for table in layout.tables {
     own = saved.weights[table.start..table.start + table.size]
     if table.find_unequal_twins(own) is not none { fail :damaged }
     proof symmetric_means_equal_twins(table, saved.weights)

@@ -231,8 +231,6 @@ internal proof fn symmetric_means_equal_twins(table: Table, weights: [i16]) {
 
   claim table.is_symmetric(own) == table.are_twins_equal(weights)
 
-  unfold table.is_symmetric(own)
-  unfold table.are_twins_equal(weights)
   prove every pattern: Pattern {
     every order in table.orders {
       twin = pick(pattern.states, order)
@@ -262,6 +260,8 @@ internal proof fn replacing_keeps_twins(layout: Layout, before: [i16], after: [i
     prove group == written
       or after[table.start..table.start + table.size]
         == before[table.start..table.start + table.size]
+
+    // Whether a table's twins are equal depends only on its own weights.
     symmetric_means_equal_twins(table, before)
     symmetric_means_equal_twins(table, after)
   }
@@ -355,7 +355,6 @@ proof fn block_has_pattern(
   packed_splits(pattern, base, half)
   offsets_add_up(pattern, order, base, half, pattern.size)
   offset_is_packed(pattern, order, base, pattern.size)
-  twins_are_inside(table, pattern, order)
 }
 
 // Each place in each block is some pattern's, and the check compares it with that pattern's twin.
@@ -380,16 +379,11 @@ proof fn unequal_pair_is_twins(
   front = digits_of(block, base, half)
   back = digits_of(at, base, order.size - half)
   pattern = Pattern { states: front + back }
-  combine(table.orders, table.placements[0].size, order, order)
   prove table.accepts(pattern.states)
-  prove pattern.states[0..half] == front and pattern.states[half..order.size] == back
-  prove has_offset(highs, pattern.states, order, base, 0, half)
-  prove has_offset(lows, pattern.states, order, base, half, order.size)
   packed_splits(pattern.states, base, half)
   offsets_add_up(pattern.states, order, base, half, order.size)
   offset_is_packed(pattern.states, order, base, order.size)
   prove table.own_weight(own, pick(pattern.states, order)) != table.own_weight(own, pattern.states)
-  unfold table.is_symmetric(own)
 }
 
 // If a weight is 0 and its twin isn't, the check finds that from the twin's side.
