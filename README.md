@@ -71,6 +71,7 @@ That's examples/tic_tac_toe.stet. The demo learns Connect Four in about four sec
 | `network.weak_groups(games, min_spread)`, `without(groups)` | List the groups that contribute too little, and drop them. |
 | `network.to_bytes()`, `Network.from_bytes(shape, bytes)` | Save and load. |
 | `network.table(group)`, `set_weight(group, pattern, weight)` | Read and set weights by hand. |
+| `network.set_table(group, weights)` | Replaces a group's whole table with a list of i16s, in the order that `table` gives. |
 
 - **Scale outcomes to the network.** `win`, which is 100,000, suits 4 to about 50 lookups. Otherwise
   give a win about `4000 * network.lookup_count()`, and more for long games or a low rate.
@@ -79,11 +80,35 @@ That's examples/tic_tac_toe.stet. The demo learns Connect Four in about four sec
 error under `lookup_count / rate` teaches nothing, and an outcome can fade by that much with each
 move back from a game's end, however long you train.
 - **A board borrows its network.** The compiler refuses to let you score or move on a board after
-  its network has been trained, so make a new one.
+  its network has been trained or given weights, so make a new one.
 - **Saving can take memory for every weight,** even those that were never trained, if no weight is
   under -128, as in an untrained network. That's 192 MB for 2048's tables, and 12 GB at the limit.
 - **Only load files that you trust.** `from_bytes` has no limit on groups, and 1 MB of them can take
   over 100 MB, or far more on a board with many mirrors.
+
+## Setting a whole table
+```stet
+// Start from weights other than 0.
+network.set_table(0, List.filled(network.table(0).size, i16(1000)))
+
+// Carry the tables into a network that has one more group.
+var larger = Network.new(network.shape, network.groups() + [[4]])
+for group in 0..network.group_count() { larger.set_table(group, network.table(group)) }
+```
+
+A pattern's index has the states of the group's cells as its digits, and the group's first cell is
+the highest. So with 3 states, the pattern `[1, 2]` is at index 5.
+
+A list that doesn't suit the group changes nothing, and fails with a `TableError`:
+- `:wrong_length(given, expected)`, if it doesn't have exactly one weight for each pattern.
+- `:unequal_mirrors(first, second)`, if the weights at those two indexes differ, though their
+  patterns are mirror images. That only happens in a group that's its own mirror image, such as a
+  whole row. If another program kept such weights apart, give them one value first, such as their
+  mean.
+
+Checking a list takes one pass over it for each way that mirrors reorder the group's own cells, as
+loading does. All four of 2048's tables are set in about 0.3 seconds, but a row with 2^32 weights
+that aren't 0 takes about 90.
 
 ## Rewards and odds
 A move may carry a **reward**, which is an i32 from the same point of view as an outcome. A score
@@ -195,6 +220,9 @@ Proved for every shape, group, position and game, on calls that return:
   caller can see. Which error they give is only tested.
 - A new network has the groups that it was given, with every weight 0. `set_weight` changes only its
   pattern and the mirrored ones, and `without` keeps the other groups' tables as they were.
+- **A table that `set_table` accepts reads back as it was given,** no other table changes, and a
+  refusal changes nothing. It accepts exactly the lists of the right length that give mirrored
+  patterns equal weights. Which error it gives, and the numbers in it, are only tested.
 - A game that `self_play` returns is one that `learn` accepts, and has an outcome unless it reached
   `max_moves`.
 
