@@ -194,37 +194,41 @@ is the games that are kept for the report.
   thread.
 
 ## What's proved, and what's tested
-Proved for every shape, group, position and game, on calls that return:
+These are proved for every shape, group, position and game. The proofs are about calls that return,
+so they don't rule out a panic, a long wait or running out of memory.
 - **The running score equals a fresh sum,** after any moves and undos, and so does `network.score`.
-  That sum has one weight for each set of cells that a mirror takes a group to. Claims define it on
-  their own (`fresh_sum` in layout.stet), so it shares no code with either way of keeping indexes.
+  That sum has one weight for each set of cells where a group or one of its mirror images lies. The
+  claims define it apart from the code that scores (`fresh_sum` in layout.stet).
 - **A board's total is the sum of the rewards** of the moves that were played and not undone.
 - **Undo gives back the position, the score and the total** from before the move, as far back as the
   start.
 - **`score_after` gives the score that the move would get, and `best_move` the first move with the
   best worth.** `average_worth` gives the exact average by the odds, rounded toward zero, or none if
-  they add up to 0. It's never outside the range of the worths that can happen. All three leave the
-  position, its score, the total and what can be undone as they were, whether they answer or refuse.
+  they add up to 0. It's never outside the range of the worths that can happen. None of the three
+  changes the position, its score, the total or what can be undone.
 - **Mirror images get the same score,** in a network that's new, set by hand, trained, pruned or
   loaded. That covers the mirrors given to `Shape.new` and all their combinations, and a shape has
   no others. That `Shape.grid` picks the right reflections is only tested.
-- **The same games, learned the same way, give the same tables.** `learn` leaves exactly the weights
-  that a plain rule gives (`learned` in learning.stet), from the old weights, the game, the rate and
-  `skip_chance`. From the last kept position to the first, each weight that the position reads, and
-  that of each mirrored pattern, moves once by its share of the error. No other weight moves, even
-  if a skipped position reads it.
-- **A weight stops at -32,768 or 32,767,** and a nudge never takes a score away from its target, or
-  past it, whatever the rewards.
-- `play`, `score_after`, `best_move`, `average_worth`, `learn`, `score` and `board` refuse exactly
-  the moves, games and positions that don't fit the board, and a refusal changes nothing that a
-  caller can see. Which error they give is only tested.
+- **The same games, learned in the same order and the same way, give the same tables.** `learn`
+  follows a plain rule exactly (`learned` in learning.stet). It goes from a game's last position to
+  its first, leaving out any that are skipped, and the last kept one if there's no outcome. In each
+  nudge, every weight that the position reads moves once by its share of the error, and so do those
+  of the mirrored patterns. No other weight moves.
+- **A weight stops at -32,768 or 32,767,** and a nudge never takes its position's score away from
+  its target, or past it, whatever the rewards. Nudging another position can, even in the same game,
+  since positions share weights.
+- **Moves, games and positions are refused exactly when they don't fit the board,** by `play`,
+  `score_after`, `best_move`, `average_worth`, `learn`, `score` and `board`.
+- **A table that `set_table` accepts reads back as it was given,** and no other table changes. It
+  accepts exactly the lists of the right length that give mirrored patterns equal weights.
+- **A move, a game or a list of weights that's refused changes nothing** that a caller can see of
+  the board or the network.
 - A new network has the groups that it was given, with every weight 0. `set_weight` changes only its
   pattern and the mirrored ones, and `without` keeps the other groups' tables as they were.
-- **A table that `set_table` accepts reads back as it was given,** no other table changes, and a
-  refusal changes nothing. It accepts exactly the lists of the right length that give mirrored
-  patterns equal weights. Which error it gives, and the numbers in it, are only tested.
-- A game that `self_play` returns is one that `learn` accepts, and has an outcome unless it reached
-  `max_moves`.
+
+One more rule is proved for this project's games, and not for every `rules` function that you might
+pass: `learn` accepts any game that `self_play` returns, and that game has an outcome unless it
+reached `max_moves`.
 
 The claims are beside the code, with their longer reasons in proofs/ and patterns.stet. proved.stet
 puts some together for several calls. The compiler also checks that `learn` uses no clock,
@@ -238,7 +242,11 @@ and on the three games in load/:
 - Very many of the largest rewards and odds don't overflow an average or a nudge.
 - 2048 averages over 20,000 points in games 10,001 to 20,000 (test/twenty48.sh).
 - A saved network loads with the same groups and weights, and damaged bytes are refused.
-- Which mirrors and groups are refused, and that very many of them don't stall a call.
+- Which error a refusal gives, and the numbers in it.
+- Which mirrors and groups are accepted, and which are refused.
+- Very many mirrors don't stall `Shape.new` or `Network.new`, nor very many groups `without`. Many
+  mirrors do slow `set_table` and loading: each takes a minute for 17 million weights that aren't
+  0, in a group that mirrors reorder in 720 ways.
 - The mirror images of some games give the same tables as those games.
 - The compiler refuses a board whose network has changed since (test/stale_board.sh).
 - The whole of load/ gives the same answers and saved checksums as before the package was tuned
