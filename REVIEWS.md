@@ -49,3 +49,38 @@ All of it ran in optimized builds, and the calls came from a separate project th
 - Saved bytes that were empty, doubled or padded, and 2 million edits under a correct checksum.
 - README.md's program and its release, the demo, and the first 10,000 games of 2048. They give
   README.md's numbers.
+
+## 2027-01-08, a second review, at 8be4557
+No new bug. The code hasn't changed, so the bug and the questions above are still open.
+
+### For the owner to decide
+Each of these follows the documented rules, but can cost a user a training run, with no warning.
+- **Should README.md say that a report needs varied games?** From 500 games with `exploration: 0.0`,
+  as the 2048 example plays, `weak_groups` names 3 of the demo's groups at the demo's threshold.
+  Dropping them takes its wins from 874 to 755 in 1,000. With the default it names 1, and wins 879.
+- **Should README.md tell callers to check `shape.mirrors.size`?** `max_mirrors` misses many typos.
+  Give an 8 by 8 board a quarter turn, and a flip with two entries swapped. Of the 2,016 such swaps,
+  1,248 are accepted. Swapping entries 1 and 2 gives 1,024 mirrors in place of 8.
+- **Should a rate that's too low be reported?** At 0.0005, the demo's 500,000 games leave every
+  weight 0. With one lookup and the advised outcome of 4,000, a game that's learned 50,000 times at
+  0.01 only teaches its last 40 positions. README.md names this gap, and a ticket accepted it.
+
+### What was tried
+- **Known answers.** README.md's tic-tac-toe never loses, on either side and against every reply,
+  from 10 seeds. Nim with four heaps learns the right winner of all 8,192 positions. A random walk
+  with odds and rewards averages within about 1% of its exact values. The rules of Othello and
+  Connect Four give the known counts of lines of play, to 9 moves.
+- **Other builds.** 600 random networks gave the same look-aheads, reports and saved checksums when
+  built plainly, with `--dev`, `--min`, `--no-avx512` or `--js`, and on one core. The tests pass
+  optimized, as JavaScript and as Wasm. Arm wasn't tried.
+- **Older versions.** Five, from b365ee2 on, train Connect Four to the same bytes, and to the same
+  bytes again after loading those.
+- **26 ways to get a stale board or forge a shape,** through copies, lists, boxes, closures, swaps
+  and read-only fields. The compiler refuses 23. In the rest, the board's own network is unchanged.
+- **Changes during training.** Reloading, pruning or carrying the tables over after every game gives
+  the tables of an unbroken run. A file that mixes two saves is refused, wherever they're joined.
+- **Threads.** 200,000 games played in parallel, reports inside threads and tasks, a report stopped
+  by a CPU limit, and rules that fail or call `self_play` themselves.
+- **Times.** Setting, playing, learning, reporting and saving with up to 2,888 mirrors or 25,200
+  groups. The slowest was 12 s, for a report on those groups over 100,000 positions.
+- All 60,000 games of 2048 give README.md's numbers, and load/ gives its pinned answers.
