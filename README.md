@@ -106,9 +106,10 @@ A list that doesn't suit the group changes nothing, and fails with a `TableError
   whole row. If another program kept such weights apart, give them one value first, such as their
   mean.
 
-Checking a list takes one pass over it for each way that mirrors reorder the group's own cells, as
-loading does. All four of 2048's tables are set in about 0.3 seconds, but a row with 2^32 weights
-that aren't 0 takes about 90.
+If mirrors reorder the group's own cells in n ways, checking a long list takes at most log2(n)
+passes over it, as loading does. All four of 2048's tables are set in about 0.3 seconds, and Nim's
+17 million weights with 720 mirrors in about 0.2. But a row with 2^32 weights that aren't 0 takes
+about 90.
 
 ## Rewards and odds
 A move may carry a **reward**, which is an i32 from the same point of view as an outcome. A score
@@ -244,9 +245,8 @@ and on the three games in load/:
 - A saved network loads with the same groups and weights, and damaged bytes are refused.
 - Which error a refusal gives, and the numbers in it.
 - Which mirrors and groups are accepted, and which are refused.
-- Very many mirrors don't stall `Shape.new` or `Network.new`, nor very many groups `without`. Many
-  mirrors do slow `set_table` and loading: each takes a minute for 17 million weights that aren't
-  0, in a group that mirrors reorder in 720 ways.
+- Very many mirrors don't stall `Shape.new`, `Network.new`, `set_table` or loading
+  (test/many_mirrors.sh), nor very many groups `without`.
 - The mirror images of some games give the same tables as those games.
 - The compiler refuses a board whose network has changed since (test/stale_board.sh).
 - The whole of load/ gives the same answers and saved checksums as before the package was tuned

@@ -10,11 +10,11 @@ part proofs/layout, proofs/twins, proofs/mirrors
 import ./patterns {
   all_below, are_all_combinations, are_places, combine, digits_of, has_no_repeats, inverse,
   inverse_undoes, inverses_follow, is_listed, is_rearrangement, packed, packed_fits,
-  packed_is_unique, packed_moves, packed_splits, pick, picks_cancel, picks_combine, picks_permute,
-  rearranging_keeps_sum, stride_is_place_value, stride_of, weight_at, within_limits,
+  packed_is_unique, packed_moves, packed_splits, pick, picks_all, picks_cancel, picks_combine,
+  picks_permute, rearranging_keeps_sum, stride_is_place_value, stride_of, weight_at, within_limits,
   zeros_pack_to_zero,
 }
-import ./shape { Shape, StateCount }
+import ./shape { Shape, StateCount, are_combinations_of, combinations_of }
 
 // A weight's index is a u32.
 const max_weights = 1 << 32
@@ -354,14 +354,37 @@ fn Table.score(self, weights: [i16], cells: [u8]) -> Int {
   total
 }
 
+// A pass over this many weights costs about as little as working out that it isn't needed.
+const small_table_size = 1024
+
 // Looks through a list of just this table's weights, and returns the indexes of two twins that
 // differ. It's enough to check the weights that aren't 0, since being twins goes both ways.
 internal fn Table.find_unequal_twins(self, own: [i16]) -> (Int, Int)? {
   require own.size == @size
   claim (result is none) == @is_symmetric(own)
 
+  // Twins that are equal in some orders are equal in their combinations, so those need no pass.
+  // Each pass at least doubles what's implied, which leaves at most 12 passes for 4,096 orders.
+  var checked = List<List<Int>>(), implied = Set<List<Int>>()
   for at in 1..@orders.size {
-    if @find_unequal_twins_in(own, @orders[at]) is some(twins) { return twins }
+    invariant every done in 1..at { @keeps_nonzero(own, @orders[done]) }
+    invariant every one in checked { is_listed(@orders, one) and @keeps_nonzero(own, one) }
+    invariant every one: List<Int> {
+      if implied.has(one) { @keeps_nonzero(own, one) }
+    }
+
+    order = @orders[at]
+    if implied.has(order) { continue }
+    if @find_unequal_twins_in(own, order) is some(twins) { return twins }
+    if @size <= small_table_size { continue }
+
+    checked.push(order)
+    combinations = combinations_of(checked, order.size, @orders.size) catch _ {
+      panic("a table's orders include all their combinations")
+    }
+
+    proof combinations_keep_nonzero(self, own, combinations, checked, combinations.size)
+    implied = Set.of(combinations)
   }
 
   proof nonzero_twins_are_enough(self, own)

@@ -113,8 +113,11 @@ pub fn Shape.new(
 }
 
 // Returns every way to combine these mirrors, starting with the identity.
-fn combinations_of(mirrors: [List<Int>], cell_count: Size, max_mirrors: Size) -> List<List<Int>>
-    fails ShapeError {
+internal fn combinations_of(
+  mirrors: [List<Int>],
+  cell_count: Size,
+  max_mirrors: Size,
+) -> List<List<Int>> fails ShapeError {
   proved require every mirror in mirrors { is_rearrangement(mirror, cell_count) }
   claim if succeeds { are_combinations_of(result, mirrors, cell_count) }
 

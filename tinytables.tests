@@ -1,12 +1,11 @@
 // Only the tests that need private names are here. The rest are in tests/.
 
-// Loads these groups and weights for a row of two cells, under a correct checksum.
-fn load_forged(groups: [List<Int>], weights: [i16]) -> Network {
-  shape = Shape.grid(2, 1, 2, :left_right)
+// Loads these groups and weights under a correct checksum.
+fn load_forged(shape: Shape, groups: [List<Int>], weights: [i16]) -> Network {
   var out = bytes.encode(SavedNetwork {
-    cell_count: 2,
-    state_count: 2,
-    mirrors: shape.mirrors,
+    cell_count: shape.cell_count,
+    state_count: shape.state_count,
+    mirrors: shape.mirrors.sorted(),
     groups,
     weights,
   })
@@ -16,11 +15,20 @@ fn load_forged(groups: [List<Int>], weights: [i16]) -> Network {
 }
 
 test "a correct checksum doesn't get bad tables loaded" {
-  expect load_forged([[0], [0, 1]], [8, 9, 1, 2, 2, 3]).score([1, 0]) == 19
-  expect load_forged([[0], [0, 1]], [8, 9, 1, 2, 4, 3]) fails :damaged
-  expect load_forged([[0, 1]], [1, 2, 2]) fails :damaged
-  expect load_forged([[0, 1]], [1, 2, 2, 3, 4]) fails :damaged
-  expect load_forged([[0, 2]], [1, 2, 2, 3]) fails :damaged
+  row = Shape.grid(2, 1, 2, :left_right)
+  expect load_forged(row, [[0], [0, 1]], [8, 9, 1, 2, 2, 3]).score([1, 0]) == 19
+  expect load_forged(row, [[0], [0, 1]], [8, 9, 1, 2, 4, 3]) fails :damaged
+  expect load_forged(row, [[0, 1]], [1, 2, 2]) fails :damaged
+  expect load_forged(row, [[0, 1]], [1, 2, 2, 3, 4]) fails :damaged
+  expect load_forged(row, [[0, 2]], [1, 2, 2, 3]) fails :damaged
+}
+
+test "a saved table has to suit all the mirrors, and not just some" {
+  states = each(3, 11)
+  heaps = Shape.new(3, states, [[1, 2, 0], [1, 0, 2]])
+  var network = Network.new(Shape.new(3, states, [heaps.mirrors[each(1..6)]]), [[0, 1, 2]])
+  network.set_weight(0, [0, 1, 2], 7)
+  expect load_forged(heaps, network.groups(), network.weights) fails :damaged
 }
 
 test "a correct checksum doesn't get other bytes loaded" {

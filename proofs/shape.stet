@@ -7,7 +7,11 @@ spec fn are_among(mirrors: [List<Int>], all: [List<Int>]) -> Bool {
 }
 
 // Says that these are all the combinations of the given mirrors, and no others.
-spec fn are_combinations_of(found: [List<Int>], given: [List<Int>], cell_count: Int) -> Bool {
+internal spec fn are_combinations_of(
+  found: [List<Int>],
+  given: [List<Int>],
+  cell_count: Int,
+) -> Bool {
   are_all_combinations(found, cell_count)
     and is_built_from(found, given)
     and are_among(given, found)

@@ -386,6 +386,50 @@ proof fn unequal_pair_is_twins(
   prove table.own_weight(own, pick(pattern.states, order)) != table.own_weight(own, pattern.states)
 }
 
+// Each combination adds a checked order to an earlier one, and neither step changes the weight.
+proof fn combinations_keep_nonzero(
+  table: Table,
+  own: [i16],
+  found: [List<Int>],
+  checked: [List<Int>],
+  count: Int,
+) {
+  require are_combinations_of(found, checked, table.placements[0].size), 0 <= count <= found.size
+  require every order in checked { table.keeps_nonzero(own, order) }
+  decreases count
+  claim every at in 0..count { table.keeps_nonzero(own, found[at]) }
+
+  if count == 0 { return }
+  last = count - 1
+  combinations_keep_nonzero(table, own, found, checked, last)
+  if last == 0 {
+    prove every pattern: Pattern { table.keeps_if_nonzero(own, found[0], pattern.states) } by {
+      picks_all(pattern.states)
+    }
+
+    return
+  }
+
+  prove every earlier in 0..last {
+    every order in checked { table.keeps_nonzero(own, pick(order, found[earlier])) }
+  } by {
+    combine(found, table.placements[0].size, order, found[earlier])
+    two_orders_keep_nonzero(table, own, order, found[earlier])
+  }
+}
+
+proof fn two_orders_keep_nonzero(table: Table, own: [i16], a: [Int], b: [Int]) {
+  require is_rearrangement(a, table.placements[0].size), all_below(b, a.size)
+  require table.keeps_nonzero(own, a), table.keeps_nonzero(own, b)
+  claim table.keeps_nonzero(own, pick(a, b))
+
+  prove every pattern: Pattern { table.keeps_if_nonzero(own, pick(a, b), pattern.states) } by {
+    picks_combine(pattern.states, a, b)
+    prove table.keeps_if_nonzero(own, a, pattern.states)
+    prove table.keeps_if_nonzero(own, b, pick(pattern.states, a))
+  }
+}
+
 // If a weight is 0 and its twin isn't, the check finds that from the twin's side.
 proof fn nonzero_twins_are_enough(table: Table, own: [i16]) {
   require every at in 1..table.orders.size { table.keeps_nonzero(own, table.orders[at]) }

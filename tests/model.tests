@@ -2,7 +2,7 @@
 // patterns to weights, and packs nothing.
 
 import random { Rng }
-import tinytables { Change, Contribution, Game, Network, Shape }
+import tinytables { Change, Contribution, Game, Network, Shape, TableError }
 
 pub data Model {
   mirrors: List<List<Int>>,
@@ -204,4 +204,9 @@ pub fn with_any_weights(shape: Shape, groups: [List<Int>], edit rng: Rng) -> (Ne
   }
 
   (network, model)
+}
+
+pub fn refusal(edit network: Network, group: Int, weights: [i16]) -> TableError? {
+  network.set_table(group, weights) catch error { return error }
+  none
 }

@@ -2,7 +2,7 @@ import random { Rng }
 import sim
 import tasks
 import tinytables { Change, Game, Network, Shape, TableError }
-import ./model { any_game, any_network, any_weight, tables_of }
+import ./model { any_game, any_network, any_weight, refusal, tables_of }
 import ./one_cell { one_cell, to }
 
 test "a list replaces a table, and reads back as it was given" {
@@ -153,9 +153,4 @@ test "lists are accepted, refused, scored and learned from as in the model" (see
     board.play(move)
     expect board.score() == model.score(board.cells)
   }
-}
-
-fn refusal(edit network: Network, group: Int, weights: [i16]) -> TableError? {
-  network.set_table(group, weights) catch error { return error }
-  none
 }
