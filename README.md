@@ -81,8 +81,8 @@ error under `lookup_count / rate` teaches nothing, and an outcome can fade by th
 move back from a game's end, however long you train.
 - **A board borrows its network.** The compiler refuses to let you score or move on a board after
   its network has been trained or given weights, so make a new one.
-- **Saving can take memory for every weight,** even those that were never trained, if no weight is
-  under -128, as in an untrained network. That's 192 MB for 2048's tables, and 12 GB at the limit.
+- **Saving and loading take almost no memory for long runs of untrained weights,** whatever values
+  the others have. The bytes still hold one or two for each weight, so a file of them is that large.
 - **Only load files that you trust.** `from_bytes` has no limit on groups, and 1 MB of them can take
   over 100 MB, or far more on a board with many mirrors.
 
@@ -243,6 +243,7 @@ and on the three games in load/:
 - Very many of the largest rewards and odds don't overflow an average or a nudge.
 - 2048 averages over 20,000 points in games 10,001 to 20,000 (test/twenty48.sh).
 - A saved network loads with the same groups and weights, and damaged bytes are refused.
+- Saving and loading 268 million weights, nearly all 0, takes under 100 MB (test/saving_memory.sh).
 - Which error a refusal gives, and the numbers in it.
 - Which mirrors and groups are accepted, and which are refused.
 - Very many mirrors don't stall `Shape.new`, `Network.new`, `set_table` or loading

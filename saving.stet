@@ -37,52 +37,75 @@ const header: List<u8> = copy bytes.encode(SavedNetwork {
   weights: [],
 })[..header_size]
 
-const empty_list_tag: u8 = 64
-const i16_list_tag: u8 = 237
+// A list starts with its packing's tag and then its count. But for unsigned bytes, the tag is added
+// to the count's first byte, which is under 32.
+table tag_of(packing: Packing) -> u8 {
+  :unsigned_8  => 64
+  :signed_8    => 236
+  :unsigned_16 => 233
+  :signed_16   => 237
+}
 
-pub fn Network.to_bytes(self) -> List<u8> {
-  // Without such a weight, the format may call for narrower or unsigned numbers.
-  if not @weights.any(weight => weight < -128) {
-    var out = bytes.encode(@saved_with(@weights))
-    out.put_le32(crc.crc32(0, out))
-    return out
+const empty_list_tag = tag_of(:unsigned_8)
+
+fn encode_list_start(packing: Packing, count: Int) -> List<u8> {
+  var out = bytes.encode(count)
+  if packing is :unsigned_8 { out[0] += tag_of(packing) } else { out.insert(0, tag_of(packing)) }
+  out
+}
+
+// Returns a list's packing and count, and moves `at` past them.
+fn decode_list_start(input: [u8], edit at: Int) -> (Packing, Int)? {
+  tag = try input.get(at)
+  if tag / 32 * 32 == tag_of(:unsigned_8) {
+    var number = copy input[at..].first_items(9), size = 0  // No count takes more bytes.
+    number[0] -= tag_of(:unsigned_8)
+    count = try bytes.try_decode_at<Int>(number, edit size)
+    at += size
+    return (:unsigned_8, count)
   }
 
-  front = concat([header, [i16_list_tag], bytes.encode(Int(@weights.size))])
-  back = bytes.encode(@saved_with([]))[header_size + 1..]
-  weights_end = front.size + 2 * @weights.size
+  packing = try Packing.all.first_where(one => tag_of(one) == tag)
+  at += 1
+  (packing, try bytes.try_decode_at<Int>(input, edit at))
+}
+
+pub fn Network.to_bytes(self) -> List<u8> {
+  packing = packing_for(@weights)
+  front = concat([header, encode_list_start(packing, @weights.size)])
+  back = bytes.encode(@saved_without_weights())[header_size + 1..]
+  weights_end = front.size + packing.width * @weights.size
   body_size = weights_end + back.size
 
   var out = List.filled(body_size + 4, u8(0))
   out[..front.size].copy_from(front)
-  pack_into_zeros(@weights, edit out[front.size..weights_end])
+  pack_into_zeros(@weights, packing, edit out[front.size..weights_end])
   out[weights_end..body_size].copy_from(back)
   out.store_le32(body_size, crc.crc32(0, out[..body_size]))
   out
 }
 
-fn Network.saved_with(self, weights: [i16]) -> SavedNetwork {
+fn Network.saved_without_weights(self) -> SavedNetwork {
   SavedNetwork {
     cell_count: @shape.cell_count,
     state_count: @shape.state_count,
     mirrors: @shape.mirrors.sorted(),
     groups: @groups(),
-    weights,
+    weights: [],
   }
 }
 
 // Gives the same answer as `bytes.try_decode`.
 fn decode(body: [u8]) -> SavedNetwork? {
-  if not body.starts_with(header) or body.get(header_size) != i16_list_tag {
-    return bytes.try_decode<SavedNetwork>(body)
-  }
+  var start = header_size
+  list = if body.starts_with(header) { decode_list_start(body, edit start) } else { none }
 
-  var start = header_size + 1
-  count = try bytes.try_decode_at<Int>(body, edit start)
-  if not 0 <= count <= (body.size - start) / 2 { return none }
-  end = start + 2 * count
+  // The format also allows encodings that `to_bytes` never writes.
+  (packing, count) = list else return bytes.try_decode<SavedNetwork>(body)
+  if not 0 <= count <= (body.size - start) / packing.width { return none }
+  end = start + packing.width * count
   rest = try bytes.try_decode<SavedNetwork>(concat([header, [empty_list_tag], body[end..]]))
-  SavedNetwork { ..rest, weights: unpack(body[start..end]) }
+  SavedNetwork { ..rest, weights: try unpack(body[start..end], packing) }
 }
 
 // Reads the groups and weights that `to_bytes` wrote for a board of this shape.

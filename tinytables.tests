@@ -44,8 +44,12 @@ test "the tables may hold 2^32 weights, and not one more" {
   expect Layout.new(shape, [[0, 1, 2, 3], []]) fails :too_many_weights
 }
 
+fn plain_body(network: Network) -> List<u8> {
+  bytes.encode(SavedNetwork { ..network.saved_without_weights(), weights: network.weights })
+}
+
 fn plain_bytes(network: Network) -> List<u8> {
-  var out = bytes.encode(network.saved_with(network.weights))
+  var out = plain_body(network)
   out.put_le32(crc.crc32(0, out))
   out
 }
@@ -54,16 +58,34 @@ test "the bytes are those of the plain encoder, whatever the weights' range and 
   cell_count = each(1, 4, 5, 8, 13)
   var network = Network.new(Shape.new(13, 2), [List.filled_by(cell_count, cell => cell), [0]])
   network.set_weight(0, List.filled(cell_count, u8(1)), each(0, -1, -128, -129, -32_768))
-  network.set_weight(1, [1], each(0, 127, 128, 256, 32_767))
+  network.set_weight(1, [1], each(0, 127, 128, 255, 256, 32_767))
   expect network.to_bytes() == plain_bytes(network)
   expect Network.from_bytes(network.shape, network.to_bytes()).weights == network.weights
   expect network.without([]).weights == network.weights
 }
 
+test "the bytes are those of the plain encoder, wherever the count gains a byte" {
+  var network =
+    Network.new(Shape.new(16, 2), groups_holding(each(0, 23, 24, 255, 256, 65_535, 65_536)))
+  if network.groups().first() is some(group) {
+    network.set_weight(0, List.filled(group.size, u8(1)), each(-300, -3, 200, 300))
+  }
+
+  expect network.to_bytes() == plain_bytes(network)
+  expect Network.from_bytes(network.shape, network.to_bytes()).weights == network.weights
+}
+
+// Returns groups of two-state cells whose tables have this many weights in all.
+fn groups_holding(count: Int) -> List<List<Int>> {
+  List
+    .filled_by(17, size => List.filled_by(size, cell => Int(cell)))
+    .filter(group => ((count >> group.size) & 1) == 1)
+}
+
 test "decoding agrees with the plain decoder on damaged bytes" {
-  var network = Network.new(Shape.grid(2, 1, 2, :left_right), [[0, 1], [0]])
-  network.set_weight(0, [0, 1], -300)
-  body = bytes.encode(network.saved_with(network.weights))
+  var network = Network.new(Shape.grid(2, 1, each(2, 5), :left_right), [[0, 1], [0]])
+  network.set_weight(0, [0, 1], each(-300, -3, 200, 300))
+  body = plain_body(network)
   for at in 0..body.size {
     expect decode(body[..at]) == bytes.try_decode<SavedNetwork>(body[..at])
     for byte in 0..256 {

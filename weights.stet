@@ -29,27 +29,64 @@ internal simd fn overwrite(weights: [i16], edit out: [i16]) {
   }
 }
 
-// Each weight takes two bytes, with the low one first.
-internal simd fn pack_into_zeros(weights: [i16], edit out: [u8]) {
-  require out.size == 2 * weights.size
+// How many bytes each weight takes, with the low one first, and whether it can be negative.
+internal table Packing | width: Size {
+  unsigned_8           | 1
+  signed_8             | 1
+  unsigned_16          | 2
+  signed_16            | 2
+}
+
+// Returns the narrowest packing that holds every weight. It's signed only if one is negative.
+internal simd fn packing_for(weights: [i16]) -> Packing {
+  var lowest: i16 = 0, highest: i16 = 0
+  for start in 0..weights.size by run_size {
+    for weight in weights[start..min(start + run_size, weights.size)] {
+      lowest = min(lowest, weight)
+      highest = max(highest, weight)
+    }
+
+    if lowest < -128 or lowest < 0 and highest > 127 { return :signed_16 }
+  }
+
+  if lowest < 0 { :signed_8 } else if highest > 255 { :unsigned_16 } else { :unsigned_8 }
+}
+
+// The packing has to hold every weight.
+internal simd fn pack_into_zeros(weights: [i16], packing: Packing, edit out: [u8]) {
+  require out.size == packing.width * weights.size
 
   for start in 0..weights.size by run_size {
     run = weights[start..min(start + run_size, weights.size)]
     if run.all(weight => weight == 0) { continue }
-    edit packed = out[2 * start..2 * (start + run.size)]
-    for at, weight in run { packed.store_le16(2 * at, u16.wrap(weight)) }
+    if packing.width == 1 {
+      edit packed = out[start..start + run.size]
+      for at, weight in run { packed[at] = u8.wrap(weight) }
+    } else {
+      edit packed = out[2 * start..2 * (start + run.size)]
+      for at, weight in run { packed.store_le16(2 * at, u16.wrap(weight)) }
+    }
   }
 }
 
-internal simd fn unpack(packed: [u8]) -> List<i16> {
-  require packed.size % 2 == 0
+// Returns none if a number is too large for a weight.
+internal simd fn unpack(packed: [u8], packing: Packing) -> List<i16>? {
+  require packed.size % packing.width == 0
 
-  var weights = List.filled(packed.size / 2, i16(0))
+  var weights = List.filled(packed.size / packing.width, i16(0))
   for start in 0..weights.size by run_size {
     edit run = weights[start..min(start + run_size, weights.size)]
-    source = packed[2 * start..2 * (start + run.size)]
+    source = packed[packing.width * start..packing.width * (start + run.size)]
     if source.all(byte => byte == 0) { continue }
-    for at in 0..run.size { run[at] = i16.wrap(source.load_le16(2 * at)) }
+    match packing {
+      :unsigned_8 => for at in 0..run.size { run[at] = source[at] }
+      :signed_8 => for at in 0..run.size { run[at] = i8.wrap(source[at]) }
+      :unsigned_16 | :signed_16 => for at in 0..run.size {
+        run[at] = i16.wrap(source.load_le16(2 * at))
+      }
+    }
+
+    if packing is :unsigned_16 and run.any(weight => weight < 0) { return none }
   }
 
   weights

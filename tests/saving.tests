@@ -72,3 +72,22 @@ test "the bytes are the same as the first version's" {
   expect small_network().to_bytes() == first
   expect tables_of(Network.from_bytes(small_network().shape, first)) == tables_of(small_network())
 }
+
+test "weights at the edges of each width save as they always have, and load as they were set" {
+  (low, high, hex) = each(
+    (0, 0, "852741066471831c9c60b44400000000614100614100010404327725"),
+    (0, 255, "852741066471831c9c60b444000000ff61410061410001044f3e386c"),
+    (0, 256, "852741066471831c9c60b4e90400000000000000016141006141000104eaee0061"),
+    (-1, 127, "852741066471831c9c60b4ec040000ff7f6141006141000104987bebac"),
+    (-1, 128, "852741066471831c9c60b4ed0400000000ffff8000614100614100010461c6f4b7"),
+    (-128, 127, "852741066471831c9c60b4ec040000807f61410061410001048da5a9ab"),
+    (-129, 0, "852741066471831c9c60b4ed04000000007fff0000614100614100010480a03631"),
+    (-32_768, 32_767, "852741066471831c9c60b4ed04000000000080ff7f614100614100010420c36fc4"),
+  )
+
+  weights = [0, 0, i16(low), i16(high)]
+  var network = Network.new(Shape.new(1, 4), [[0]])
+  network.set_table(0, weights)
+  expect codec.hex(network.to_bytes()) == hex
+  expect Network.from_bytes(network.shape, network.to_bytes()).table(0) == weights
+}
