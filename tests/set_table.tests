@@ -50,6 +50,12 @@ test "a refusal says what's wrong" {
     == "the weights at indexes 1 and 2 differ, but their patterns are mirror images"
 }
 
+test "a refusal writes both lengths with commas" {
+  var network = Network.new(Shape.new(6, 16), [[0, 1, 2, 3, 4, 5]])
+  expect refusal(edit network, 0, List.filled(16_777_215, i16(0))) is some(error)
+    and "{error}" == "the list has 16,777,215 weights, but this group's table has 16,777,216"
+}
+
 test "a group that's out of range is the caller's bug" {
   sim.allow_panics(1)
   group = each(-1, 1)
