@@ -124,8 +124,8 @@ pub type TableError = wrong_length(given: Int, expected: Int) | unequal_mirrors(
 TableError is Shown {
   fn text(self) -> Text {
     match self {
-      :wrong_length(given, expected) =>
-        "the list has {given.with_noun("weight", "weights")}, but this group's table has {expected}"
+      :wrong_length(given, expected) => "the list has {given.with_noun("weight", "weights")}, "
+        + "but this group's table has {expected.with_commas()}"
       :unequal_mirrors(first, second) =>
         "the weights at indexes {first} and {second} differ, but their patterns are mirror images"
     }
