@@ -68,7 +68,7 @@ That's examples/tic_tac_toe.stet. The demo learns Connect Four in about four sec
 | `board.score_after(move)` | Gives the score that a move leads to, without its reward. |
 | `board.best_move(moves, player)`, `average_worth(moves)` | Find the first move with the best worth, and the average worth by the moves' odds. |
 | `network.contributions(games)` | Gives each group's mean part of the score, and its spread around that mean. |
-| `network.weak_groups(games, min_spread)`, `without(groups)` | List the groups that contribute too little, and drop them. |
+| `network.weak_groups(games, min_spread)`, `without(groups)` | List the groups that contribute too little over some varied games, and drop them. |
 | `network.to_bytes()`, `Network.from_bytes(shape, bytes)` | Save and load. |
 | `network.table(group)`, `set_weight(group, pattern, weight)` | Read and set weights by hand. |
 | `network.set_table(group, weights)` | Replaces a group's whole table with a list of i16s, in the order that `table` gives. |
@@ -85,6 +85,23 @@ move back from a game's end, however long you train.
   the others have. The bytes still hold one or two for each weight, so a file of them is that large.
 - **Only load files that you trust.** `from_bytes` has no limit on groups, and 1 MB of them can take
   over 100 MB, or far more on a board with many mirrors.
+
+## A report needs varied games
+`contributions` and `weak_groups` only see the positions in the games that you give them. If those
+are all alike, useful groups look weak, and nothing warns you.
+
+In a game with no chance, `self_play` with `exploration: 0.0` plays the same game every time from
+one start. The 2048 example can do without exploration only because its new tiles are random. So
+play a report's games with some, such as the default 0.1, and one `rng` for them all. Starting from
+many different positions helps too.
+
+```stet
+games = List.filled_by(500, _ => network.self_play(start, rules, edit rng, exploration: 0.1))
+smaller = network.without(network.weak_groups(games, min_spread: win / 100))
+```
+
+The demo wins 874 games in 1,000, and 879 after it's pruned like that. With no exploration, its
+report names three groups in place of one, and dropping them leaves 755 wins.
 
 ## Setting a whole table
 ```stet

@@ -16,6 +16,10 @@ NoGames is Shown {
 
 // Measures each group over every position of these games. As in `learn`, `skip_chance` leaves out
 // those that a chance move led to.
+//
+// The games have to be varied, since a useful group may hardly vary over games that are all alike.
+// In a game with no chance, play them by `self_play` with some `exploration`, such as the default
+// 0.1, and one `rng` for them all. With none, every game from the same start is the same.
 pub fn Network.contributions(self, games: [Game], skip_chance: Bool = false) -> List<Contribution>
     fails BoardError | NoGames {
   if games.is_empty() { fail NoGames {} }
@@ -32,6 +36,9 @@ pub fn Network.contributions(self, games: [Game], skip_chance: Bool = false) -> 
 }
 
 // Returns the groups whose spread over these games is less than `min_spread`, weakest first.
+//
+// It needs varied games, or it calls useful groups weak, with no warning. In a game with no chance,
+// play them by `self_play` with some `exploration`, as `contributions` describes.
 pub fn Network.weak_groups(
   self,
   games: [Game],
