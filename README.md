@@ -56,7 +56,7 @@ That's examples/tic_tac_toe.stet. The demo learns Connect Four in about four sec
 | Call | What it does |
 |-|-|
 | `Shape.grid(width, height, states, symmetry)` | Describes a grid. `extra_cells` adds cells that no mirror moves, for facts such as whose turn it is. |
-| `Shape.new(cells, states, mirrors)` | Describes any other board, such as a hexagon or a torus. |
+| `Shape.new(cells, states, mirrors)` | Describes any other board, such as a hexagon or a torus. Check its number of mirrors, as shown below. |
 | `Network.new(shape, groups)` | Makes a table of `states ^ cells` zeros for each group. Leave out a group's mirror images. |
 | `moves.add(move, reward, odds)` | Lists a move, which is a list of changes. Its reward is 0 and its odds are 1, unless they're given. `at`, `reward_at` and `odds_at` read them back. |
 | `network.self_play(start, rules, edit rng)` | Plays one game, with some random moves (`exploration`, 0.1). |
@@ -85,6 +85,24 @@ move back from a game's end, however long you train.
   the others have. The bytes still hold one or two for each weight, so a file of them is that large.
 - **Only load files that you trust.** `from_bytes` has no limit on groups, and 1 MB of them can take
   over 100 MB, or far more on a board with many mirrors.
+
+## Check the number of mirrors
+`Shape.new` combines the mirrors that you list in every way, and fails if that makes more than
+`max_mirrors` (4,096). **That limit doesn't catch every typo.** A mistyped mirror that still names
+each cell once is often accepted, and then unlike positions get one score. So check
+`shape.mirrors.size`, which includes the mirror that moves nothing. With all their turns and flips,
+a rectangle has 4, a square 8 and a hexagon 12.
+
+```stet
+quarter_turn = List.filled_by(64, cell => cell % 8 * 8 + 7 - cell / 8)
+flip = List.filled_by(64, cell => cell / 8 * 8 + 7 - cell % 8)
+shape = Shape.new(64, 3, [quarter_turn, flip])
+if shape.mirrors.size != 8 { panic("a mirror is mistyped") }
+```
+
+Of the 2,016 ways to swap two entries of that flip, `Shape.new` accepts 1,248, and this check
+catches them all. Wrong mirrors can still come to the right number, so it's also worth looking at
+`shape.mirror_images(cells)` for a position that you know.
 
 ## A report needs varied games
 `contributions` and `weak_groups` only see the positions in the games that you give them. If those

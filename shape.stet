@@ -49,7 +49,12 @@ BoardError is Shown {
 }
 
 // Describes a board of any form. It's enough to list some mirrors that combine to make the rest.
-// One mistyped mirror can make billions of combinations, which `max_mirrors` guards against.
+//
+// One mistyped mirror can make billions of combinations, which `max_mirrors` guards against. But
+// that limit doesn't catch every typo, and one that's accepted gives unlike positions one score. So
+// check the number of mirrors, which includes the one that moves nothing. A square has 8:
+//
+//     if shape.mirrors.size != 8 { panic("a mirror is mistyped") }
 pub fn Shape.new(
   cell_count: Size,
   state_count: StateCount,

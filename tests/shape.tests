@@ -63,6 +63,26 @@ test "a turn and a flip make all twelve mirrors of a hexagon" {
   expect Shape.new(6, 3, mirrors, max_mirrors: 11) fails :too_many_mirrors(11)
 }
 
+test "counting a square's mirrors catches the typos that the limit misses, as README.md says" {
+  set_time_limit(120s)
+  quarter_turn = List.filled_by(64, cell => cell % 8 * 8 + 7 - cell / 8)
+  flip = List.filled_by(64, cell => cell / 8 * 8 + 7 - cell % 8)
+  expect Shape.new(64, 3, [quarter_turn, flip]).mirrors.size == 8
+
+  var accepted = 0
+  for one in 0..64 {
+    for other in 0..one {
+      var mistyped = copy flip
+      mistyped.swap(one, other)
+      shape = Shape.new(64, 3, [quarter_turn, mistyped]) catch :too_many_mirrors(_) { continue }
+      expect shape.mirrors.size != 8
+      accepted += 1
+    }
+  }
+
+  expect accepted == 1248
+}
+
 test "a mirror has to name every cell once" {
   expect Shape.new(3, 2, [[2, 1, 0], [0, 0, 1]]) fails :not_a_mirror(1)
   expect Shape.new(3, 2, [[1, 0]]) fails :not_a_mirror(0)
