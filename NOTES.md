@@ -1,9 +1,7 @@
 # Notes
 
 ## Open questions
-- Should `set_table` refuse a list that gives a pattern and its mirrored pattern different weights?
-  It does, since such a table can't both read back as given (rule 11) and score mirror images alike
-  (rule 3). So weights from a program that keeps the two apart have to be merged by the caller.
+None.
 
 ## Rules that always hold
 1. The running score equals a fresh sum over the board, after any moves and undos.
@@ -17,6 +15,9 @@
 9. A board can't be used after its network has changed.
 10. A board's total is exactly the sum of the rewards of the moves played and not undone.
 11. A table that's accepted reads back exactly as it was given, and no other table changes.
+12. A list or saved bytes that give mirrored patterns different weights are refused.
+13. A network saves as the same bytes as in earlier versions, and loads with the same groups and
+    weights.
 
 ## Other rules
 - Mirror images are rearranged cells, which includes rotations. Swapping the players' colors isn't
@@ -47,4 +48,4 @@
   shifts scores by its mean, until more training makes up for it.
 - Groups that are equally weak are reported in the order that they were given.
 - A cell has 2 to 256 states, and all the tables together hold at most 2^32 weights.
-- A saved network loads only for the same cells, states and mirrors.
+- A rate or an outcome that's too small to teach anything is no error.

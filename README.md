@@ -83,6 +83,9 @@ move back from a game's end, however long you train.
   its network has been trained or given weights, so make a new one.
 - **Saving and loading take almost no memory for long runs of untrained weights,** whatever values
   the others have. The bytes still hold one or two for each weight, so a file of them is that large.
+- **A saved network loads for any shape with the same cells, states and mirrors,** and for no other.
+  A board is only those, so one that's saved for a 7 by 6 grid with no symmetry loads for a 6 by 7
+  one, where its groups' cells lie elsewhere.
 - **Only load files that you trust.** `from_bytes` has no limit on groups, and 1 MB of them can take
   over 100 MB, or far more on a board with many mirrors.
 
@@ -277,7 +280,8 @@ and on the three games in load/:
 - The report on groups, with skipping and without.
 - Very many of the largest rewards and odds don't overflow an average or a nudge.
 - 2048 averages over 20,000 points in games 10,001 to 20,000 (test/twenty48.sh).
-- A saved network loads with the same groups and weights, and damaged bytes are refused.
+- A network saves as the same bytes as in earlier versions. It loads with the same groups and
+  weights, and damaged bytes are refused.
 - Saving and loading 268 million weights, nearly all 0, takes under 100 MB (test/saving_memory.sh).
 - Which error a refusal gives, and the numbers in it.
 - Which mirrors and groups are accepted, and which are refused.

@@ -35,6 +35,11 @@ test "as many mirrors, but other ones, make another shape" {
   expect Network.from_bytes(Shape.grid(2, 2, 2, :top_bottom), saved) fails :other_shape
 }
 
+test "a grid's width and height aren't part of its shape" {
+  saved = Network.new(Shape.grid(7, 6, 3, :asymmetric), [[0, 7, 14, 21]]).to_bytes()
+  expect Network.from_bytes(Shape.grid(6, 7, 3, :asymmetric), saved).groups() == [[0, 7, 14, 21]]
+}
+
 test "a network of many groups loads with all of them" {
   var network = Network.new(Shape.new(300, 2), List.filled_by(300, cell => [Int(cell)].list()))
   network.set_weight(299, [1], each(5, -500))
