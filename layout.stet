@@ -10,8 +10,8 @@ part proofs/layout, proofs/twins, proofs/mirrors
 import ./patterns {
   all_below, are_all_combinations, are_places, combine, digits_of, has_no_repeats, inverse,
   inverse_undoes, inverses_follow, is_listed, is_rearrangement, packed, packed_fits,
-  packed_is_unique, packed_moves, packed_splits, pick, picks_all, picks_cancel, picks_combine,
-  picks_permute, rearranging_keeps_sum, stride_is_place_value, stride_of, weight_at, within_limits,
+  packed_is_unique, packed_moves, packed_splits, pick, picks_cancel, picks_combine, picks_permute,
+  rearranging_keeps_sum, stride_is_place_value, stride_of, weight_at, within_limits,
   zeros_pack_to_zero,
 }
 import ./shape { Shape, StateCount, are_combinations_of, combinations_of }
@@ -367,7 +367,6 @@ internal fn Table.find_unequal_twins(self, own: [i16]) -> (Int, Int)? {
   // Each pass at least doubles what's implied, which leaves at most 12 passes for 4,096 orders.
   var checked = List<List<Int>>(), implied = Set<List<Int>>()
   for at in 1..@orders.size {
-    invariant every done in 1..at { @keeps_nonzero(own, @orders[done]) }
     invariant every one in checked { is_listed(@orders, one) and @keeps_nonzero(own, one) }
     invariant every one: List<Int> {
       if implied.has(one) { @keeps_nonzero(own, one) }

@@ -402,18 +402,11 @@ proof fn combinations_keep_nonzero(
   if count == 0 { return }
   last = count - 1
   combinations_keep_nonzero(table, own, found, checked, last)
-  if last == 0 {
-    prove every pattern: Pattern { table.keeps_if_nonzero(own, found[0], pattern.states) } by {
-      picks_all(pattern.states)
-    }
-
-    return
-  }
+  if last == 0 { return }
 
   prove every earlier in 0..last {
     every order in checked { table.keeps_nonzero(own, pick(order, found[earlier])) }
   } by {
-    combine(found, table.placements[0].size, order, found[earlier])
     two_orders_keep_nonzero(table, own, order, found[earlier])
   }
 }
@@ -425,7 +418,6 @@ proof fn two_orders_keep_nonzero(table: Table, own: [i16], a: [Int], b: [Int]) {
 
   prove every pattern: Pattern { table.keeps_if_nonzero(own, pick(a, b), pattern.states) } by {
     picks_combine(pattern.states, a, b)
-    prove table.keeps_if_nonzero(own, a, pattern.states)
     prove table.keeps_if_nonzero(own, b, pick(pattern.states, a))
   }
 }
