@@ -1,7 +1,8 @@
 import parallel
 import random
 import tinytables { Change, Network, Shape }
-import ./model { any_move, any_network, any_position, any_reward, position_after }
+import ./helpers { position_after }
+import ./random_inputs { any_move, any_network, any_position, any_reward }
 
 fn corner_network() -> Network {
   var network = Network.new(Shape.grid(3, 3, 3, :full), [[0]])

@@ -1,6 +1,7 @@
 import random
 import tinytables { Change, Game, Network, Rate, Shape }
-import ./model { any_game, any_network, any_position, positions_of, tables_of }
+import ./helpers { positions_of, tables_of }
+import ./random_inputs { any_game, any_network, any_position }
 
 type Percent = Int where 0 <= it <= 100
 

@@ -2,7 +2,9 @@
 
 import random { Rng }
 import tinytables { Network, Shape }
-import ./model { Model, any_cells, any_weight, refusal }
+import ./helpers { refusal }
+import ./model { Model }
+import ./random_inputs { any_cells, any_weight }
 
 // The cells can be put in any order.
 fn heaps(count: Size, states: Int) -> Shape {

@@ -1,6 +1,6 @@
 import random
 import tinytables { Network, Shape }
-import ./model { any_network, any_position }
+import ./random_inputs { any_network, any_position }
 
 test "a table is shared among its group's mirror images" {
   var network = Network.new(Shape.grid(3, 3, 3, :full), [[0]])

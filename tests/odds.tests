@@ -1,6 +1,7 @@
 import random
 import tinytables { Game, Moves, NoMoves, Turn }
-import ./model { any_move, any_network, any_position, any_reward, position_after }
+import ./helpers { position_after }
+import ./random_inputs { any_move, any_network, any_position, any_reward }
 import ./one_cell { one_cell, to }
 
 // Plays a game in which every turn is the same. Each listed move is a state and its odds.

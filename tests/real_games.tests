@@ -5,7 +5,8 @@ import tinytables { Moves, Network, Shape, Turn }
 import /demo/connect_four
 import /load/othello
 import /load/twenty48
-import ./model { Model, position_after, positions_of }
+import ./helpers { position_after, positions_of }
+import ./model { Model }
 
 // Plays the start of two games, and checks each choice, each score and the report.
 fn check_self_play(

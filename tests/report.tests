@@ -1,6 +1,7 @@
 import random
 import tinytables { Change, Contribution, Game, Network, NoGames, Shape }
-import ./model { any_game, any_move, any_network, any_position, positions_of, tables_of }
+import ./helpers { positions_of, tables_of }
+import ./random_inputs { any_game, any_move, any_network, any_position }
 
 // The first group varies a lot, the second a little, and the third never.
 fn three_groups() -> Network {

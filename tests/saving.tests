@@ -1,7 +1,8 @@
 import codec
 import random
 import tinytables { Network, Shape }
-import ./model { any_game, any_network, any_position, tables_of }
+import ./helpers { tables_of }
+import ./random_inputs { any_game, any_network, any_position }
 
 fn small_network() -> Network {
   var network = Network.new(Shape.grid(2, 1, 2, :left_right), [[0, 1], [0]])

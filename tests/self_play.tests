@@ -1,6 +1,7 @@
 import random
 import tinytables { Change, Game, Moves, Network, NoMoves, Player, Shape, Turn }
-import ./model { any_move, any_network, any_position, position_after, tables_of }
+import ./helpers { position_after, tables_of }
+import ./random_inputs { any_move, any_network, any_position }
 
 fn two_cells() -> Network {
   var network = Network.new(Shape.new(2, 4), [[0], [1]])

@@ -2,7 +2,8 @@ import random { Rng }
 import sim
 import tasks
 import tinytables { Change, Game, Network, Shape, TableError }
-import ./model { any_game, any_network, any_weight, refusal, tables_of }
+import ./helpers { refusal, tables_of }
+import ./random_inputs { any_game, any_network, any_weight }
 import ./one_cell { one_cell, to }
 
 test "a list replaces a table, and reads back as it was given" {

@@ -3,9 +3,9 @@
 
 import random { Rng }
 import tinytables { Change, Game, Moves, Network, Shape }
-import ./model {
-  Model, any_cells, any_position, any_reward, position_after, positions_of, with_any_weights,
-}
+import ./helpers { position_after, positions_of }
+import ./model { Model }
+import ./random_inputs { any_cells, any_position, any_reward, with_any_weights }
 
 // With no mirrors, each group is one lookup.
 fn wide_network(lookups: Size, cell_count: Size, edit rng: Rng) -> (Network, Model) {
