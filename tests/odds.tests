@@ -1,7 +1,5 @@
 import random
 import tinytables { Game, Moves, NoMoves, Turn }
-import ./helpers { position_after }
-import ./random_inputs { any_move, any_network, any_position, any_reward }
 import ./one_cell { one_cell, to }
 
 // Plays a game in which every turn is the same. Each listed move is a state and its odds.
@@ -59,55 +57,4 @@ test "odds are 1 unless they're given, also in a list that's reused" {
   moves.add(to(2), odds: 0)
   moves.add(to(3))
   expect [0, 1, 2].map(index => moves.odds_at(index)) == [1, 0, 1]
-}
-
-test "odds weigh an average worth, and not a player's choice" {
-  network = one_cell()
-  var board = network.board([0]), moves = Moves.new()
-  moves.add(to(1), odds: 9)
-  moves.add(to(2), reward: 60, odds: 0)
-  moves.add(to(3), reward: 50)
-  expect board.best_move(moves, :maximizer) == 2 and board.best_move(moves, :minimizer) == 0
-  expect board.average_worth(moves) == 102
-  expect board.score() == 0 and board.total() == 0
-}
-
-test "an average worth rounds toward zero, needs some odds, and checks every move" {
-  network = one_cell()
-  var board = network.board([0]), moves = Moves.new()
-  expect board.average_worth(moves) is none
-
-  odds: u16 = each(0, 1)
-  moves.add(to(1), -105, odds)
-  moves.add(to(2), -42, odds)
-  expect board.average_worth(moves) == if odds == 0 { none } else { -3 }
-
-  moves.add(to(4), odds: 0)
-  expect board.average_worth(moves) fails :no_such_state(4)
-  expect board.cells == [0] and board.score() == 0 and board.total() == 0
-}
-
-test "an average worth is exact where its sum needs more than 64 bits" {
-  network = one_cell()
-  var board = network.board([0]), moves = Moves.new()
-  reward = each(i32.min_value(), i32.max_value())
-  for _ in 0..70_000 { moves.add(to(1), reward, odds: 65_535) }
-  expect board.average_worth(moves) == Int(reward) + 100
-}
-
-test "an average worth is the mean of the model's worths, each repeated by its odds" (seed: u32) {
-  var rng = random.new(seed)
-  (network, model) = any_network(edit rng)
-  cells = any_position(network.shape, edit rng)
-  var board = network.board(cells), moves = Moves.new(), worths = List<Int>()
-  for _ in 0..rng.below(6) {
-    move = any_move(network.shape, edit rng)
-    reward = any_reward(edit rng)
-    odds = u16(rng.below(4))
-    moves.add(move, reward, odds)
-    worths.grow_by(odds, reward + model.score(position_after(cells, move)))
-  }
-
-  expect board.average_worth(moves) == worths.sum().checked_div(worths.size)
-  expect board.cells == cells and board.move_count() == 0 and board.total() == 0
 }

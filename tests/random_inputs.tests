@@ -1,4 +1,4 @@
-// Random boards, networks, games and moves, which are small and often at an edge.
+// Random boards, networks, games and moves, which are often at an edge.
 
 import random { Rng }
 import tinytables { Change, Game, Network, Shape }
@@ -29,6 +29,12 @@ pub fn any_network(edit rng: Rng) -> (Network, Model) {
   with_any_weights(shape, groups, edit rng)
 }
 
+// Has exactly this many lookups, since with no mirrors each group is one.
+pub fn wide_network(lookups: Size, cell_count: Size, edit rng: Rng) -> (Network, Model) {
+  groups = List.filled_by(lookups, _ => any_cells(cell_count, rng.between(1, 4), edit rng))
+  with_any_weights(Shape.new(cell_count, 3), groups, edit rng)
+}
+
 // Makes a network and its model, with the same random weights. Many are at a limit.
 pub fn with_any_weights(shape: Shape, groups: [List<Int>], edit rng: Rng) -> (Network, Model) {
   var network = Network.new(shape, groups), model = Model { mirrors: shape.mirrors, groups }
@@ -55,6 +61,13 @@ pub fn any_position(shape: Shape, edit rng: Rng) -> List<u8> {
 // A move may be empty, change nothing, or change one cell twice.
 pub fn any_move(shape: Shape, edit rng: Rng) -> List<Change> {
   List.filled_by([0, 1, 1, 2, 4][rng.below(5)], _ => {
+    Change { cell: rng.below(shape.cell_count), state: u8(rng.below(shape.state_count)) }
+  })
+}
+
+// Half of the moves have one change. The rest have up to 20, and often change a cell twice.
+pub fn long_move(shape: Shape, edit rng: Rng) -> List<Change> {
+  List.filled_by(if rng.chance(0.5) { 1 } else { rng.below(21) }, _ => {
     Change { cell: rng.below(shape.cell_count), state: u8(rng.below(shape.state_count)) }
   })
 }

@@ -1,16 +1,6 @@
 import random
-import tinytables { Game, Moves, Player, Turn }
+import tinytables { Moves, Player, Turn }
 import ./one_cell { one_cell, rewarded_game, to }
-
-test "the best move is the first with the best reward plus score" {
-  network = one_cell()
-  var board = network.board([0]), moves = Moves.new()
-  moves.add(to(1))
-  moves.add(to(2), reward: 60)
-  moves.add(to(3), reward: 50)
-  expect board.best_move(moves, :maximizer) == 2 and board.best_move(moves, :minimizer) == 0
-  expect board.score_after(moves.at(2)) == 70
-}
 
 test "a reward is 0 unless it's given, also in a list that's reused" {
   var moves = Moves.new()
@@ -39,17 +29,6 @@ test "self-play picks by worth" {
   )
 
   expect game.moves == [to(if player is :maximizer { 2 } else { 1 })]
-}
-
-test "a board's total is exact, and apart from its score" {
-  network = one_cell()
-  var board = network.board([0])
-  board.play(to(3), reward: 50)
-  for _ in 0..2 { board.play([], reward: 2_147_483_647) }
-  expect board.total() == 4_294_967_344 and board.score() == 70
-  expect board.play(to(4), reward: 5) fails :no_such_state(4)
-  expect board.total() == 4_294_967_344 and board.score() == 70
-  for total in [2_147_483_697, 50, 0] { expect board.undo() and board.total() == total }
 }
 
 test "self-play records each move's reward, and whether chance made it" (

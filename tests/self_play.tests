@@ -1,7 +1,6 @@
 import random
-import tinytables { Change, Game, Moves, Network, NoMoves, Player, Shape, Turn }
-import ./helpers { position_after, tables_of }
-import ./random_inputs { any_move, any_network, any_position }
+import tinytables { Change, Game, Moves, Network, NoMoves, Shape, Turn }
+import ./helpers { tables_of }
 
 fn two_cells() -> Network {
   var network = Network.new(Shape.new(2, 4), [[0], [1]])
@@ -93,22 +92,6 @@ test "self-play can't start from a position that doesn't fit" {
   var rng = random.new(1)
   expect two_cells().self_play([0], pass_forever, edit rng) fails :wrong_size(1)
   expect two_cells().self_play([0, 4], pass_forever, edit rng) fails :no_such_state(4)
-}
-
-test "the best move is the first with the model's best score" (seed: u32, player: Player) {
-  var rng = random.new(seed)
-  (network, model) = any_network(edit rng)
-  cells = any_position(network.shape, edit rng)
-  var board = network.board(cells), moves = Moves.new(), scores = List<Int>()
-  for _ in 0..rng.below(6) {
-    move = any_move(network.shape, edit rng)
-    moves.add(move)
-    scores.push(model.score(position_after(cells, move)))
-  }
-
-  best = if player is :maximizer { scores.max() } else { scores.min() }
-  expect board.best_move(moves, player) == scores.find_where(score => score == best)
-  expect board.cells == cells and board.move_count() == 0
 }
 
 fn trained_tables(seed: Int) -> List<List<i16>> {

@@ -3,8 +3,8 @@ import sim
 import tasks
 import tinytables { Change, Game, Network, Shape, TableError }
 import ./helpers { refusal, tables_of }
-import ./random_inputs { any_game, any_network, any_weight }
 import ./one_cell { one_cell, to }
+import ./random_inputs { any_game, any_network, any_weight }
 
 test "a list replaces a table, and reads back as it was given" {
   var network = Network.new(Shape.new(1, 4), [[0]])

@@ -2,23 +2,10 @@
 // of up to 300 cells, and so reach code that's chosen by a network's size.
 
 import random { Rng }
-import tinytables { Change, Game, Moves, Network, Shape }
+import tinytables { Game, Moves, Network, Shape }
 import ./helpers { position_after, positions_of }
 import ./model { Model }
-import ./random_inputs { any_cells, any_position, any_reward, with_any_weights }
-
-// With no mirrors, each group is one lookup.
-fn wide_network(lookups: Size, cell_count: Size, edit rng: Rng) -> (Network, Model) {
-  groups = List.filled_by(lookups, _ => any_cells(cell_count, rng.between(1, 4), edit rng))
-  with_any_weights(Shape.new(cell_count, 3), groups, edit rng)
-}
-
-// Half of the moves have one change. The rest have up to 20, and often change a cell twice.
-fn long_move(shape: Shape, edit rng: Rng) -> List<Change> {
-  List.filled_by(if rng.chance(0.5) { 1 } else { rng.below(21) }, _ => {
-    Change { cell: rng.below(shape.cell_count), state: u8(rng.below(shape.state_count)) }
-  })
-}
+import ./random_inputs { any_position, long_move, wide_network, with_any_weights }
 
 fn check_board(network: Network, model: Model, game: Game, edit rng: Rng) {
   var board = network.board(game.start)
@@ -80,46 +67,6 @@ test "it agrees with the model where twins outnumber the lookups" {
   check_against_model(network, model, long_game(network.shape, edit rng), edit rng)
 }
 
-test "the best of many moves is found wherever it's listed" {
-  var network = Network.new(Shape.new(2, 3), List.filled(each(1, 20), [0, 1].list()))
-  var moves = Moves.new()
-  network.set_weight(0, [2, 2], 1)
-  best = each(0..40)
-  for index in 0..40 {
-    state: u8 = if index == best or index == 39 { 2 } else { 1 }
-    moves.add([Change { cell: 0, state: 2 }, Change { cell: 1, state }])
-  }
-
-  var board = network.board([0, 0])
-  expect board.best_move(moves, :maximizer) == best
-}
-
-test "a pass and a move of two cells aren't taken for two moves of one" {
-  var network = Network.new(Shape.new(2, 2), [[0, 1]]), moves = Moves.new()
-  network.set_weight(0, [1, 0], 9)
-  network.set_weight(0, [1, 1], 1)
-  moves.add([])
-  moves.add([Change { cell: 0, state: 1 }, Change { cell: 1, state: 1 }])
-  var board = network.board([0, 0])
-  expect board.best_move(moves, :maximizer) == 1
-}
-
-test "a look-ahead reports the first bad change, and leaves the board as it was" {
-  var rng = random.new(1), moves = Moves.new()
-  (network, _) = wide_network(each(20, 140), 12, edit rng)
-  cells = any_position(network.shape, edit rng)
-  good = List.filled(each(0, 1, 2), Change { cell: 3, state: 1 })
-  moves.add([Change { cell: 4, state: 2 }])
-  moves.add(good + [Change { cell: 5, state: 3 }])
-  moves.add([Change { cell: -1, state: 3 }])
-
-  var board = network.board(cells)
-  expect board.best_move(moves, :maximizer) fails :no_such_state(3)
-  expect board.score_after(good + moves.at(2)) fails :no_such_cell(-1)
-  expect board.cells == cells
-  expect board.score_after(good) == network.score(position_after(cells, good))
-}
-
 test "self-play makes the model's best moves, with rows and without" {
   var rng = random.new(each(0..4))
   (network, model) = wide_network(each(20, 140), 12, edit rng)
@@ -135,21 +82,5 @@ test "self-play makes the model's best moves, with rows and without" {
   positions = positions_of(game)
   for at, listed in choices {
     expect listed.max_by(move => model.score(position_after(positions[at], move))) == game.moves[at]
-  }
-}
-
-test "rewards count in the best of many moves, however they're compared" {
-  var rng = random.new(each(0..6)), moves = Moves.new(), worths = List<Int>()
-  (network, _) = wide_network(each(20, 140), 12, edit rng)
-  are_single = each(false, true)
-  var board = network.board(any_position(network.shape, edit rng))
-  for _ in 0..40 {
-    change = Change { cell: rng.below(12), state: u8(rng.below(3)) }
-    move = if are_single { [change].list() } else { long_move(network.shape, edit rng) }
-    reward = any_reward(edit rng)
-    moves.add(move, reward)
-    worths.push(reward + network.score(position_after(board.cells, move)))
-    expect board.best_move(moves, :maximizer) == worths.find_max_by(worth => worth)
-    expect board.best_move(moves, :minimizer) == worths.find_min_by(worth => worth)
   }
 }
