@@ -1,6 +1,7 @@
 import random
 import tinytables { Change, Game, Network, Rate, Shape }
 import ./helpers { positions_of, tables_of }
+import ./one_cell { one_cell, rewarded_game, to }
 import ./random_inputs { any_game, any_network, any_position }
 
 type Percent = Int where 0 <= it <= 100
@@ -19,6 +20,12 @@ test "each position is nudged toward the next, and the last toward the outcome" 
   expect network.table(0) == [100, 200, 400]
   network.learn(counting_game(-800), rate: 0.5)
   expect network.table(0) == [50, 0, -200]
+}
+
+test "each position is nudged toward the worth of the move played from it" {
+  var network = one_cell([0; 4])
+  network.learn(rewarded_game(), rate: 0.5)
+  expect network.table(0) == [35, 31, 55, 10]
 }
 
 test "the last position of an unfinished game is only a target" {
@@ -108,4 +115,56 @@ test "a nudge never goes the wrong way or too far" (seed: u32, percent: Percent,
   before = network.score(cells)
   network.learn(Game { start: cells, moves: [], outcome: target }, rate_of(percent))
   expect min(before, target) <= network.score(cells) <= max(before, target)
+}
+
+fn learned_skipping_chance(game: Game, rate: Rate = 0.5) -> List<i16> {
+  var network = one_cell([0; 4])
+  network.learn(game, rate, skip_chance: true)
+  network.table(0)
+}
+
+test "a kept position aims at the next kept one, plus the rewards in between" {
+  expect learned_skipping_chance(rewarded_game()) == [49, 59, 0, 10]
+}
+
+test "rewards can add up to more than any one of them can be" {
+  game = Game { ..rewarded_game(), rewards: [40, 2_147_483_647, 2_147_483_647] }
+  expect learned_skipping_chance(game) == [16_403, 32_767, 0, 10]
+}
+
+test "the last kept position aims at the outcome plus the rewards after it, or isn't nudged" {
+  var game = rewarded_game()
+  game.moves.truncate(2)
+  expect learned_skipping_chance(game) == [27, 14, 0, 0]
+  game.outcome = none
+  expect learned_skipping_chance(game) == [20, 0, 0, 0]
+}
+
+test "the start is kept in a game that's all chance" {
+  game = Game { ..rewarded_game(), by_chance: [true, true, true] }
+  expect learned_skipping_chance(game) == [84, 0, 0, 0]
+  expect learned_skipping_chance(Game { ..game, outcome: none }) == [0, 0, 0, 0]
+}
+
+test "a long run of the largest rewards only takes a weight to its limit" {
+  (reward, limit) = each((i32.max_value(), i16.max_value()), (i32.min_value(), i16.min_value()))
+  count = 450_000  // Their sum, times the rate in its units, needs more than 64 bits.
+  game = Game {
+    start: [0],
+    moves: List.filled(count, List<Change>()),
+    outcome: 0,
+    rewards: List.filled(count, reward),
+    by_chance: List.filled(count, true),
+  }
+
+  expect learned_skipping_chance(game, rate: 1.0) == [limit, 0, 0, 0]
+}
+
+test "a bad move to a skipped position is still refused" {
+  var network = one_cell(), game = rewarded_game()
+  game.moves[1] = to(4)
+  game.moves.truncate(each(2, 3))
+  expect network.learn(game, skip_chance: true) fails :no_such_state(4)
+  expect network.contributions([game], skip_chance: true) fails :no_such_state(4)
+  expect network.table(0) == [0, 100, 40, 70]
 }

@@ -1,6 +1,7 @@
 import random
 import tinytables { Change, Contribution, Game, Network, NoGames, Shape }
 import ./helpers { positions_of, tables_of }
+import ./one_cell { one_cell, rewarded_game }
 import ./random_inputs { any_game, any_move, any_network, any_position }
 
 // The first group varies a lot, the second a little, and the third never.
@@ -34,6 +35,15 @@ test "groups under the threshold are reported, weakest first" {
 
 test "groups that are equally weak are reported in their order" {
   expect Network.new(Shape.new(3, 2), [[0], [1], [2]]).weak_groups(sample(), 1) == [0, 1, 2]
+}
+
+test "the report can skip the same positions" {
+  network = one_cell()
+  games = [rewarded_game()]
+  expect network.contributions(games) == [Contribution { mean: 52, spread: 32 }]
+  expect network.contributions(games, skip_chance: true) == [Contribution { mean: 57, spread: 38 }]
+  expect network.weak_groups(games, 35) == [0]
+  expect network.weak_groups(games, 35, skip_chance: true) == []
 }
 
 test "there's no report without games that fit" {

@@ -1,6 +1,8 @@
 import random
-import tinytables { Change, Game, Moves, Network, NoMoves, Shape, Turn }
-import ./helpers { tables_of }
+import tinytables { Change, Game, Moves, Network, NoMoves, Player, Shape, Turn }
+import ./helpers { position_after, positions_of, tables_of }
+import ./one_cell { one_cell, to }
+import ./random_inputs { long_move, wide_network }
 
 fn two_cells() -> Network {
   var network = Network.new(Shape.new(2, 4), [[0], [1]])
@@ -45,6 +47,43 @@ test "each player makes its own best move" {
 
   moves: List<List<Change>> = [[Change { cell: 0, state: 2 }], [Change { cell: 1, state: 3 }]]
   expect game == Game { start: [0, 0], moves, outcome: 200 }
+}
+
+test "self-play picks by worth" {
+  player = each(Player.all)
+  var rng = random.new(1)
+  game = one_cell().self_play(
+    [0],
+    (_, edit moves) => {
+      moves.add(to(1), reward: i32.min_value())
+      moves.add(to(2), reward: i32.max_value())
+      moves.add(to(3))
+      :player(player)
+    },
+    edit rng,
+    exploration: 0.0,
+    max_moves: 1,
+  )
+
+  expect game.moves == [to(if player is :maximizer { 2 } else { 1 })]
+}
+
+test "self-play makes the model's best moves, with rows and without" {
+  var rng = random.new(each(0..4))
+  (network, model) = wide_network(each(20, 140), 12, edit rng)
+  choices = List.filled_by(5, _ => List.filled_by(3, _ => long_move(network.shape, edit rng)))
+  var ply = 0
+  game = network.self_play(network.shape.empty_position(), (_, edit moves) => {
+    if ply == choices.size { return :over(0) }
+    for move in choices[ply] { moves.add(move) }
+    ply += 1
+    :player(:maximizer)
+  }, edit rng, exploration: 0.0)
+
+  positions = positions_of(game)
+  for at, listed in choices {
+    expect listed.max_by(move => model.score(position_after(positions[at], move))) == game.moves[at]
+  }
 }
 
 test "exploration and chance reach the other moves" {
@@ -135,4 +174,85 @@ test "self-play refuses a bad change anywhere in a move, however it's chosen" {
     moves.add(move)
     turn
   }, edit rng, each(0.0, 1.0)) fails :no_such_state(4)
+}
+
+test "self-play records each move's reward, and whether chance made it" (
+  steps: List<(Bool, i32?)>,
+) {
+  var rng = random.new(1), ply = 0
+  game = one_cell().self_play([0], (_, edit moves) => {
+    (is_chance, reward) = steps.get(ply) else return :over(20)
+    ply += 1
+    moves.add(to(1), reward else 0)
+    if is_chance { :chance } else { :player(:minimizer) }
+  }, edit rng, exploration: 0.5)
+
+  expect game.moves.size == steps.size and game.outcome == 20
+  for at, (is_chance, reward) in steps {
+    expect game.reward_at(at) == (reward else 0) and game.is_by_chance(at) == is_chance
+  }
+}
+
+test "a random move gets its own reward" {
+  turn = each(Turn.chance, Turn.player(:maximizer))
+  var rng = random.new(1)
+  game = one_cell().self_play(
+    [0],
+    (_, edit moves) => {
+      for state in 0..4 { moves.add(to(u8(state)), reward: i32(state), odds: 3) }
+      turn
+    },
+    edit rng,
+    exploration: 1.0,
+    max_moves: 50,
+  )
+
+  expect game.rewards == game.moves.map(move => i32(move[0].state))
+}
+
+// Plays a game in which every turn is the same. Each listed move is a state and its odds.
+fn play_turns(turn: Turn, listed: [(u8, u16)], seed: Int = 1, exploration: F64 = 0.1) -> Game {
+  var rng = random.new(seed)
+  one_cell().self_play([0], (_, edit moves) => {
+    for (state, odds) in listed { moves.add(to(state), reward: i32(state), odds: odds) }
+    turn
+  }, edit rng, exploration, max_moves: 50)
+}
+
+fn written_out(listed: [(u8, u16)]) -> List<(u8, u16)> {
+  listed.flat_map(((state, odds)) => List.filled(odds, (state, u16(1))))
+}
+
+test "odds of 9 and 1 play as listing the first move nine times does" (seed: u32) {
+  listed: List<(u8, u16)> = [(1, 9), (2, 1)]
+  expect play_turns(:chance, listed, seed) == play_turns(:chance, written_out(listed), seed)
+}
+
+test "odds play as repeated moves do, wherever the zeros and ones are" {
+  listed: List<(u8, u16)> = [
+    (0, each(0, 1, 3)),
+    (1, each(0, 1, 2)),
+    (2, each(1, 5)),
+    (3, each(0, 1, 4)),
+  ]
+  expect play_turns(:chance, listed) == play_turns(:chance, written_out(listed))
+}
+
+test "odds can add up to more than the largest of them" {
+  game = play_turns(:chance, [(1, 65_535), (2, 65_535), (3, 65_535)])
+  expect Set.of(game.moves) == Set.of([to(1), to(2), to(3)])
+}
+
+test "a chance turn whose odds are all 0 has no moves" {
+  listed = List.filled(each(0..3), (u8(1), u16(0)))
+  expect play_turns(:chance, listed) fails NoMoves { cells } and cells == [0]
+}
+
+test "a player ignores odds, even when exploring" {
+  turn = Turn.player(:maximizer)
+  exploration = each(0.0, 0.5, 1.0)
+  forced = play_turns(turn, [(1, 0)], 1, exploration)
+  expect forced.moves == List.filled(50, to(1)) and not forced.by_chance.has(true)
+  expect play_turns(turn, [(1, 0), (2, 900), (3, 1)], 1, exploration)
+    == play_turns(turn, [(1, 1), (2, 1), (3, 1)], 1, exploration)
 }

@@ -66,21 +66,3 @@ test "it agrees with the model where twins outnumber the lookups" {
     with_any_weights(Shape.grid(3, 3, 3, :full), rings.repeat(each(1, 2, 4, 5)), edit rng)
   check_against_model(network, model, long_game(network.shape, edit rng), edit rng)
 }
-
-test "self-play makes the model's best moves, with rows and without" {
-  var rng = random.new(each(0..4))
-  (network, model) = wide_network(each(20, 140), 12, edit rng)
-  choices = List.filled_by(5, _ => List.filled_by(3, _ => long_move(network.shape, edit rng)))
-  var ply = 0
-  game = network.self_play(network.shape.empty_position(), (_, edit moves) => {
-    if ply == choices.size { return :over(0) }
-    for move in choices[ply] { moves.add(move) }
-    ply += 1
-    :player(:maximizer)
-  }, edit rng, exploration: 0.0)
-
-  positions = positions_of(game)
-  for at, listed in choices {
-    expect listed.max_by(move => model.score(position_after(positions[at], move))) == game.moves[at]
-  }
-}
