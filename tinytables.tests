@@ -1,8 +1,13 @@
 // Only the tests that need private names are here. The rest are in tests/.
 
+fn with_checksum(take body: List<u8>) -> List<u8> {
+  body.put_le32(crc.crc32(0, body))
+  body
+}
+
 // Loads these groups and weights under a correct checksum.
 fn load_forged(shape: Shape, groups: [List<Int>], weights: [i16]) -> Network {
-  var out = bytes.encode(SavedNetwork {
+  body = bytes.encode(SavedNetwork {
     cell_count: shape.cell_count,
     state_count: shape.state_count,
     mirrors: shape.mirrors.sorted(),
@@ -10,8 +15,7 @@ fn load_forged(shape: Shape, groups: [List<Int>], weights: [i16]) -> Network {
     weights,
   })
 
-  out.put_le32(crc.crc32(0, out))
-  Network.from_bytes(shape, out)
+  Network.from_bytes(shape, with_checksum(body))
 }
 
 test "a correct checksum doesn't get bad tables loaded" {
@@ -32,9 +36,8 @@ test "a saved table has to suit all the mirrors, and not just some" {
 }
 
 test "a correct checksum doesn't get other bytes loaded" {
-  var out = copy each("", "not a network").bytes
-  out.put_le32(crc.crc32(0, out))
-  expect Network.from_bytes(Shape.new(2, 2), out) fails :damaged
+  forged = with_checksum(each("", "not a network").bytes)
+  expect Network.from_bytes(Shape.new(2, 2), forged) fails :damaged
 }
 
 // A layout has no weights, so this needs none of the 8 GB that such a network would.
@@ -48,11 +51,7 @@ fn plain_body(network: Network) -> List<u8> {
   bytes.encode(SavedNetwork { ..network.saved_without_weights(), weights: network.weights })
 }
 
-fn plain_bytes(network: Network) -> List<u8> {
-  var out = plain_body(network)
-  out.put_le32(crc.crc32(0, out))
-  out
-}
+fn plain_bytes(network: Network) -> List<u8> { with_checksum(plain_body(network)) }
 
 test "the bytes are those of the plain encoder, whatever the weights' range and number" {
   cell_count = each(1, 4, 5, 8, 13)

@@ -1,6 +1,6 @@
 // Plain ways to follow a game and to read a network, for tests of any subject.
 
-import tinytables { Change, Game, Network, TableError }
+import tinytables { Change, Game, Network }
 
 pub fn position_after(cells: [u8], move: [Change]) -> List<u8> {
   var next = copy cells
@@ -16,9 +16,4 @@ pub fn positions_of(game: Game) -> List<List<u8>> {
 
 pub fn tables_of(network: Network) -> List<List<i16>> {
   List.filled_by(network.group_count(), group => copy network.table(group))
-}
-
-pub fn refusal(edit network: Network, group: Int, weights: [i16]) -> TableError? {
-  network.set_table(group, weights) catch error { return error }
-  none
 }

@@ -4,14 +4,17 @@
 import tinytables { Change, Contribution, Game, Shape }
 import ./helpers { position_after, positions_of }
 
+// A group, and a pattern of its cells.
+pub type WeightKey = (Int, List<u8>)
+
 pub data Model {
   mirrors: List<List<Int>>,
   groups: List<List<Int>>,
-  weights: Map<(Int, List<u8>), Int> = Map(),
+  weights: Map<WeightKey, Int> = Map(),
 }
 
 // A pattern is known by the least of the ways in which the group's mirror images read those cells.
-pub fn Model.key(self, group: Int, area: [Int], cells: [u8]) -> (Int, List<u8>) {
+pub fn Model.key(self, group: Int, area: [Int], cells: [u8]) -> WeightKey {
   readings = @images(group)
     .filter(image => image.sorted() == area.sorted())
     .map(image => image.map(cell => cells[cell]))
@@ -24,8 +27,8 @@ fn Model.images(self, group: Int) -> List<List<Int>> {
 }
 
 // Returns a key for each set of cells that a group or a mirror image of it covers.
-pub fn Model.keys(self, cells: [u8]) -> List<(Int, List<u8>)> {
-  var keys = List<(Int, List<u8>)>()
+pub fn Model.keys(self, cells: [u8]) -> List<WeightKey> {
+  var keys = List<WeightKey>()
   for group in 0..@groups.size {
     for area in Set.of(@images(group).map(image => image.sorted())) {
       keys.push(@key(group, area, cells))
@@ -38,7 +41,7 @@ pub fn Model.keys(self, cells: [u8]) -> List<(Int, List<u8>)> {
 pub fn Model.score(self, cells: [u8]) -> Int { @keys(cells).sum(key => @weights.get(key) else 0) }
 
 // Returns the key for each of a table's weights. Its patterns are in dictionary order.
-pub fn Model.table_keys(self, shape: Shape, group: Int) -> List<(Int, List<u8>)> {
+pub fn Model.table_keys(self, shape: Shape, group: Int) -> List<WeightKey> {
   var positions: List<List<u8>> = [shape.empty_position()]
   for cell in @groups[group] {
     positions = positions.flat_map(cells => List.filled_by(shape.state_count, state => {
