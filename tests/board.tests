@@ -62,6 +62,18 @@ test "a board's total is exact, and apart from its score" {
   for total in [2_147_483_697, 50, 0] { expect board.undo() and board.total() == total }
 }
 
+test "a copy of a board can undo and play without changing the first" {
+  network = one_cell()
+  var board = network.board([0])
+  board.play(to(1), reward: 5)
+
+  var other = copy board
+  expect other.undo()
+  other.play(to(2), reward: 7)
+  expect other.score() == 40 and other.total() == 7
+  expect board.score() == 100 and board.total() == 5
+}
+
 type Step = play | undo | look_ahead
 
 test "the running score is the model's fresh sum after every step" (seed: u32, steps: List<Step>) {

@@ -52,6 +52,20 @@ test "a position that reads one weight four times lands on its target" {
   expect network.score(empty) == 1000
 }
 
+test "a step rounds toward zero, and an outcome too small to teach anything is no error" {
+  (outcome, score) = each((9, 0), (-9, 0), (19, 1), (-19, -1))
+  var network = Network.new(Shape.new(1, 2), [[0]])
+  network.learn(Game { start: [0], moves: [], outcome: i32(outcome) }, rate: 0.1)
+  expect network.score([0]) == score
+}
+
+test "a board with no cells learns a constant, and keeps it when it's saved" {
+  var network = Network.new(Shape.new(0, 2), [[]])
+  network.learn(Game { start: [], moves: [[]], outcome: 1000 }, rate: 0.5)
+  expect network.score([]) == 500
+  expect Network.from_bytes(network.shape, network.to_bytes()).score([]) == 500
+}
+
 test "a game with a bad move teaches nothing" {
   var network = Network.new(Shape.new(1, 3), [[0]]), game = counting_game(800)
   game.moves[0].push(Change { cell: 1, state: 0 })

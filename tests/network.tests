@@ -18,6 +18,15 @@ test "a group that is its own mirror image counts once, whichever way it's read"
   expect network.score([1, 2]) == 7 and network.score([2, 1]) == 7
 }
 
+test "groups that are equal, or mirror images of each other, get separate tables" {
+  var network = Network.new(Shape.grid(2, 1, 2, :left_right), [[0], [1], [0]])
+  network.set_table(0, [0, 10])
+  network.set_table(1, [0, 200])
+  expect network.lookup_count() == 6
+  expect network.table(2) == [0, 0]
+  expect network.score([1, 0]) == 210
+}
+
 test "a group's first cell is the highest digit" {
   var network = Network.new(Shape.new(2, 256), [[1], [1, 0]])
   network.set_weight(1, [255, 1], 9)

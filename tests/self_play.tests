@@ -115,6 +115,15 @@ test "a game that ends on its last allowed move keeps its outcome" {
   expect game.outcome is not none
 }
 
+test "with no moves allowed, a game has an outcome only if its start is over" {
+  network = one_cell()
+  var rng = random.new(1)
+  expect network.self_play([0], (_, edit _moves) => :over(5), edit rng, max_moves: 0)
+    == Game { start: [0], moves: [], outcome: 5 }
+  expect network.self_play([0], (_, edit _moves) => :chance, edit rng, max_moves: 0)
+    == Game { start: [0], moves: [], outcome: none }
+}
+
 fn off_the_board(_cells: [u8], edit moves: Moves) -> Turn {
   moves.add([Change { cell: 2, state: 0 }])
   :chance
@@ -125,6 +134,41 @@ test "rules that give no move, or a bad one, are reported" {
   var rng = random.new(1)
   expect network.self_play([0, 1], (_, edit _moves) => :chance, edit rng) fails NoMoves { .. }
   expect network.self_play([0, 1], off_the_board, edit rng) fails :no_such_cell(2)
+}
+
+// Plays three turns, each of which also lists a move that doesn't fit, with odds of 0.
+fn play_beside_bad_move(turn: Turn) -> Game {
+  var rng = random.new(1)
+  one_cell().self_play(
+    [0],
+    (_, edit moves) => {
+      moves.add(to(1))
+      moves.add(to(4), odds: 0)
+      turn
+    },
+    edit rng,
+    exploration: 0.0,
+    max_moves: 3,
+  )
+}
+
+test "chance checks only the move that it draws, and a player's choice checks them all" {
+  game = play_beside_bad_move(:chance)
+  expect game.moves == [to(1), to(1), to(1)] and game.outcome is none
+  expect play_beside_bad_move(:player(:maximizer)) fails :no_such_state(4)
+}
+
+data RulesError { state: u8 }
+
+fn fail_after_one_move(cells: [u8], edit moves: Moves) -> Turn fails RulesError {
+  if cells[0] != 0 { fail RulesError { state: cells[0] } }
+  moves.add(to(1))
+  :chance
+}
+
+test "an error of the rules' own reaches the caller" {
+  var rng = random.new(1)
+  expect one_cell().self_play([0], fail_after_one_move, edit rng) fails RulesError { state: 1 }
 }
 
 test "self-play can't start from a position that doesn't fit" {
