@@ -1,4 +1,5 @@
 // Times setting, saving and loading Nim's table of 17 million weights, which 720 mirrors reorder.
+// test/many_mirrors.sh runs it.
 
 import tinytables { Network, Shape }
 import unix

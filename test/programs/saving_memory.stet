@@ -1,5 +1,6 @@
 // Measures the memory that it takes to save and load 268 million weights, of which a few are set.
-// The first goes to the empty board, and the others to random positions.
+// The first goes to the empty board, and the others to random positions. test/saving_memory.sh
+// runs it.
 //
 //     saving_memory WEIGHT...
 
