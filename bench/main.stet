@@ -2,6 +2,8 @@
 
 import random { Rng }
 import tinytables { Change, Game, Network, Shape, win }
+import /examples/twenty48
+import /load/othello
 
 const game_count = 20_000
 const game_length = 50
@@ -10,23 +12,8 @@ fn main() {
   connect_four = List.filled_by(10, i => block(7, i % 2, i / 2, 4, 2))
     + List.filled_by(9, i => block(7, i % 3, i / 3, 2, 4))
   measure("Connect Four", Network.new(Shape.grid(7, 6, 3, :left_right), connect_four), 1)
-
-  rows = List.filled_by(3, y => block(8, 0, y + 1, 8, 1))
-  diagonals = List.filled_by(5, x => List.filled_by(8 - x, i => x + 9 * i))
-  corners: List<List<Int>> = [
-    block(8, 0, 0, 3, 3),
-    block(8, 0, 0, 5, 2),
-    block(8, 0, 0, 8, 1) + [9, 14],
-  ]
-  measure("Othello", Network.new(Shape.grid(8, 8, 3, :full), rows + diagonals + corners), 6)
-
-  sixes: List<List<Int>> = [
-    [0, 1, 2, 3, 4, 5],
-    [4, 5, 6, 7, 8, 9],
-    [0, 1, 2, 4, 5, 6],
-    [4, 5, 6, 8, 9, 10],
-  ]
-  measure("2048", Network.new(Shape.grid(4, 4, 16, :full), sixes), 8)
+  measure("Othello", Network.new(Shape.grid(8, 8, 3, :full), othello.square_groups()), 6)
+  measure("2048", Network.new(Shape.grid(4, 4, 16, :full), twenty48.groups()), 8)
 }
 
 fn block(width: Int, x: Int, y: Int, columns: Int, rows: Int) -> List<Int> {

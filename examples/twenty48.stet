@@ -1,4 +1,5 @@
-// Learns 2048, a game that scores as it goes and has uneven chances.
+// Learns 2048, a game that scores as it goes and has uneven chances. These rules are written
+// to be read and copied. load/fast_2048.stet plays the game another way, for timing the package.
 //
 //     twenty48 [GAMES]
 
@@ -17,6 +18,11 @@ const highest_state = 15
 const tiles_due = 16
 
 fn start() -> List<u8> { List.filled(16, u8(0)) + [2] }
+
+// Two rows, each with half of the next, and two blocks of 3 by 2.
+pub fn groups() -> List<List<Int>> {
+  [[0, 1, 2, 3, 4, 5], [4, 5, 6, 7, 8, 9], [0, 1, 2, 4, 5, 6], [4, 5, 6, 8, 9, 10]]
+}
 
 fn rules(cells: [u8], edit moves: Moves) -> Turn {
   require cells.size == 17
@@ -63,7 +69,7 @@ inline fn add_slide(cells: [u8], first: Int, across: Int, along: Int, edit moves
 }
 
 // Slides a line toward its start, and adds each tile that it makes by merging to `points`.
-inline fn slide(line: [u8; 4], edit points: Int) -> [u8; 4] {
+pub inline fn slide(line: [u8; 4], edit points: Int) -> [u8; 4] {
   var slid = [u8(0); 4], count = 0, can_merge: u8 = 0
   for state in line {
     if state == 0 { continue }
@@ -91,13 +97,7 @@ fn main() -> u8 {
     }
   }
 
-  groups: List<List<Int>> = [
-    [0, 1, 2, 3, 4, 5],
-    [4, 5, 6, 7, 8, 9],
-    [0, 1, 2, 4, 5, 6],
-    [4, 5, 6, 8, 9, 10],
-  ]
-  var network = Network.new(Shape.grid(4, 4, highest_state + 1, :full, extra_cells: 1), groups)
+  var network = Network.new(Shape.grid(4, 4, highest_state + 1, :full, extra_cells: 1), groups())
   var rng = random.new(1)
   for played in 0..game_count by games_in_a_round {
     count = min(games_in_a_round, game_count - played)

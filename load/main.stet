@@ -6,8 +6,9 @@
 import random { Rng }
 import tinytables { Board, Game, Moves, Network, Shape, Turn }
 import /demo/connect_four
+import /examples/twenty48
+import ./fast_2048
 import ./othello
-import ./twenty48
 
 const search_positions = 50_000_000
 const fresh_positions = 1_000_000
@@ -53,7 +54,7 @@ fn main() {
       )
       "2048" => run(Network.new(Shape.grid(4, 4, 16, :full), twenty48.groups()), Plan {
         kind: :twenty48,
-        start: twenty48.start(),
+        start: fast_2048.start(),
         plies: 2 * 5_000_000,
         exploration: 0.0,
         depth: 5,
@@ -67,7 +68,7 @@ fn rules(kind: Kind, cells: [u8], ply: Int, edit moves: Moves, edit dice: Rng) -
   match kind {
     :connect_four => connect_four.rules(cells, edit moves)
     :othello => othello.rules(cells, edit moves)
-    :twenty48 => twenty48.rules(cells, ply, edit moves, edit dice)
+    :twenty48 => fast_2048.rules(cells, ply, edit moves, edit dice)
   }
 }
 

@@ -13,15 +13,16 @@ pub fn start() -> List<u8> {
   cells
 }
 
-// Rows, diagonals, corners, the edge and the turn.
-pub fn groups() -> List<List<Int>> {
+pub fn groups() -> List<List<Int>> { square_groups() + [[turn_cell]] }
+
+// Rows, diagonals, corners and the edge.
+pub fn square_groups() -> List<List<Int>> {
   rows = List.filled_by(3, y => List.filled_by(8, x => 8 * (y + 1) + x))
   diagonals = List.filled_by(5, x => List.filled_by(8 - x, i => x + 9 * i))
   others: List<List<Int>> = [
     [0, 1, 2, 8, 9, 10, 16, 17, 18],
     [0, 1, 2, 3, 4, 8, 9, 10, 11, 12],
     [0, 1, 2, 3, 4, 5, 6, 7, 9, 14],
-    [turn_cell],
   ]
   rows + diagonals + others
 }

@@ -3,8 +3,9 @@
 import random
 import tinytables { Moves, Network, Shape, Turn }
 import /demo/connect_four
+import /examples/twenty48
+import /load/fast_2048
 import /load/othello
-import /load/twenty48
 import ./helpers { position_after, positions_of }
 import ./model { Model }
 
@@ -73,7 +74,7 @@ test "2048" {
   check_self_play(
     Shape.grid(4, 4, 5, :full),
     twenty48.groups(),
-    twenty48.start(),
-    (cells, ply, edit moves) => twenty48.rules(cells, ply, edit moves, edit dice),
+    fast_2048.start(),
+    (cells, ply, edit moves) => fast_2048.rules(cells, ply, edit moves, edit dice),
   )
 }

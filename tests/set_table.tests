@@ -2,6 +2,7 @@ import random { Rng }
 import sim
 import tasks
 import tinytables { Change, Game, Network, Shape, TableError }
+import /examples/twenty48
 import ./helpers { tables_of }
 import ./model { Model, WeightKey }
 import ./one_cell { one_cell, to }
@@ -98,13 +99,7 @@ test "each group's table is set on its own, and a board reads them all" {
 }
 
 test "every weight of the 2048 example's network can start at 1,000" {
-  groups: List<List<Int>> = [
-    [0, 1, 2, 3, 4, 5],
-    [4, 5, 6, 7, 8, 9],
-    [0, 1, 2, 4, 5, 6],
-    [4, 5, 6, 8, 9, 10],
-  ]
-  var network = Network.new(Shape.grid(4, 4, 16, :full, extra_cells: 1), groups)
+  var network = Network.new(Shape.grid(4, 4, 16, :full, extra_cells: 1), twenty48.groups())
   weights = List.filled(16_777_216, i16(1000))
   for group in 0..4 { network.set_table(group, weights) }
 

@@ -1,14 +1,14 @@
-// The rules of 2048, and four groups for it.
+// 2048 as load/ plays it. examples/twenty48.stet is the version to copy, and this one takes its way
+// of sliding a line from there. It looks each slide up in a table, so that the time that's measured
+// is mostly the package's. It also uses no rewards, odds or extra cell, and test/load.expected pins
+// the games that it plays.
 
 import random { Rng }
 import tinytables { Change, Moves, Turn }
+import /examples/twenty48
 
 // A cell holds 0 if it's empty, and otherwise n for the tile 2^n.
 pub fn start() -> List<u8> { List.filled_by(16, cell => u8(Int(cell == 5))) }
-
-pub fn groups() -> List<List<Int>> {
-  [[0, 1, 2, 3, 4, 5], [4, 5, 6, 7, 8, 9], [0, 1, 2, 4, 5, 6], [4, 5, 6, 8, 9, 10]]
-}
 
 // Tiles come on even plies, and slides on odd ones. The outcome grows with the sum of the tiles.
 // It's negative for a weak player, so that positions it hasn't seen look worth trying.
@@ -57,20 +57,9 @@ inline fn add_slide(cells: [u8], first: Int, across: Int, along: Int, edit moves
 const slid_lines: List<u16> = List.filled_by(1 << 16, line => slide(line))
 
 fn slide(line: Int) -> u16 {
-  var slid = 0, count = 0, can_merge = 0
-  for k in 0..4 {
-    state = (line >> (4 * k)) & 15
-    if state == 0 { continue }
-    if state == can_merge and state < 15 {
-      slid += 1 << (4 * (count - 1))
-      can_merge = 0
-    } else {
-      slid += state << (4 * count)
-      count += 1
-      can_merge = state
-    }
-  }
-
+  var states = [u8(0); 4], points = 0, slid = 0
+  for k in 0..4 { states[k] = u8((line >> (4 * k)) & 15) }
+  for k, state in twenty48.slide(states, edit points) { slid |= Int(state) << (4 * k) }
   u16(slid)
 }
 
