@@ -1,4 +1,4 @@
-// A position with a running score, for a search to make and take back moves on.
+// A position with a running score, for a search to make, take back and compare moves on.
 
 part of tinytables
 
@@ -128,4 +128,86 @@ pub fn Board.move_count(self) -> Size {
   claim result == @history.size
 
   @marks.size
+}
+
+// The maximizer wants a high score, and the minimizer a low one.
+pub type Player = maximizer | minimizer
+
+inline fn Player.sign(self) -> Int { 1 - 2 * Int(self is :minimizer) }
+
+// Returns the index of the move with the best worth for a player, or none if there are no moves. A
+// move's worth is its reward plus the score after it. Of moves that tie, it picks the first.
+pub fn Board.best_move(edit self, moves: Moves, player: Player) -> Int? fails BoardError {
+  spec worths = (old @network).worths(old @cells, moves)
+  claim succeeds == every move in moves.list() { @network.shape.allows(move) }
+  claim if succeeds { (result is none) == (worths.size == 0) }
+  claim if succeeds and result is some(best) {
+    0 <= best < worths.size and every other, worth in worths {
+      is_worse = if player is :maximizer { worth < worths[best] } else { worth > worths[best] }
+      is_worse or worth == worths[best] and other >= best
+    }
+  }
+
+  spec merits = @tracker.merits(@cells, moves, player.sign())
+  prove every at, move in moves.list() {
+    if @network.shape.allows(move) { merits[at] == player.sign() * worths[at] }
+  } by {
+    scores_agree_after(@network, @cells, move)
+  }
+
+  @tracker.best_move(edit @cells, moves, player.sign())
+}
+
+// Returns the moves' average worth, weighted by their odds and rounded toward zero, or none if the
+// odds add up to 0. It refuses a move that doesn't fit, whatever its odds.
+pub fn Board.average_worth(edit self, moves: Moves) -> Int? fails BoardError {
+  spec worths = (old @network).worths(old @cells, moves)
+  spec odds = moves.odds_before(moves.count())
+  claim succeeds == every move in moves.list() { @network.shape.allows(move) }
+  claim if succeeds { (result is none) == (odds == 0) }
+  claim if succeeds and result is some(mean) {
+    odds > 0 and mean == weighted_sum(worths, moves, moves.count()) / odds
+  }
+
+  // An Int would overflow after about 65,000 moves with the largest reward and odds.
+  var sum: i128 = 0
+  for index in 0..moves.count() {
+    invariant sum == weighted_sum(worths, moves, index)
+
+    worth = moves.reward_at(index) + @score_after(moves.at(index))
+    sum += i128(worth) * moves.odds_at(index)
+  }
+
+  total_odds = moves.total_odds()
+  if total_odds == 0 { return none }
+  Int(sum / total_odds)
+}
+
+// Returns each move's worth, which is its reward plus the score after it.
+pub spec fn Network.worths(self, cells: [u8], moves: Moves) -> [Int] {
+  range_list(0, moves.count()).map(at => {
+    moves.reward_at(at) + @fresh_sum(position_after(cells, moves.list()[at]))
+  })
+}
+
+// Adds up the first `count` worths, each times its move's odds.
+pub spec fn weighted_sum(worths: [Int], moves: Moves, count: Int) -> Int {
+  decreases count
+
+  if not 0 < count <= worths.size == moves.count() { return 0 }
+  weighted_sum(worths, moves, count - 1) + worths[count - 1] * moves.odds_at(count - 1)
+}
+
+// An average is never outside the range of the worths that can happen.
+pub proof fn average_is_between(worths: [Int], moves: Moves, count: Int, low: Int, high: Int) {
+  require 0 <= count <= worths.size == moves.count()
+  require every at, worth in worths { moves.odds_at(at) == 0 or low <= worth <= high }
+  decreases count
+
+  spec odds = moves.odds_before(count)
+  spec sum = weighted_sum(worths, moves, count)
+  claim low * odds <= sum <= high * odds
+  claim if odds > 0 { low <= sum / odds <= high }
+
+  if count > 0 { average_is_between(worths, moves, count - 1, low, high) }
 }

@@ -155,6 +155,44 @@ pub fn Network.set_table(edit self, group: Int, weights: [i16]) fails TableError
   proof replacing_keeps_twins(@layout, old @weights, @weights, group)
 }
 
+// Returns a network with the other groups and their weights, in the same order. Its scores lack
+// what the dropped groups added, means included, until more training makes up for that.
+pub fn Network.without(self, dropped: [Int]) -> Network {
+  require dropped.all(group => 0 <= group < @group_count())
+  spec others = range_list(0, @group_count()).filter(group => not dropped.has(group))
+  claim identical(result.shape, @shape) and result.group_count() == others.size
+  claim every at, group in others {
+    result.layout.tables[at].placements[0] == @layout.tables[group].placements[0]
+      and result.table(at) == @table(group)
+  }
+
+  unwanted = Set.of(dropped)
+  kept = List.filled_by(@group_count(), group => group).filter(group => not unwanted.has(group))
+  prove kept == others
+  groups = @groups()
+  layout = Layout.new(@shape, kept.map(group => groups[group])) catch _ {
+    panic("these groups were accepted before")
+  }
+
+  var weights = List.filled(layout.weight_count, i16(0))
+  for at, table in layout.tables {
+    invariant every done, placed in layout.tables[..at] {
+      weights[placed.start..placed.start + placed.size] == @table(kept[done])
+    }
+
+    invariant at == layout.tables.size
+      or every index in layout.tables[at].start..weights.size { weights[index] == 0 }
+
+    copy_into_zeros(@table(kept[at]), edit weights[table.start..table.start + table.size])
+  }
+
+  prove every at, table in layout.tables { table.are_twins_equal(weights) } by {
+    copying_keeps_twins(@layout.tables[kept[at]], @weights, table, weights, @shape)
+  }
+
+  Network.assemble(@shape, layout, weights)
+}
+
 // Scores a position by a fresh sum over the whole board.
 pub fn Network.score(self, cells: [u8]) -> Int fails BoardError {
   claim succeeds == @shape.fits(cells)
