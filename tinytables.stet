@@ -2,7 +2,7 @@
 
 pub module
 
-part board, learning, self_play, report, saving, proofs/network, proofs/learning
+part board, learning, self_play, report, saving, saved_format, proofs/network, proofs/learning
 
 import bytes { Bytes }
 import crc
@@ -17,9 +17,7 @@ import ./nudge as nudging { nudge, sum_moves_at_most }
 import ./patterns { pick, sum_at, within_limits }
 import ./shape { image_reads_back, is_image, move_keeps_fit, position_after }
 import ./tracker { Tracker, position_before }
-import ./weights as copying {
-  Packing, copy_into_zeros, overwrite, pack_into_zeros, packing_for, unpack,
-}
+import ./weights as copying { copy_into_zeros, overwrite, run_size }
 import ./wiring {
   Shift, Tracked, Wiring, lookups_give_fresh_sum, lookups_give_twins, lookups_stay_inside, prefetch,
 }
