@@ -5,7 +5,7 @@
 // isn't another placement. Instead the table keeps a pattern and its reordered *twins* at the same
 // weight, so a score needs only one lookup there, and mirror images still agree.
 
-part proofs/layout, proofs/twins, proofs/mirrors
+part scoring, twins, layout_terms, proofs/layout, proofs/twins, proofs/mirrors
 
 import ./patterns {
   all_below, are_all_combinations, are_places, combine, digits_of, has_no_repeats, inverse,
@@ -54,126 +54,6 @@ internal type Layout { internal readonly tables: List<Table>, internal readonly 
   }
   claim every table in @tables { table.start + table.size <= @weight_count }
   claim @weight_count <= max_weights
-
-// Says that the table has a placement on each set of cells that a mirror takes its group to, just
-// once, and an order for each way that one takes the group onto itself.
-internal spec fn Table.suits(self, shape: Shape) -> Bool {
-  opaque
-  group = @placements[0]
-  @state_count == shape.state_count
-    and are_places(group, shape.cell_count)
-    and are_placements(@placements, group, shape.mirrors)
-    and are_orders(@orders, group, shape.mirrors)
-}
-
-spec fn are_placements(placements: [List<Int>], group: [Int], mirrors: [List<Int>]) -> Bool {
-  (every placement in placements { is_mirrored(placement, group, mirrors) })
-    and (every mirror in mirrors { is_covered(pick(mirror, group), placements) })
-    and every j in 0..placements.size {
-      every i in 0..j { not is_permutation(placements[i], placements[j]) }
-    }
-}
-
-spec fn are_orders(orders: [List<Int>], group: [Int], mirrors: [List<Int>]) -> Bool {
-  (every order in orders { is_order(order, group, mirrors) }) and every mirror in mirrors {
-    if is_permutation(pick(mirror, group), group) {
-      is_reordered(pick(mirror, group), group, orders)
-    }
-  }
-}
-
-spec fn is_order(order: [Int], group: [Int], mirrors: [List<Int>]) -> Bool {
-  all_below(order, group.size)
-    and is_permutation(pick(group, order), group)
-    and is_mirrored(pick(group, order), group, mirrors)
-}
-
-spec fn is_mirrored(cells: [Int], group: [Int], mirrors: [List<Int>]) -> Bool {
-  any mirror in mirrors { cells == pick(mirror, group) }
-}
-
-spec fn is_reordered(cells: [Int], group: [Int], orders: [List<Int>]) -> Bool {
-  any order in orders { cells == pick(group, order) }
-}
-
-spec fn is_covered(cells: [Int], placements: [List<Int>]) -> Bool {
-  any placement in placements { is_permutation(cells, placement) }
-}
-
-// The fresh sum, as claims know it. It shares no code with the scores that they compare it to.
-internal spec fn Layout.fresh_sum(self, weights: [i16], cells: [Int]) -> Int {
-  @tables.sum(table => table.fresh_sum(weights, cells))
-}
-
-internal spec fn Table.fresh_sum(self, weights: [i16], cells: [Int]) -> Int {
-  @placements.sum(placement => @weight_for(weights, pick(cells, placement)))
-}
-
-internal spec fn Layout.lookup_count(self) -> Int {
-  claim result >= 0
-
-  @tables.sum(table => table.placements.size)
-}
-
-// Says that the position reads this weight, or one of its twins.
-internal spec fn Layout.reaches(self, cells: [Int], index: Int) -> Bool {
-  any table in @tables { table.reaches(cells, index) }
-}
-
-internal spec fn Table.reaches(self, cells: [Int], index: Int) -> Bool {
-  any placement in @placements { @is_twin(pick(cells, placement), index) }
-}
-
-// Says that this is the weight for the pattern in one of the table's orders.
-internal spec fn Table.is_twin(self, pattern: [Int], index: Int) -> Bool {
-  any order in @orders { index == @index_of(pick(pattern, order)) }
-}
-
-internal spec fn Layout.are_twins_equal(self, weights: [i16]) -> Bool {
-  every table in @tables { table.are_twins_equal(weights) }
-}
-
-// Says that each pattern has the same weight in each of the table's orders.
-internal spec fn Table.are_twins_equal(self, weights: [i16]) -> Bool {
-  opaque
-  every pattern: Pattern {
-    every order in @orders {
-      if @accepts(pattern.states) {
-        @weight_for(weights, pick(pattern.states, order)) == @weight_for(weights, pattern.states)
-      }
-    }
-  }
-}
-
-// Says the same of a list of just this table's weights.
-internal spec fn Table.is_symmetric(self, own: [i16]) -> Bool {
-  opaque
-  every pattern: Pattern {
-    every order in @orders {
-      if @accepts(pattern.states) {
-        @own_weight(own, pick(pattern.states, order)) == @own_weight(own, pattern.states)
-      }
-    }
-  }
-}
-
-spec fn Table.own_weight(self, own: [i16], pattern: [Int]) -> Int {
-  weight_at(own, packed(pattern, @state_count))
-}
-
-spec data Pattern { states: List<Int> }
-
-internal spec fn Table.weight_for(self, weights: [i16], pattern: [Int]) -> Int {
-  weight_at(weights, @index_of(pattern))
-}
-
-internal spec fn Layout.suits(self, shape: Shape) -> Bool {
-  every table in @tables { table.suits(shape) }
-}
-
-internal spec fn Table.index_of(self, pattern: [Int]) -> Int {
-  @start + packed(pattern, @state_count)
-}
 
 internal fn Layout.new(shape: Shape, groups: [List<Int>]) -> Layout fails GroupError {
   claim if succeeds {
@@ -291,162 +171,4 @@ fn orders_of(group: [Int], shape: Shape) -> List<List<Int>> {
   }
 
   orders
-}
-
-// Returns the index of the weight for the states at these positions. They're packed as the digits
-// of a number, with the highest first.
-internal fn Table.index(self, states: [u8], positions: [Int]) -> Int {
-  proved require @can_read(states, positions), @start + @size <= max_weights
-  claim result == @index_of(pick(states, positions))
-  claim never panics
-
-  var offset = 0
-  for at, position in positions {
-    invariant offset == packed(pick(states, positions)[..at], @state_count)
-
-    proof index_grows(self, pick(states, positions), at)
-    offset = offset * @state_count + states[position]
-  }
-
-  @start + offset
-}
-
-internal fn Table.is_pattern(self, pattern: [u8]) -> Bool {
-  pattern.size == @placements[0].size and pattern.all(state => state < @state_count)
-}
-
-// Scores a position one table at a time, without the wiring.
-internal fn Layout.score(self, weights: [i16], cells: [u8], shape: ProofOnly<Shape>) -> Int {
-  proved require @suits(shape),
-    shape.fits(cells),
-    weights.size == @weight_count,
-    @lookup_count() <= 1 << 48
-  claim result == @fresh_sum(weights, cells)
-  claim never panics
-
-  var total = 0
-  for at, table in @tables {
-    spec count = @tables[..at].sum(done => done.placements.size)
-
-    invariant -32_768 * count <= total <= 32_767 * count
-
-    proof placements_can_be_read(table, shape, cells)
-    total += table.score(weights, cells)
-  }
-
-  total
-}
-
-// Returns what this table adds to a position's score.
-fn Table.score(self, weights: [i16], cells: [u8]) -> Int {
-  proved require every placement in @placements { @can_read(cells, placement) }
-  proved require @start + @size <= weights.size <= max_weights
-  claim result == @fresh_sum(weights, cells)
-  claim -32_768 * @placements.size <= result <= 32_767 * @placements.size
-  claim never panics
-
-  var total = 0
-  for placement in @placements {
-    proof index_is_inside(self, pick(cells, placement))
-    total += weights[@index(cells, placement)]
-  }
-
-  total
-}
-
-// A pass over this many weights costs about as little as working out that it isn't needed.
-const small_table_size = 1024
-
-// Looks through a list of just this table's weights, and returns the indexes of two twins that
-// differ. It's enough to check the weights that aren't 0, since being twins goes both ways.
-internal fn Table.find_unequal_twins(self, own: [i16]) -> (Int, Int)? {
-  require own.size == @size
-  claim (result is none) == @is_symmetric(own)
-
-  // Twins that are equal in some orders are equal in their combinations, so those need no pass.
-  // Each pass at least doubles what's implied, which leaves at most 12 passes for 4,096 orders.
-  var checked = List<List<Int>>(), implied = Set<List<Int>>()
-  for at in 1..@orders.size {
-    invariant every one in checked { is_listed(@orders, one) and @keeps_nonzero(own, one) }
-    invariant every one: List<Int> {
-      if implied.has(one) { @keeps_nonzero(own, one) }
-    }
-
-    order = @orders[at]
-    if implied.has(order) { continue }
-    if @find_unequal_twins_in(own, order) is some(twins) { return twins }
-    if @size <= small_table_size { continue }
-
-    checked.push(order)
-    combinations = combinations_of(checked, order.size, @orders.size) catch _ {
-      panic("a table's orders include all their combinations")
-    }
-
-    proof combinations_keep_nonzero(self, own, combinations, checked, combinations.size)
-    implied = Set.of(combinations)
-  }
-
-  proof nonzero_twins_are_enough(self, own)
-  none
-}
-
-fn Table.find_unequal_twins_in(self, own: [i16], order: [Int]) -> (Int, Int)? {
-  proved require is_listed(@orders, order), own.size == @size
-  claim if result is none { @keeps_nonzero(own, order) } else { not @is_symmetric(own) }
-
-  // Each half of a pattern's digits adds its own part to the twin's index.
-  half = order.size / 2
-  highs = @twin_offsets(order, 0, half)
-  lows = @twin_offsets(order, half, order.size)
-  for block, high in highs {
-    if find_unequal_in_block(own, block, high, lows) is some(at) {
-      proof unequal_pair_is_twins(self, own, order, half, highs, lows, block, at)
-      return (block * lows.size + at, high + lows[at])
-    }
-  }
-
-  prove every pattern: Pattern { @keeps_if_nonzero(own, order, pattern.states) } by {
-    if @accepts(pattern.states) {
-      block_has_pattern(self, own, order, half, highs, lows, pattern.states)
-    }
-  }
-
-  none
-}
-
-inline fn find_unequal_in_block(own: [i16], block: Size, high: Int, lows: [Int]) -> Int? {
-  claim if result is none { is_block_kept(own, block, high, lows) }
-  claim if result is some(at) {
-    0 <= at < lows.size
-      and weight_at(own, block * lows.size + at) != weight_at(own, high + lows[at])
-  }
-
-  run = own.chunk(block, lows.size)
-  if run.all(weight => weight == 0) { return none }
-  for at, weight in run {
-    if weight != 0 and own[high + lows[at]] != weight { return at }
-  }
-
-  none
-}
-
-// For each value of a pattern's digits from `first` up to `end`, returns what they add to the index
-// of its twin in this order.
-fn Table.twin_offsets(self, order: [Int], first: Int, end: Int) -> List<Int> {
-  proved require has_no_repeats(order), 0 <= first <= end
-  claim are_offsets(result, order, @state_count, first, end)
-
-  var offsets: List<Int> = [0]
-  for digit in first..end {
-    place = order.find(digit) else panic("an order has every digit")
-    stride = Int(@state_count).pow(order.size - 1 - place)
-    proof stride_is_place_value(order, @state_count, place)
-    longer = List.filled_by(offsets.size * @state_count, at => {
-      offsets[at / @state_count] + at % @state_count * stride
-    })
-
-    offsets = longer
-  }
-
-  offsets
 }

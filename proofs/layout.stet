@@ -87,10 +87,6 @@ proof fn orders_combine(orders: [List<Int>], group: [Int], shape: Shape) {
   inverses_follow(orders, group.size)
 }
 
-internal spec fn Table.accepts(self, pattern: [Int]) -> Bool {
-  pattern.size == @placements[0].size and all_below(pattern, @state_count)
-}
-
 internal proof fn index_is_inside(table: Table, pattern: [Int]) {
   require table.accepts(pattern)
   claim table.start <= table.index_of(pattern) < table.start + table.size
