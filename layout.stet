@@ -50,10 +50,18 @@ internal type Table {
 internal type Layout { internal readonly tables: List<Table>, internal readonly weight_count: Size }
   // No two tables share a weight.
   claim every j in 0..@tables.size {
-    every i in 0..j { @tables[i].start + @tables[i].size <= @tables[j].start }
+    every i in 0..j { @tables[i].end() <= @tables[j].start }
   }
-  claim every table in @tables { table.start + table.size <= @weight_count }
+  claim every table in @tables { table.end() <= @weight_count }
   claim @weight_count <= max_weights
+
+// Returns the index after its last weight.
+internal inline fn Table.end(self) -> Int { @start + @size }
+
+// Returns the part of a network's weights that is this table's.
+internal fn own_weights(weights: [i16], table: Table) -> edit [i16] {
+  weights[table.start..table.end()]
+}
 
 internal fn Layout.new(shape: Shape, groups: [List<Int>]) -> Layout fails GroupError {
   claim if succeeds {
@@ -66,9 +74,7 @@ internal fn Layout.new(shape: Shape, groups: [List<Int>]) -> Layout fails GroupE
   for index, group in groups {
     invariant tables.size == index and weight_count <= max_weights
     invariant every at, table in tables {
-      table.placements[0] == groups[at]
-        and table.suits(shape)
-        and table.start + table.size <= weight_count
+      table.placements[0] == groups[at] and table.suits(shape) and table.end() <= weight_count
     }
 
     if group.any(cell => not 0 <= cell < shape.cell_count) { fail :outside_board(index) }

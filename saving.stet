@@ -42,7 +42,7 @@ pub fn Network.from_bytes(take shape: Shape, input: [u8]) -> Network fails LoadE
   layout = Layout.new(shape, saved.groups) catch _ { fail :damaged }
   if saved.weights.size != layout.weight_count { fail :damaged }
   for table in layout.tables {
-    own = saved.weights[table.start..table.start + table.size]
+    own = own_weights(saved.weights, table)
     if table.find_unequal_twins(own) is not none { fail :damaged }
     proof symmetric_means_equal_twins(table, saved.weights)
   }

@@ -28,7 +28,7 @@ internal fn Layout.score(self, weights: [i16], cells: [u8], shape: ProofOnly<Sha
 // Returns what this table adds to a position's score.
 fn Table.score(self, weights: [i16], cells: [u8]) -> Int {
   proved require every placement in @placements { @can_read(cells, placement) }
-  proved require @start + @size <= weights.size <= max_weights
+  proved require @end() <= weights.size <= max_weights
   claim result == @fresh_sum(weights, cells)
   claim -32_768 * @placements.size <= result <= 32_767 * @placements.size
   claim never panics
@@ -45,7 +45,7 @@ fn Table.score(self, weights: [i16], cells: [u8]) -> Int {
 // Returns the index of the weight for the states at these positions. They're packed as the digits
 // of a number, with the highest first.
 internal fn Table.index(self, states: [u8], positions: [Int]) -> Int {
-  proved require @can_read(states, positions), @start + @size <= max_weights
+  proved require @can_read(states, positions), @end() <= max_weights
   claim result == @index_of(pick(states, positions))
   claim never panics
 

@@ -9,8 +9,8 @@ import crc
 import parallel
 import random { Rng }
 import ./layout {
-  Layout, copying_keeps_twins, layout_is_mirrored, nudging_keeps_twins, reached_is_inside,
-  replacing_keeps_twins, setting_keeps_twins, symmetric_means_equal_twins,
+  Layout, copying_keeps_twins, layout_is_mirrored, nudging_keeps_twins, own_weights,
+  reached_is_inside, replacing_keeps_twins, setting_keeps_twins, symmetric_means_equal_twins,
 }
 import ./moves as move_lists
 import ./nudge as nudging { nudge, sum_moves_at_most }
@@ -83,8 +83,7 @@ pub fn Network.groups(self) -> List<List<Int>> { @layout.tables.map(table => tab
 pub fn Network.table(self, group: Int) -> [i16] {
   require 0 <= group < @group_count()
 
-  table = @layout.tables[group]
-  @weights[table.start..table.start + table.size]
+  own_weights(@weights, @layout.tables[group])
 }
 
 pub fn Network.group_count(self) -> Size { @layout.tables.size }
@@ -149,7 +148,7 @@ pub fn Network.set_table(edit self, group: Int, weights: [i16]) fails TableError
     fail :unequal_mirrors(min(one, other), max(one, other))
   }
 
-  overwrite(weights, edit @weights[table.start..table.start + table.size])
+  overwrite(weights, edit own_weights(edit @weights, table))
   proof replacing_keeps_twins(@layout, old @weights, @weights, group)
 }
 
@@ -175,13 +174,13 @@ pub fn Network.without(self, dropped: [Int]) -> Network {
   var weights = List.filled(layout.weight_count, i16(0))
   for at, table in layout.tables {
     invariant every done, placed in layout.tables[..at] {
-      weights[placed.start..placed.start + placed.size] == @table(kept[done])
+      own_weights(weights, placed) == @table(kept[done])
     }
 
     invariant at == layout.tables.size
       or every index in layout.tables[at].start..weights.size { weights[index] == 0 }
 
-    copy_into_zeros(@table(kept[at]), edit weights[table.start..table.start + table.size])
+    copy_into_zeros(@table(kept[at]), edit own_weights(edit weights, table))
   }
 
   prove every at, table in layout.tables { table.are_twins_equal(weights) } by {

@@ -89,7 +89,7 @@ proof fn orders_combine(orders: [List<Int>], group: [Int], shape: Shape) {
 
 internal proof fn index_is_inside(table: Table, pattern: [Int]) {
   require table.accepts(pattern)
-  claim table.start <= table.index_of(pattern) < table.start + table.size
+  claim table.start <= table.index_of(pattern) < table.end()
 
   packed_fits(pattern, table.state_count)
 }

@@ -62,7 +62,7 @@ proof fn twins_go_together(
 
   index_is_inside(table, pattern)
   prove every each in source.orders {
-    source.start <= source.index_of(pick(seed, each)) < source.start + source.size
+    source.start <= source.index_of(pick(seed, each)) < source.end()
   }
 }
 
@@ -100,8 +100,8 @@ internal proof fn setting_keeps_twins(
 
 proof fn twins_are_inside(table: Table, pattern: [Int], order: [Int]) {
   require table.accepts(pattern), is_listed(table.orders, order)
-  claim table.start <= table.index_of(pattern) < table.start + table.size
-  claim table.start <= table.index_of(pick(pattern, order)) < table.start + table.size
+  claim table.start <= table.index_of(pattern) < table.end()
+  claim table.start <= table.index_of(pick(pattern, order)) < table.end()
 
   index_is_inside(table, pattern)
 }
@@ -207,8 +207,8 @@ internal proof fn copying_keeps_twins(
 ) {
   require from.suits(shape), to.suits(shape), from.placements[0] == to.placements[0]
   require from.are_twins_equal(before)
-  require from.start + from.size <= before.size, to.start + to.size <= after.size
-  require after[to.start..to.start + to.size] == before[from.start..from.start + from.size]
+  require from.end() <= before.size, to.end() <= after.size
+  require after[to.start..to.end()] == before[from.start..from.end()]
   claim to.are_twins_equal(after)
 
   prove every pattern: Pattern {
@@ -225,9 +225,9 @@ internal proof fn copying_keeps_twins(
 }
 
 internal proof fn symmetric_means_equal_twins(table: Table, weights: [i16]) {
-  require table.start + table.size <= weights.size
+  require table.end() <= weights.size
 
-  spec own = weights[table.start..table.start + table.size]
+  spec own = weights[table.start..table.end()]
 
   claim table.is_symmetric(own) == table.are_twins_equal(weights)
 
@@ -257,9 +257,7 @@ internal proof fn replacing_keeps_twins(layout: Layout, before: [i16], after: [i
   claim layout.are_twins_equal(after)
 
   prove every group, table in layout.tables { table.are_twins_equal(after) } by {
-    prove group == written
-      or after[table.start..table.start + table.size]
-        == before[table.start..table.start + table.size]
+    prove group == written or after[table.start..table.end()] == before[table.start..table.end()]
 
     // Whether a table's twins are equal depends only on its own weights.
     symmetric_means_equal_twins(table, before)
