@@ -56,21 +56,27 @@ internal spec fn Table.accepts(self, pattern: [Int]) -> Bool {
   pattern.size == @placements[0].size and all_below(pattern, @state_count)
 }
 
+// Returns where a pattern's weight is, among all of a network's.
 internal spec fn Table.index_of(self, pattern: [Int]) -> Int {
   @start + packed(pattern, @state_count)
 }
 
-internal spec fn Table.weight_for(self, weights: [i16], pattern: [Int]) -> Int {
-  weight_at(weights, @index_of(pattern))
+// Returns this table's part of a network's weights, which the terms below call `own`.
+internal spec fn Table.part_of(self, weights: [i16]) -> [i16] {
+  weights[min(@start, weights.size)..min(@start + @size, weights.size)]
+}
+
+internal spec fn Table.weight_for(self, own: [i16], pattern: [Int]) -> Int {
+  weight_at(own, packed(pattern, @state_count))
 }
 
 // The fresh sum, as claims know it. It shares no code with the scores that they compare it to.
 internal spec fn Layout.fresh_sum(self, weights: [i16], cells: [Int]) -> Int {
-  @tables.sum(table => table.fresh_sum(weights, cells))
+  @tables.sum(table => table.fresh_sum(table.part_of(weights), cells))
 }
 
-internal spec fn Table.fresh_sum(self, weights: [i16], cells: [Int]) -> Int {
-  @placements.sum(placement => @weight_for(weights, pick(cells, placement)))
+internal spec fn Table.fresh_sum(self, own: [i16], cells: [Int]) -> Int {
+  @placements.sum(placement => @weight_for(own, pick(cells, placement)))
 }
 
 internal spec fn Layout.lookup_count(self) -> Int {
@@ -94,35 +100,19 @@ internal spec fn Table.is_twin(self, pattern: [Int], index: Int) -> Bool {
 }
 
 internal spec fn Layout.are_twins_equal(self, weights: [i16]) -> Bool {
-  every table in @tables { table.are_twins_equal(weights) }
+  every table in @tables { table.are_twins_equal(table.part_of(weights)) }
 }
 
 // Says that each pattern has the same weight in each of the table's orders.
-internal spec fn Table.are_twins_equal(self, weights: [i16]) -> Bool {
+internal spec fn Table.are_twins_equal(self, own: [i16]) -> Bool {
   opaque
   every pattern: Pattern {
     every order in @orders {
       if @accepts(pattern.states) {
-        @weight_for(weights, pick(pattern.states, order)) == @weight_for(weights, pattern.states)
+        @weight_for(own, pick(pattern.states, order)) == @weight_for(own, pattern.states)
       }
     }
   }
-}
-
-// Says the same of a list of just this table's weights.
-internal spec fn Table.is_symmetric(self, own: [i16]) -> Bool {
-  opaque
-  every pattern: Pattern {
-    every order in @orders {
-      if @accepts(pattern.states) {
-        @own_weight(own, pick(pattern.states, order)) == @own_weight(own, pattern.states)
-      }
-    }
-  }
-}
-
-spec fn Table.own_weight(self, own: [i16], pattern: [Int]) -> Int {
-  weight_at(own, packed(pattern, @state_count))
 }
 
 spec data Pattern { states: List<Int> }

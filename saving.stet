@@ -42,9 +42,7 @@ pub fn Network.from_bytes(take shape: Shape, input: [u8]) -> Network fails LoadE
   layout = Layout.new(shape, saved.groups) catch _ { fail :damaged }
   if saved.weights.size != layout.weight_count { fail :damaged }
   for table in layout.tables {
-    own = own_weights(saved.weights, table)
-    if table.find_unequal_twins(own) is not none { fail :damaged }
-    proof symmetric_means_equal_twins(table, saved.weights)
+    if table.find_unequal_twins(own_weights(saved.weights, table)) is not none { fail :damaged }
   }
 
   Network.assemble(shape, layout, saved.weights)

@@ -29,13 +29,14 @@ internal fn Layout.score(self, weights: [i16], cells: [u8], shape: ProofOnly<Sha
 fn Table.score(self, weights: [i16], cells: [u8]) -> Int {
   proved require every placement in @placements { @can_read(cells, placement) }
   proved require @end() <= weights.size <= max_weights
-  claim result == @fresh_sum(weights, cells)
+  claim result == @fresh_sum(@part_of(weights), cells)
   claim -32_768 * @placements.size <= result <= 32_767 * @placements.size
   claim never panics
 
   var total = 0
   for placement in @placements {
     proof index_is_inside(self, pick(cells, placement))
+    proof part_has_weight(self, weights, pick(cells, placement))
     total += weights[@index(cells, placement)]
   }
 

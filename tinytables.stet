@@ -10,7 +10,7 @@ import parallel
 import random { Rng }
 import ./layout {
   Layout, copying_keeps_twins, layout_is_mirrored, nudging_keeps_twins, own_weights,
-  reached_is_inside, replacing_keeps_twins, setting_keeps_twins, symmetric_means_equal_twins,
+  reached_is_inside, replacing_keeps_twins, setting_keeps_twins,
 }
 import ./moves as move_lists
 import ./nudge as nudging { nudge, sum_moves_at_most }
@@ -136,7 +136,7 @@ pub fn Network.set_table(edit self, group: Int, weights: [i16]) fails TableError
   require 0 <= group < @group_count()
   claim identical(@shape, old @shape) and identical(@layout, old @layout)
   claim succeeds
-    == (weights.size == @table(group).size and @layout.tables[group].is_symmetric(weights))
+    == (weights.size == @table(group).size and @layout.tables[group].are_twins_equal(weights))
   claim if succeeds { @table(group) == weights } else { identical(self, old self) }
   claim every other in 0..@group_count() {
     other == group or @table(other) == (old self).table(other)
@@ -183,8 +183,8 @@ pub fn Network.without(self, dropped: [Int]) -> Network {
     copy_into_zeros(@table(kept[at]), edit own_weights(edit weights, table))
   }
 
-  prove every at, table in layout.tables { table.are_twins_equal(weights) } by {
-    copying_keeps_twins(@layout.tables[kept[at]], @weights, table, weights, @shape)
+  prove every at, table in layout.tables { table.are_twins_equal(table.part_of(weights)) } by {
+    copying_keeps_twins(@layout.tables[kept[at]], table, @table(kept[at]), @shape)
   }
 
   Network.assemble(@shape, layout, weights)

@@ -9,7 +9,7 @@ const small_table_size = 1024
 // differ. It's enough to check the weights that aren't 0, since being twins goes both ways.
 internal fn Table.find_unequal_twins(self, own: [i16]) -> (Int, Int)? {
   require own.size == @size
-  claim (result is none) == @is_symmetric(own)
+  claim (result is none) == @are_twins_equal(own)
 
   // Twins that are equal in some orders are equal in their combinations, so those need no pass.
   // Each pass at least doubles what's implied, which leaves at most 12 passes for 4,096 orders.
@@ -40,7 +40,7 @@ internal fn Table.find_unequal_twins(self, own: [i16]) -> (Int, Int)? {
 
 fn Table.find_unequal_twins_in(self, own: [i16], order: [Int]) -> (Int, Int)? {
   proved require is_listed(@orders, order), own.size == @size
-  claim if result is none { @keeps_nonzero(own, order) } else { not @is_symmetric(own) }
+  claim if result is none { @keeps_nonzero(own, order) } else { not @are_twins_equal(own) }
 
   // Each half of a pattern's digits adds its own part to the twin's index.
   half = order.size / 2

@@ -8,7 +8,9 @@
 
 part proofs/wiring
 
-import ./layout { Layout, Table, first_order_keeps_all, index_is_inside }
+import ./layout {
+  Layout, Table, first_order_keeps_all, index_is_inside, part_has_weight, reads_pattern,
+}
 import ./patterns {
   has_no_repeats, packed_moves, pick, stride_is_place_value, stride_is_zero, stride_of, sum_at,
   weight_at, zeros_pack_to_zero,

@@ -94,6 +94,14 @@ internal proof fn index_is_inside(table: Table, pattern: [Int]) {
   packed_fits(pattern, table.state_count)
 }
 
+internal proof fn part_has_weight(table: Table, weights: [i16], pattern: [Int]) {
+  require table.accepts(pattern)
+  claim table.weight_for(table.part_of(weights), pattern)
+    == weight_at(weights, table.index_of(pattern))
+
+  index_is_inside(table, pattern)
+}
+
 internal proof fn reads_pattern(table: Table, shape: Shape, cells: [u8], places: [Int]) {
   require table.suits(shape), shape.fits(cells), places.size == table.placements[0].size
   claim table.accepts(pick(cells, places))

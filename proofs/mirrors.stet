@@ -60,18 +60,18 @@ proof fn images_differ_by_order(table: Table, shape: Shape, cells: [Int], placem
 proof fn placement_is_mirrored(
   table: Table,
   shape: Shape,
-  weights: [i16],
+  own: [i16],
   cells: [u8],
   mirror: [Int],
   at: Int,
 ) {
-  require table.suits(shape), table.are_twins_equal(weights), shape.fits(cells)
+  require table.suits(shape), table.are_twins_equal(own), shape.fits(cells)
   require is_listed(shape.mirrors, mirror), 0 <= at < table.placements.size
 
   spec moved = pick(mirror, table.placements[at])
   claim is_covered(moved, table.placements)
-  claim table.weight_for(weights, pick(pick(cells, mirror), table.placements[at]))
-    == table.weight_for(weights, pick(cells, table.placements[table.placement_on(moved)]))
+  claim table.weight_for(own, pick(pick(cells, mirror), table.placements[at]))
+    == table.weight_for(own, pick(cells, table.placements[table.placement_on(moved)]))
 
   mirrors_again(shape, table.placements[0], table.placements[at], mirror)
   other = table.placements[table.placement_on(moved)]
@@ -79,11 +79,11 @@ proof fn placement_is_mirrored(
   picks_combine(cells, mirror, table.placements[at])
   reads_pattern(table, shape, cells, other)
   prove every order in table.orders {
-    table.weight_for(weights, pick(cells, pick(other, order)))
-      == table.weight_for(weights, pick(cells, other))
+    table.weight_for(own, pick(cells, pick(other, order)))
+      == table.weight_for(own, pick(cells, other))
   } by {
     // This is where the rule rests on twins being equal.
-    twin_is_equal(table, weights, pick(cells, other), order)
+    twin_is_equal(table, own, pick(cells, other), order)
   }
 }
 
@@ -105,22 +105,21 @@ proof fn placements_stay_apart(table: Table, shape: Shape, mirror: [Int], i: Int
   }
 }
 
-proof fn table_is_mirrored(table: Table, shape: Shape, weights: [i16], cells: [u8], mirror: [Int]) {
+proof fn table_is_mirrored(table: Table, shape: Shape, own: [i16], cells: [u8], mirror: [Int]) {
   require table.suits(shape),
-    table.are_twins_equal(weights),
+    table.are_twins_equal(own),
     shape.fits(cells),
     is_listed(shape.mirrors, mirror)
-  claim table.fresh_sum(weights, pick(cells, mirror)) == table.fresh_sum(weights, cells)
+  claim table.fresh_sum(own, pick(cells, mirror)) == table.fresh_sum(own, cells)
 
-  parts = table.placements.map(placement => table.weight_for(weights, pick(cells, placement)))
-  mirrored = table.placements.map(
-    placement => table.weight_for(weights, pick(pick(cells, mirror), placement))
-  )
+  parts = table.placements.map(placement => table.weight_for(own, pick(cells, placement)))
+  mirrored =
+    table.placements.map(placement => table.weight_for(own, pick(pick(cells, mirror), placement)))
   numbers = table.placements.map(placement => table.placement_on(pick(mirror, placement)))
   prove every at, placement in table.placements {
     is_covered(pick(mirror, placement), table.placements) and mirrored[at] == parts[numbers[at]]
   } by {
-    placement_is_mirrored(table, shape, weights, cells, mirror, at)
+    placement_is_mirrored(table, shape, own, cells, mirror, at)
   }
 
   prove every j in 0..numbers.size {
@@ -147,8 +146,9 @@ internal proof fn layout_is_mirrored(
   claim layout.fresh_sum(weights, pick(image, mirror)) == layout.fresh_sum(weights, image)
 
   prove every table in layout.tables {
-    table.fresh_sum(weights, pick(image, mirror)) == table.fresh_sum(weights, image)
+    own = table.part_of(weights)
+    table.fresh_sum(own, pick(image, mirror)) == table.fresh_sum(own, image)
   } by {
-    table_is_mirrored(table, shape, weights, image, mirror)
+    table_is_mirrored(table, shape, table.part_of(weights), image, mirror)
   }
 }

@@ -12,9 +12,9 @@ proof fn order_keeps_pattern(table: Table, pattern: [Int], order: [Int]) {
   inverse_undoes(table.orders, pattern.size, order)
 }
 
-internal proof fn twin_is_equal(table: Table, weights: [i16], pattern: [Int], order: [Int]) {
-  require table.are_twins_equal(weights), table.accepts(pattern), is_listed(table.orders, order)
-  claim table.weight_for(weights, pick(pattern, order)) == table.weight_for(weights, pattern)
+internal proof fn twin_is_equal(table: Table, own: [i16], pattern: [Int], order: [Int]) {
+  require table.are_twins_equal(own), table.accepts(pattern), is_listed(table.orders, order)
+  claim table.weight_for(own, pick(pattern, order)) == table.weight_for(own, pattern)
 }
 
 proof fn twin_of_twin(table: Table, seed: [Int], pattern: [Int], order: [Int]) {
@@ -82,16 +82,17 @@ internal proof fn setting_keeps_twins(
 
   claim layout.are_twins_equal(after)
 
-  prove every group, table in layout.tables { table.are_twins_equal(after) } by {
+  prove every group, table in layout.tables { table.are_twins_equal(table.part_of(after)) } by {
+    own = table.part_of(after)
     prove every pattern: Pattern {
       every order in table.orders {
         if table.accepts(pattern.states) {
-          table.weight_for(after, pick(pattern.states, order))
-            == table.weight_for(after, pattern.states)
+          table.weight_for(own, pick(pattern.states, order))
+            == table.weight_for(own, pattern.states)
         }
       }
     } by {
-      twin_is_equal(table, before, pattern.states, order)
+      twin_is_equal(table, table.part_of(before), pattern.states, order)
       twins_go_together(layout, written, seed, group, pattern.states, order)
       twins_are_inside(table, pattern.states, order)
     }
@@ -169,16 +170,17 @@ internal proof fn nudging_keeps_twins(
 
   claim layout.are_twins_equal(after)
 
-  prove every group, table in layout.tables { table.are_twins_equal(after) } by {
+  prove every group, table in layout.tables { table.are_twins_equal(table.part_of(after)) } by {
+    own = table.part_of(after)
     prove every pattern: Pattern {
       every order in table.orders {
         if table.accepts(pattern.states) {
-          table.weight_for(after, pick(pattern.states, order))
-            == table.weight_for(after, pattern.states)
+          table.weight_for(own, pick(pattern.states, order))
+            == table.weight_for(own, pattern.states)
         }
       }
     } by {
-      twin_is_equal(table, before, pattern.states, order)
+      twin_is_equal(table, table.part_of(before), pattern.states, order)
       twins_are_reached_together(layout, shape, cells, group, pattern.states, order)
       twins_are_inside(table, pattern.states, order)
     }
@@ -198,49 +200,20 @@ proof fn order_is_shared(a: Table, b: Table, shape: Shape, order: [Int]) {
   prove is_reordered(pick(group, order), group, b.orders)
 }
 
-internal proof fn copying_keeps_twins(
-  from: Table,
-  before: [i16],
-  to: Table,
-  after: [i16],
-  shape: Shape,
-) {
+internal proof fn copying_keeps_twins(from: Table, to: Table, own: [i16], shape: Shape) {
   require from.suits(shape), to.suits(shape), from.placements[0] == to.placements[0]
-  require from.are_twins_equal(before)
-  require from.end() <= before.size, to.end() <= after.size
-  require after[to.start..to.end()] == before[from.start..from.end()]
-  claim to.are_twins_equal(after)
+  require from.are_twins_equal(own)
+  claim to.are_twins_equal(own)
 
   prove every pattern: Pattern {
     every order in to.orders {
       if to.accepts(pattern.states) {
-        to.weight_for(after, pick(pattern.states, order)) == to.weight_for(after, pattern.states)
+        to.weight_for(own, pick(pattern.states, order)) == to.weight_for(own, pattern.states)
       }
     }
   } by {
     order_is_shared(to, from, shape, order)
-    twin_is_equal(from, before, pattern.states, order)
-    twins_are_inside(to, pattern.states, order)
-  }
-}
-
-internal proof fn symmetric_means_equal_twins(table: Table, weights: [i16]) {
-  require table.end() <= weights.size
-
-  spec own = weights[table.start..table.end()]
-
-  claim table.is_symmetric(own) == table.are_twins_equal(weights)
-
-  prove every pattern: Pattern {
-    every order in table.orders {
-      twin = pick(pattern.states, order)
-      if table.accepts(pattern.states) {
-        table.own_weight(own, pattern.states) == table.weight_for(weights, pattern.states)
-          and table.own_weight(own, twin) == table.weight_for(weights, twin)
-      }
-    }
-  } by {
-    twins_are_inside(table, pattern.states, order)
+    twin_is_equal(from, own, pattern.states, order)
   }
 }
 
@@ -248,20 +221,17 @@ internal proof fn replacing_keeps_twins(layout: Layout, before: [i16], after: [i
   require 0 <= written < layout.tables.size
   require layout.are_twins_equal(before), after.size == before.size == layout.weight_count
 
-  spec start = layout.tables[written].start
-  spec end = start + layout.tables[written].size
+  spec replaced = layout.tables[written]
 
-  require layout.tables[written].is_symmetric(after[start..end])
-  require every index in 0..after.size { start <= index < end or after[index] == before[index] }
+  require replaced.are_twins_equal(replaced.part_of(after))
+  require every index in 0..after.size {
+    replaced.start <= index < replaced.end() or after[index] == before[index]
+  }
 
   claim layout.are_twins_equal(after)
 
-  prove every group, table in layout.tables { table.are_twins_equal(after) } by {
-    prove group == written or after[table.start..table.end()] == before[table.start..table.end()]
-
-    // Whether a table's twins are equal depends only on its own weights.
-    symmetric_means_equal_twins(table, before)
-    symmetric_means_equal_twins(table, after)
+  prove every group, table in layout.tables {
+    group == written or table.part_of(after) == table.part_of(before)
   }
 }
 
@@ -270,8 +240,8 @@ spec fn Table.keeps_nonzero(self, own: [i16], order: [Int]) -> Bool {
 }
 
 spec fn Table.keeps_if_nonzero(self, own: [i16], order: [Int], pattern: [Int]) -> Bool {
-  weight = @own_weight(own, pattern)
-  not @accepts(pattern) or weight == 0 or @own_weight(own, pick(pattern, order)) == weight
+  weight = @weight_for(own, pattern)
+  not @accepts(pattern) or weight == 0 or @weight_for(own, pick(pattern, order)) == weight
 }
 
 spec fn is_block_kept(own: [i16], block: Int, high: Int, lows: [Int]) -> Bool {
@@ -371,7 +341,7 @@ proof fn unequal_pair_is_twins(
     are_offsets(lows, order, table.state_count, half, order.size)
   require 0 <= block < highs.size, 0 <= at < lows.size
   require weight_at(own, block * lows.size + at) != weight_at(own, highs[block] + lows[at])
-  claim not table.is_symmetric(own)
+  claim not table.are_twins_equal(own)
 
   base = table.state_count
   front = digits_of(block, base, half)
@@ -381,7 +351,7 @@ proof fn unequal_pair_is_twins(
   packed_splits(pattern.states, base, half)
   offsets_add_up(pattern.states, order, base, half, order.size)
   offset_is_packed(pattern.states, order, base, order.size)
-  prove table.own_weight(own, pick(pattern.states, order)) != table.own_weight(own, pattern.states)
+  prove table.weight_for(own, pick(pattern.states, order)) != table.weight_for(own, pattern.states)
 }
 
 // Each combination adds a checked order to an earlier one, and neither step changes the weight.
@@ -423,12 +393,12 @@ proof fn two_orders_keep_nonzero(table: Table, own: [i16], a: [Int], b: [Int]) {
 // If a weight is 0 and its twin isn't, the check finds that from the twin's side.
 proof fn nonzero_twins_are_enough(table: Table, own: [i16]) {
   require every at in 1..table.orders.size { table.keeps_nonzero(own, table.orders[at]) }
-  claim table.is_symmetric(own)
+  claim table.are_twins_equal(own)
 
   prove every pattern: Pattern {
     every order in table.orders {
       if table.accepts(pattern.states) {
-        table.own_weight(own, pick(pattern.states, order)) == table.own_weight(own, pattern.states)
+        table.weight_for(own, pick(pattern.states, order)) == table.weight_for(own, pattern.states)
       }
     }
   } by {

@@ -318,11 +318,20 @@ proof fn index_is_exact(lookups: [Lookup], number: Int, layout: Layout, shape: S
   index_is_inside(lookup.table, pick(cells, lookup.cells))
 }
 
-proof fn lookups_add_up(tables: [Table], weights: [i16], cells: [u8]) {
+proof fn lookups_add_up(tables: [Table], shape: Shape, weights: [i16], cells: [u8]) {
+  require shape.fits(cells), every table in tables { table.suits(shape) }
   claim lookups_of(tables).sum(lookup => weight_at(weights, lookup.index_in(cells)))
-    == tables.sum(table => table.fresh_sum(weights, cells))
+    == tables.sum(table => table.fresh_sum(table.part_of(weights), cells))
 
-  if tables.size > 0 { lookups_add_up(tables[..tables.size - 1], weights, cells) }
+  last = tables.last() else return
+  lookups_add_up(tables[..tables.size - 1], shape, weights, cells)
+  prove every placement in last.placements {
+    pattern = pick(cells, placement)
+    last.weight_for(last.part_of(weights), pattern) == weight_at(weights, last.index_of(pattern))
+  } by {
+    reads_pattern(last, shape, cells, placement)
+    part_has_weight(last, weights, pick(cells, placement))
+  }
 }
 
 internal proof fn lookups_give_fresh_sum(
@@ -346,7 +355,7 @@ internal proof fn lookups_give_fresh_sum(
 
   prove wiring.indexes_of(cells)[..layout.lookup_count()]
     == scored.map(lookup => lookup.index_in(cells))
-  lookups_add_up(layout.tables, weights, cells)
+  lookups_add_up(layout.tables, shape, weights, cells)
 }
 
 spec fn twins_of(tables: [Table]) -> [Lookup] {
