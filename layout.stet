@@ -7,6 +7,7 @@
 
 part scoring, twins, layout_terms, proofs/layout, proofs/twins, proofs/mirrors
 
+import ./combinations { Combinations, is_found_so_far }
 import ./patterns {
   all_below, are_all_combinations, are_places, combine, digits_of, has_no_repeats, inverse,
   inverse_undoes, inverses_follow, is_listed, is_rearrangement, packed, packed_fits,
@@ -14,7 +15,7 @@ import ./patterns {
   rearranging_keeps_sum, stride_is_place_value, stride_of, weight_at, within_limits,
   zeros_pack_to_zero,
 }
-import ./shape { Shape, StateCount, are_combinations_of, combinations_of }
+import ./shape { Shape, StateCount }
 
 // A weight's index is a u32.
 const max_weights = 1 << 32

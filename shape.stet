@@ -1,11 +1,7 @@
 // What the package knows about a game's board: its cells, what they hold, and its mirrors.
 
-part proofs/shape
-
-import ./patterns {
-  are_all_combinations, inverses_follow, is_listed, is_rearrangement, pick, picks_all,
-  picks_combine, rearrangement_has_all,
-}
+import ./combinations { Combinations, are_among, combinations_are_among }
+import ./patterns { are_all_combinations, is_listed, is_rearrangement, pick, rearrangement_has_all }
 
 pub type StateCount = Int where 2 <= it <= 256
 
@@ -85,75 +81,35 @@ pub fn Shape.new(
 
   prove every mirror in mirrors { is_rearrangement(mirror, cell_count) }
 
-  // A search's time grows with the mirrors that it's given, so it only gets those that add
-  // something. Each of them at least doubles what's found, which leaves few to search for.
-  var needed = List<List<Int>>(), found = combinations_of(needed, cell_count, max_mirrors)
-  var known = Set.of(found)
+  var all = Combinations.of([], cell_count, limit: max_mirrors)
   for at, mirror in mirrors {
-    // What's found comes from just the needed mirrors, and still has each one that was skipped.
-    invariant are_among(needed, mirrors) and are_combinations_of(found, needed, cell_count)
-    invariant every done in 0..at { is_listed(found, mirrors[done]) }
-    invariant every list: List<Int> { known.has(list) == is_listed(found, list) }
+    // What's found comes from just the mirrors that were added, and has each one that was skipped.
+    invariant all.cell_count == cell_count and are_among(all.given, mirrors)
+    invariant if all.is_complete() { are_among(mirrors[..at], all.found) }
 
-    if known.has(mirror) { continue }
-    spec fewer = needed
-    spec earlier = found
-    needed.push(mirror)
-    found = combinations_of(needed, cell_count, max_mirrors)
-    known = Set.of(found)
-    proof combinations_are_among(earlier, fewer, found, cell_count, earlier.size)
+    if not all.is_complete() { break }
+    if all.has(mirror) { continue }
+    spec earlier = all
+    all.add(mirror)
+    prove if all.is_complete() { are_among(earlier.found, all.found) } by {
+      combinations_are_among(
+        earlier.found, earlier.given, all.found, cell_count, earlier.found.size,
+      )
+    }
   }
 
+  if not all.is_complete() { fail :too_many_mirrors(max_mirrors) }
   prove every other: Shape {
     if other.cell_count == cell_count and are_among(mirrors, other.mirrors) {
-      are_among(found, other.mirrors)
+      are_among(all.found, other.mirrors)
     }
   } by {
     if other.cell_count == cell_count and are_among(mirrors, other.mirrors) {
-      combinations_are_among(found, needed, other.mirrors, cell_count, found.size)
+      combinations_are_among(all.found, all.given, other.mirrors, cell_count, all.found.size)
     }
   }
 
-  Shape { cell_count, state_count, mirrors: found }
-}
-
-// Returns every way to combine these mirrors, starting with the identity.
-internal fn combinations_of(
-  mirrors: [List<Int>],
-  cell_count: Size,
-  max_mirrors: Size,
-) -> List<List<Int>> fails ShapeError {
-  proved require every mirror in mirrors { is_rearrangement(mirror, cell_count) }
-  claim if succeeds { are_combinations_of(result, mirrors, cell_count) }
-
-  identity = List.filled_by(cell_count, cell => Int(cell))
-  prove identity == range_list(0, cell_count)
-  var found: List<List<Int>> = [identity], seen = Set.of(found), next = 0
-  while next < found.size {
-    invariant next >= 0 and is_found_so_far(found, mirrors, cell_count)
-    invariant is_searched(found, mirrors, next)
-    invariant every list: List<Int> { seen.has(list) == is_listed(found, list) }
-
-    if found.size > max_mirrors { fail :too_many_mirrors(max_mirrors) }
-    for at, mirror in mirrors {
-      invariant next < found.size and is_found_so_far(found, mirrors, cell_count)
-      invariant is_searched(found, mirrors, next)
-      invariant every done in 0..at { is_listed(found, pick(mirrors[done], found[next])) }
-      invariant every list: List<Int> { seen.has(list) == is_listed(found, list) }
-
-      combined = found[next].map(cell => mirror[cell])
-      prove combined == pick(mirror, found[next])
-      if seen.has(combined) { continue }
-      proof finds_one_more(found, mirrors, cell_count, next, mirror)
-      seen.add(combined)
-      found.push(combined)
-    }
-
-    next += 1
-  }
-
-  proof search_is_complete(found, mirrors, cell_count)
-  found
+  Shape { cell_count, state_count, mirrors: all.found }
 }
 
 // Describes a grid whose cells are numbered `row * width + column`. Any extra cells come after
@@ -223,6 +179,13 @@ fn image_in(mirror: [Int], cells: [u8]) -> List<u8> {
 pub spec fn is_image(image: [u8], cells: [u8], mirror: [Int]) -> Bool {
   image.size == cells.size == mirror.size
     and every cell, state in cells { image.get(mirror[cell]) == state }
+}
+
+internal proof fn image_reads_back(shape: Shape, image: [u8], cells: [u8], mirror: [Int]) {
+  require shape.fits(cells), is_listed(shape.mirrors, mirror), is_image(image, cells, mirror)
+  claim shape.fits(image) and pick(image, mirror) == cells
+
+  rearrangement_has_all(mirror)
 }
 
 internal fn Shape.check_position(self, cells: [u8]) fails BoardError {

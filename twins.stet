@@ -11,34 +11,48 @@ internal fn Table.find_unequal_twins(self, own: [i16]) -> (Int, Int)? {
   require own.size == @size
   claim (result is none) == @are_twins_equal(own)
 
-  // Twins that are equal in some orders are equal in their combinations, so those need no pass.
-  // Each pass at least doubles what's implied, which leaves at most 12 passes for 4,096 orders.
-  var checked = List<List<Int>>(), implied = Set<List<Int>>()
+  // With one order besides the first, there's no pass to save.
+  may_save_passes = @size > small_table_size and @orders.size > 2
+  twins = if may_save_passes { @check_needed_orders(own) } else { @check_every_order(own) }
+
+  prove if twins is none { @are_twins_equal(own) } by { nonzero_twins_are_enough(self, own) }
+  twins
+}
+
+fn Table.check_every_order(self, own: [i16]) -> (Int, Int)? {
+  proved require own.size == @size
+  claim if result is none { @keeps_all_nonzero(own) } else { not @are_twins_equal(own) }
+
   for at in 1..@orders.size {
-    invariant every one in checked { is_listed(@orders, one) and @keeps_nonzero(own, one) }
-    invariant every one: List<Int> {
-      if implied.has(one) { @keeps_nonzero(own, one) }
-    }
-
-    order = @orders[at]
-    if implied.has(order) { continue }
-    if @find_unequal_twins_in(own, order) is some(twins) { return twins }
-    if @size <= small_table_size { continue }
-
-    checked.push(order)
-    combinations = combinations_of(checked, order.size, @orders.size) catch _ {
-      panic("a table's orders include all their combinations")
-    }
-
-    proof combinations_keep_nonzero(self, own, combinations, checked, combinations.size)
-    implied = Set.of(combinations)
+    if @check_order(own, @orders[at]) is some(twins) { return twins }
   }
 
-  proof nonzero_twins_are_enough(self, own)
   none
 }
 
-fn Table.find_unequal_twins_in(self, own: [i16], order: [Int]) -> (Int, Int)? {
+// Twins that are equal in some orders are equal in their combinations, so those need no pass.
+fn Table.check_needed_orders(self, own: [i16]) -> (Int, Int)? {
+  proved require own.size == @size
+  claim if result is none { @keeps_all_nonzero(own) } else { not @are_twins_equal(own) }
+
+  var checked = Combinations.of([], @placements[0].size, limit: @orders.size)
+  for at in 1..@orders.size {
+    invariant checked.cell_count == @placements[0].size
+    invariant every one in checked.given { @keeps_nonzero(own, one) }
+    invariant every done in 1..at { @keeps_nonzero(own, @orders[done]) }
+
+    order = @orders[at]
+    proof combinations_keep_nonzero(self, own, checked.found, checked.given, checked.found.size)
+    if checked.has(order) { continue }
+    if @check_order(own, order) is some(twins) { return twins }
+    checked.add(order)
+  }
+
+  none
+}
+
+// Makes one pass over the list, and returns two twins in this order that differ.
+fn Table.check_order(self, own: [i16], order: [Int]) -> (Int, Int)? {
   proved require is_listed(@orders, order), own.size == @size
   claim if result is none { @keeps_nonzero(own, order) } else { not @are_twins_equal(own) }
 

@@ -235,6 +235,11 @@ internal proof fn replacing_keeps_twins(layout: Layout, before: [i16], after: [i
   }
 }
 
+// The first order moves nothing, so it needs no check.
+spec fn Table.keeps_all_nonzero(self, own: [i16]) -> Bool {
+  every at in 1..@orders.size { @keeps_nonzero(own, @orders[at]) }
+}
+
 spec fn Table.keeps_nonzero(self, own: [i16], order: [Int]) -> Bool {
   every pattern: Pattern { @keeps_if_nonzero(own, order, pattern.states) }
 }
@@ -362,7 +367,8 @@ proof fn combinations_keep_nonzero(
   checked: [List<Int>],
   count: Int,
 ) {
-  require are_combinations_of(found, checked, table.placements[0].size), 0 <= count <= found.size
+  require is_found_so_far(found, checked, table.placements[0].size), 0 <= count <= found.size
+  require every order in checked { is_rearrangement(order, table.placements[0].size) }
   require every order in checked { table.keeps_nonzero(own, order) }
   decreases count
   claim every at in 0..count { table.keeps_nonzero(own, found[at]) }
@@ -392,7 +398,7 @@ proof fn two_orders_keep_nonzero(table: Table, own: [i16], a: [Int], b: [Int]) {
 
 // If a weight is 0 and its twin isn't, the check finds that from the twin's side.
 proof fn nonzero_twins_are_enough(table: Table, own: [i16]) {
-  require every at in 1..table.orders.size { table.keeps_nonzero(own, table.orders[at]) }
+  require table.keeps_all_nonzero(own)
   claim table.are_twins_equal(own)
 
   prove every pattern: Pattern {

@@ -1,8 +1,8 @@
-// Why `Shape.new` finds every combination of the mirrors.
+// Why the search finds every combination, and nothing else.
 
-part of shape
+part of combinations
 
-spec fn are_among(mirrors: [List<Int>], all: [List<Int>]) -> Bool {
+internal spec fn are_among(mirrors: [List<Int>], all: [List<Int>]) -> Bool {
   every mirror in mirrors { is_listed(all, mirror) }
 }
 
@@ -28,7 +28,7 @@ spec fn has_source(found: [List<Int>], given: [List<Int>], at: Int) -> Bool {
   }
 }
 
-spec fn is_found_so_far(found: [List<Int>], given: [List<Int>], cell_count: Int) -> Bool {
+internal spec fn is_found_so_far(found: [List<Int>], given: [List<Int>], cell_count: Int) -> Bool {
   found.size > 0
     and found[0] == range_list(0, cell_count)
     and (every mirror in found { is_rearrangement(mirror, cell_count) })
@@ -95,7 +95,7 @@ proof fn combination_is_found(
   }
 }
 
-proof fn combinations_are_among(
+internal proof fn combinations_are_among(
   found: [List<Int>],
   given: [List<Int>],
   all: [List<Int>],
@@ -109,11 +109,4 @@ proof fn combinations_are_among(
 
   if count == 0 { return }
   combinations_are_among(found, given, all, cell_count, count - 1)
-}
-
-internal proof fn image_reads_back(shape: Shape, image: [u8], cells: [u8], mirror: [Int]) {
-  require shape.fits(cells), is_listed(shape.mirrors, mirror), is_image(image, cells, mirror)
-  claim shape.fits(image) and pick(image, mirror) == cells
-
-  rearrangement_has_all(mirror)
 }
