@@ -58,14 +58,7 @@ internal simd fn Tracker.follow(edit self, edit cells: [u8], move: [Change]) {
   proved require @is_at(cells)
   claim cells == position_after(old cells, move) and @is_at(cells)
 
-  var tracked: Tracked = proof_only(cells)
-  @wiring.shift_all(edit @indexes, 0, 0, cells.size, move.size, edit tracked, at => {
-    invariant tracked == cells and cells == position_after(old cells, move[..at])
-
-    proof one_more_change(old cells, move, at)
-    Change { cell, state } = move[at]
-    Shift.new(cell, replace(edit cells[cell], state), state)
-  })
+  @wiring.shift_by_move(edit @indexes, from: 0, to: 0, edit cells, move, (_, _) => {})
 }
 
 // Puts back what `play` overwrote.
@@ -82,19 +75,28 @@ internal inline fn Tracker.undo(edit self, edit cells: [u8], overwritten: [Chang
   }
 }
 
+// It has its own loop for speed, since `shift_by_move` would need the changes to be reversed first.
 simd fn Tracker.undo_by_rows(edit self, edit cells: [u8], overwritten: [Change]) {
   proved require @is_at(cells)
   claim cells == position_before(old cells, overwritten) and @is_at(cells)
 
   var tracked: Tracked = proof_only(cells)
-  @wiring.shift_all(edit @indexes, 0, 0, cells.size, overwritten.size, edit tracked, at => {
-    invariant tracked == cells
-    invariant cells == position_before(old cells, overwritten[overwritten.size - at..])
+  @wiring.shift_all(
+    edit @indexes,
+    from: 0,
+    to: 0,
+    cell_count: cells.size,
+    count: overwritten.size,
+    edit tracked,
+    at => {
+      invariant tracked == cells
+      invariant cells == position_before(old cells, overwritten[overwritten.size - at..])
 
-    proof one_more_undone(old cells, overwritten, overwritten.size - 1 - at)
-    Change { cell, state } = overwritten[overwritten.size - 1 - at]
-    Shift.new(cell, replace(edit cells[cell], state), state)
-  })
+      proof one_more_undone(old cells, overwritten, overwritten.size - 1 - at)
+      Change { cell, state } = overwritten[overwritten.size - 1 - at]
+      Shift.new(cell, replace(edit cells[cell], state), state)
+    },
+  )
 }
 
 // Makes a move that fits the board, and returns the new score. What each changed cell held is added
@@ -136,17 +138,17 @@ simd fn Tracker.play_by_rows(
   claim cells == position_after(old cells, move) and @is_at(cells) and result == @sum_for(cells)
   claim can_undo(cells, overwritten, old cells, old overwritten)
 
-  var tracked: Tracked = proof_only(cells)
-  @wiring.shift_all(edit @indexes, 0, 0, cells.size, move.size, edit tracked, at => {
-    invariant tracked == cells and cells == position_after(old cells, move[..at])
-    invariant can_undo(cells, overwritten, old cells, old overwritten)
+  @wiring.shift_by_move(edit @indexes, from: 0, to: 0, edit cells, move, (at, so_far) => {
+    invariant can_undo(
+      position_after(old cells, move[..at]),
+      overwritten,
+      old cells,
+      old overwritten,
+    )
 
-    proof one_more_change(old cells, move, at)
-    proof one_more_overwritten(cells, overwritten, old cells, old overwritten, move[at])
-    Change { cell, state } = move[at]
-    before = replace(edit cells[cell], state)
-    overwritten.push(Change { cell, state: before })
-    Shift.new(cell, before, state)
+    proof one_more_overwritten(so_far, overwritten, old cells, old overwritten, move[at])
+    cell = move[at].cell
+    overwritten.push(Change { cell, state: so_far[cell] })
   })
 
   @score(cells)
@@ -327,7 +329,8 @@ simd fn Tracker.best_by_rows(edit self, cells: [u8], moves: Moves, sign: Int) ->
   best.index
 }
 
-// Stores the indexes that a move would lead to, starting at `to`.
+// Stores the indexes that a move would lead to, starting at `to`. It has its own loop for speed,
+// since `shift_by_move` would need the cells to be copied, or changed and put back.
 inline fn Tracker.look_at(edit self, cells: [u8], move: [Change], to: Size) fails BoardError {
   proved require @is_at(cells), @wiring.width() <= to <= @indexes.size - @wiring.width()
   claim @indexes.size == old @indexes.size
@@ -339,35 +342,37 @@ inline fn Tracker.look_at(edit self, cells: [u8], move: [Change], to: Size) fail
   var seen: u64 = 0
   state_count = @shape.state_count
   var tracked: Tracked = proof_only(cells)
-  @wiring.shift_all(edit @indexes, 0, to, cells.size, move.size, edit tracked, at => {
-    invariant @shape.allows(move[..at]) and seen.count_ones() <= at
-    invariant if seen.count_ones() == at {
-      tracked == position_after(cells, move[..at]) and differs_only_at(tracked, cells, seen)
-    }
+  @wiring.shift_all(
+    edit @indexes,
+    from: 0,
+    to,
+    cell_count: cells.size,
+    count: move.size,
+    edit tracked,
+    at => {
+      invariant @shape.allows(move[..at]) and seen.count_ones() <= at
+      invariant if seen.count_ones() == at {
+        tracked == position_after(cells, move[..at]) and differs_only_at(tracked, cells, seen)
+      }
 
-    shift = checked_shift(cells, state_count, move[at])
-    proof one_more_seen(cells, move, at, tracked, seen)
-    seen |= u64(1) << (shift.cell % 64)
-    shift
-  })
+      shift = checked_shift(cells, state_count, move[at])
+      proof one_more_seen(cells, move, at, tracked, seen)
+      seen |= u64(1) << (shift.cell % 64)
+      shift
+    },
+  )
 
   // Each shift was from the cell's present state, which is wrong if the move changes a cell twice.
   // Cells that are 64 apart look like that too, and only lose time by it.
   if seen.count_ones() != move.size { @look_at_repeats(cells, move, to) }
 }
 
+// Does the same for any move that fits, on a copy of the cells.
 simd fn Tracker.look_at_repeats(edit self, cells: [u8], move: [Change], to: Size) {
   proved require @is_at(cells), @wiring.width() <= to <= @indexes.size - @wiring.width()
   claim @indexes.size == old @indexes.size and @indexes[..to] == (old @indexes)[..to]
   claim @wiring.holds(@indexes[to..], position_after(cells, move))
 
   var changed = copy cells
-  var tracked: Tracked = proof_only(cells)
-  @wiring.shift_all(edit @indexes, 0, to, cells.size, move.size, edit tracked, at => {
-    invariant tracked == changed and changed == position_after(cells, move[..at])
-
-    proof one_more_change(cells, move, at)
-    Change { cell, state } = move[at]
-    Shift.new(cell, replace(edit changed[cell], state), state)
-  })
+  @wiring.shift_by_move(edit @indexes, from: 0, to, edit changed, move, (_, _) => {})
 }

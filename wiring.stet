@@ -15,7 +15,7 @@ import ./patterns {
   has_no_repeats, packed_moves, pick, stride_is_place_value, stride_is_zero, stride_of, sum_at,
   weight_at, zeros_pack_to_zero,
 }
-import ./shape { Shape }
+import ./shape { Change, Shape, position_after }
 
 const row_size = 16
 
@@ -285,15 +285,52 @@ internal inline fn Wiring.shift_from_empty(self, edit indexes: [u32], cells: [u8
 
   var tracked: Tracked = proof_only(cells.map(_ => u32(0)))
   proof zeros_have_empty_indexes(self, tracked)
-  @shift_all(edit indexes, 0, 0, cells.size, cells.size, edit tracked, cell => {
-    invariant tracked.size == cells.size and every other, state in tracked {
-      state == if other < cell { cells[other] } else { 0 }
-    }
+  @shift_all(
+    edit indexes,
+    from: 0,
+    to: 0,
+    cell_count: cells.size,
+    count: cells.size,
+    edit tracked,
+    cell => {
+      invariant tracked.size == cells.size and every other, state in tracked {
+        state == if other < cell { cells[other] } else { 0 }
+      }
 
-    Shift.new(cell, 0, cells[cell])
-  })
+      Shift.new(cell, 0, cells[cell])
+    },
+  )
 
   prove tracked == cells
+}
+
+// Makes a move on `cells`, whose indexes start at `from`, and stores the new ones at `to`. Before
+// each change it calls `on_change`, with that change's place in the move and the cells so far. Call
+// it from a `simd fn`.
+internal inline fn Wiring.shift_by_move<E>(
+  self,
+  edit indexes: [u32],
+  from: Size,
+  to: Size,
+  edit cells: [u8],
+  move: [Change],
+  on_change: fn(Int, [u8]) fails E,
+) fails E {
+  proved require cells.size == @cell_count()
+  proved require from + @width() <= indexes.size and to + @width() <= indexes.size
+  claim is_same_outside(indexes, old indexes, to, to + @width())
+  claim if succeeds { cells == position_after(old cells, move) }
+  claim if succeeds and @holds((old indexes)[from..], old cells) { @holds(indexes[to..], cells) }
+
+  var tracked: Tracked = proof_only(cells)
+  @shift_all(edit indexes, from, to, cell_count: cells.size, count: move.size, edit tracked, at => {
+    invariant tracked == cells and cells == position_after(old cells, move[..at])
+
+    on_change(at, cells)
+    proof one_more_change(old cells, move, at)
+    Change { cell, state } = move[at]
+    Shift.new(cell, replace(edit cells[cell], state), state)
+  })
 }
 
 // Takes the indexes that start at `from`, and stores them at `to` after `count` shifts. It asks for

@@ -65,15 +65,6 @@ spec fn differs_only_at(changed: [u32], cells: [u8], seen: u64) -> Bool {
     and every cell, state in cells { changed[cell] == state or has_bit(seen, cell) }
 }
 
-internal proof fn one_more_change(cells: [u8], move: [Change], at: Int) {
-  require 0 <= at < move.size
-
-  spec before = position_after(cells, move[..at])
-  claim if 0 <= move[at].cell < cells.size {
-    position_after(cells, move[..at + 1]) == before.with_item_at(move[at].cell, move[at].state)
-  }
-}
-
 proof fn one_more_undone(cells: [u8], log: [Change], at: Int) {
   require 0 <= at < log.size
 

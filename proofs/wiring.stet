@@ -209,6 +209,15 @@ proof fn index_moves(lookups: [Lookup], number: Int, cells: [u32], shift: Shift)
   )
 }
 
+proof fn one_more_change(cells: [u8], move: [Change], at: Int) {
+  require 0 <= at < move.size
+
+  spec before = position_after(cells, move[..at])
+  claim if 0 <= move[at].cell < cells.size {
+    position_after(cells, move[..at + 1]) == before.with_item_at(move[at].cell, move[at].state)
+  }
+}
+
 proof fn zeros_have_empty_indexes(wiring: Wiring, cells: [u32]) {
   require every state in cells { state == 0 }
   claim wiring.indexes_of(cells) == wiring.empty_indexes
