@@ -65,7 +65,7 @@ pub fn Network.learn(edit self, game: Game, rate: Rate = 0.1, skip_chance: Bool 
         and @shape.allows(move[..at])
       invariant undoing == game.undoing(ply) + undoing_of(game.position(ply), move)[..at]
 
-      @shape.check_move([Change { cell, state }])
+      @shape.check_change(cell, state)
       undoing.push(Shift.new(cell, state, replace(edit cells[cell], state)))
     }
   }
@@ -206,61 +206,53 @@ simd fn Network.learn_backward(
   claim @weights == learned(@layout, old @weights, game, rate, skip_chance, 0)
 
   lookup_count = @lookup_count()
-  moved_count = @training.lookup_count
-  var indexes = @training.empty_indexes.repeat(2), scratch = List.filled(moved_count, i16(0))
-  @training.shift_from_empty(edit indexes, last)
+  var walk = Walk.new(@training, last), scratch = List.filled(@training.lookup_count, i16(0))
+  var shifts_left = undoing.size
 
   // With no outcome, there's no target until the last kept position has been scored.
   var target = game.outcome.map(outcome => Int(outcome))
-
-  // The two halves of `indexes` take turns. The earlier position's are worked out before this one
-  // is nudged, so that its weights can be on their way from memory meanwhile.
-  var here: Size = 0, earlier = @training.width(), left = undoing.size
   for ply in reverse 0..game.moves.size + 1 {
     invariant @weights.size == old @weights.size and @layout.are_twins_equal(@weights)
+    invariant identical(walk.wiring, @training)
 
     // The positions from `ply` on have been learned, and `target` is ready for the one before them.
     invariant @weights == learned(@layout, old @weights, game, rate, skip_chance, ply)
     invariant if ply > 0 {
-      @training.holds(indexes[here..], game.position(ply - 1))
-        and 0 <= left <= undoing.size
-        and undoing[..left] == game.undoing(ply - 1)
+      walk.is_at(game.position(ply - 1))
+        and 0 <= shifts_left <= undoing.size
+        and undoing[..shifts_left] == game.undoing(ply - 1)
         and target == target_for(@layout, @weights, game, skip_chance, ply - 1)
     }
 
     spec cells = game.position(ply)
     proof positions_fit(@shape, game, ply)
     if ply > 0 {
-      shifts = undoing[left - game.moves[ply - 1].size..left]
-      left -= shifts.size
-      step_back(
-        @training,
-        edit indexes,
-        here,
-        earlier,
-        last.size,
+      shifts = undoing[shifts_left - game.moves[ply - 1].size..shifts_left]
+      shifts_left -= shifts.size
+      walk.look_back(
+        @weights,
+        cell_count: last.size,
         shifts,
-        proof_only(game.position(ply - 1)),
-        proof_only(game.moves[ply - 1]),
+        earlier: proof_only(game.position(ply - 1)),
+        move: proof_only(game.moves[ply - 1]),
       )
-      prefetch(@weights, indexes[earlier..earlier + moved_count])
     }
 
     if not game.skips(ply, skip_chance) {
       spec before = @weights
-      own = indexes[here..here + moved_count]
-      prove own == @training.indexes_of(cells)[..moved_count]
+      indexes = walk.indexes()
+      prove indexes == @training.indexes_of(cells)[..@training.lookup_count]
       if target is some(aim) {
-        target = nudge(edit @weights, own, lookup_count, aim, rate, edit scratch)
-        proof nudges_position(old self, before, @weights, cells, own, aim, rate)
+        target = nudge(edit @weights, indexes, lookup_count, aim, rate, edit scratch)
+        proof nudges_position(old self, before, @weights, cells, indexes, aim, rate)
       } else {
-        target = sum_of(@weights, own[..lookup_count])
+        target = sum_of(@weights, indexes[..lookup_count])
         proof lookups_give_fresh_sum(@training, @layout, @shape, @weights, cells)
       }
     }
 
     if ply > 0 and target is some(later) { target = game.reward_at(ply - 1) + later }
-    (here, earlier) = (earlier, here)
+    walk.step()
   }
 }
 
@@ -268,34 +260,4 @@ inline fn sum_of(weights: [i16], indexes: [u32]) -> Int {
   claim result == sum_at(weights, indexes)
 
   indexes.sum(index => Int(weights[index]))
-}
-
-// Works out the indexes of the position before a move, from those of the one after it.
-inline fn step_back(
-  wiring: Wiring,
-  edit indexes: [u32],
-  from: Size,
-  to: Size,
-  cell_count: Size,
-  shifts: [Shift],
-  earlier: ProofOnly<List<u8>>,
-  move: ProofOnly<List<Change>>,
-) {
-  proved require min(from, to) == 0,
-    max(from, to) == wiring.width(),
-    indexes.size == 2 * wiring.width()
-  proved require cell_count == earlier.size, shifts == undoing_of(earlier, move)
-  proved require wiring.holds(indexes[from..], position_after(earlier, move))
-  claim wiring.holds(indexes[to..], earlier)
-    and wiring.holds(indexes[from..], position_after(earlier, move))
-
-  var tracked: Tracked = proof_only(position_after(earlier, move))
-  wiring.shift_all(edit indexes, from, to, cell_count, shifts.size, edit tracked, at => {
-    invariant is_undone_up_to(tracked, earlier, move, at)
-
-    proof one_more_shift_undone(tracked, earlier, move, at)
-    shifts[at]
-  })
-
-  prove tracked == earlier
 }

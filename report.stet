@@ -77,6 +77,10 @@ fn Network.tally(self, games: [Game], centers: [Int], skip_chance: Bool) -> List
   )
 }
 
+// Each move is a list of its own, somewhere else in memory, and a report's games don't fit in the
+// cache. So a move is fetched this many plies early, which gives it time to arrive.
+const plies_fetched_ahead = 8
+
 simd fn Network.tally_game(
   self,
   game: Game,
@@ -87,35 +91,27 @@ simd fn Network.tally_game(
   require centers.size == @layout.tables.size, tallies.size == centers.size
 
   @shape.check_position(game.start)
-  var cells = copy game.start, indexes = @scoring.empty_indexes.repeat(2)
-  @scoring.shift_from_empty(edit indexes, cells)
-
-  // As in `learn_backward`, the next position's weights are fetched while this one is counted.
-  var here: Size = 0, next = @scoring.width()
+  var cells = copy game.start, walk = Walk.new(@scoring, game.start)
   for ply in 0..=game.moves.size {
-    if game.moves.get(ply + 8) is some(later) { later.prefetch(0) }
-    if game.moves.get(ply) is some(move) {
-      var tracked: Tracked = proof_only(cells)
-      @scoring.shift_all(edit indexes, here, next, cells.size, move.size, edit tracked, at => {
-        Change { cell, state } = move[at]
-        @shape.check_move([Change { cell, state }])
-        Shift.new(cell, replace(edit cells[cell], state), state)
-      })
+    if game.moves.get(ply + plies_fetched_ahead) is some(later) { later.prefetch(0) }
+    if game.moves.get(ply) is some(move) { walk.look_forward(@weights, @shape, edit cells, move) }
+    if not game.skips(ply, skip_chance) { @tally_position(walk.indexes(), centers, edit tallies) }
+    walk.step()
+  }
+}
 
-      prefetch(@weights, indexes[next..next + @lookup_count()])
-    }
+// The indexes are in the order of the groups, with one for each of a group's placements.
+inline fn Network.tally_position(self, indexes: [u32], centers: [Int], edit tallies: [Tally]) {
+  var from: Size = 0
+  for group, table in @layout.tables {
+    to = from + table.placements.size
 
-    var from = here
-    (here, next) = (next, here)
-    if game.skips(ply, skip_chance) { continue }
-    for group, table in @layout.tables {
-      to = from + table.placements.size
-      var part = 0
-      for index in indexes[from..to] { part += @weights[index] }
-      tallies[group].sum += part
-      tallies[group].distance += (part - centers[group]).abs()
-      from = to
-    }
+    // A loop over a slice takes longer to start, and most groups have only a few placements.
+    var part = 0
+    for at in from..to { part += @weights[indexes[at]] }
+    tallies[group].sum += part
+    tallies[group].distance += (part - centers[group]).abs()
+    from = to
   }
 }
 

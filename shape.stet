@@ -206,10 +206,12 @@ internal fn Shape.check_position(self, cells: [u8]) fails BoardError {
 internal inline fn Shape.check_move(self, move: [Change]) fails BoardError {
   claim succeeds == @allows(move)
 
-  for Change { cell, state } in move {
-    if not 0 <= cell < @cell_count { fail :no_such_cell(cell) }
-    if state >= @state_count { fail :no_such_state(state) }
-  }
+  for Change { cell, state } in move { @check_change(cell, state) }
+}
+
+internal inline fn Shape.check_change(self, cell: Int, state: u8) fails BoardError {
+  if not 0 <= cell < @cell_count { fail :no_such_cell(cell) }
+  if state >= @state_count { fail :no_such_state(state) }
 }
 
 pub spec fn Shape.fits(self, cells: [u8]) -> Bool {

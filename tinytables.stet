@@ -17,10 +17,9 @@ import ./nudge as nudging { nudge, sum_moves_at_most }
 import ./patterns { pick, sum_at, within_limits }
 import ./shape { image_reads_back, is_image, move_keeps_fit, position_after }
 import ./tracker { Tracker, position_before }
+import ./walk { Walk, undoing_of }
 import ./weights as copying { copy_into_zeros, overwrite, run_size }
-import ./wiring {
-  Shift, Tracked, Wiring, lookups_give_fresh_sum, lookups_give_twins, lookups_stay_inside, prefetch,
-}
+import ./wiring { Shift, Wiring, lookups_give_fresh_sum, lookups_give_twins, lookups_stay_inside }
 
 pub type Shape = shape.Shape
 pub type StateCount = shape.StateCount

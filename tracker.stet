@@ -226,7 +226,7 @@ inline fn Best.offer(edit self, index: Int, merit: Int) {
   @merit = max(@merit, merit)
 }
 
-// Checks a change, as `Shape.check_move` does, and returns its shift.
+// Checks a change, as `Shape.check_change` does, and returns its shift.
 inline fn checked_shift(cells: [u8], state_count: StateCount, change: Change) -> Shift
     fails BoardError {
   Change { cell, state } = change
