@@ -32,6 +32,5 @@ None.
 - An exploring move is learned like any other, keeps its reward, and isn't chance's.
 - Rewards and chance flags past a game's last move are ignored.
 - A rate or an outcome that's too small to teach anything is no error.
-- A group is weak if its part of the score varies by less than the caller's threshold, however much
-  it adds. Groups that are equally weak are reported in the order that they were given.
+- Groups that are equally weak are reported in the order that they were given.
 - Dropping a group shifts scores by its mean, until more training makes up for it.
