@@ -82,6 +82,9 @@ pub fn Network.groups(self) -> List<List<Int>> { @layout.tables.map(table => tab
 pub fn Network.table(self, group: Int) -> [i16] {
   require 0 <= group < @group_count()
 
+  // These are the weights that the fresh sum reads for the group.
+  claim result == @layout.tables[group].part_of(@weights)
+
   own_weights(@weights, @layout.tables[group])
 }
 
