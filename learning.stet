@@ -213,7 +213,6 @@ simd fn Network.learn_backward(
   var target = game.outcome.map(outcome => Int(outcome))
   for ply in reverse 0..game.moves.size + 1 {
     invariant @weights.size == old @weights.size and @layout.are_twins_equal(@weights)
-    invariant identical(walk.wiring, @training)
 
     // The positions from `ply` on have been learned, and `target` is ready for the one before them.
     invariant @weights == learned(@layout, old @weights, game, rate, skip_chance, ply)

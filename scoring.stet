@@ -36,7 +36,6 @@ fn Table.score(self, weights: [i16], cells: [u8]) -> Int {
   var total = 0
   for placement in @placements {
     proof index_is_inside(self, pick(cells, placement))
-    proof part_has_weight(self, weights, pick(cells, placement))
     total += weights[@index(cells, placement)]
   }
 

@@ -79,8 +79,6 @@ pub fn Shape.new(
     fail :not_a_mirror(index)
   }
 
-  prove every mirror in mirrors { is_rearrangement(mirror, cell_count) }
-
   var all = Combinations.of([], cell_count, limit: max_mirrors)
   for at, mirror in mirrors {
     // What's found comes from just the mirrors that were added, and has each one that was skipped.

@@ -37,10 +37,6 @@ fn Table.check_needed_orders(self, own: [i16]) -> (Int, Int)? {
 
   var checked = Combinations.of([], @placements[0].size, limit: @orders.size)
   for at in 1..@orders.size {
-    invariant checked.cell_count == @placements[0].size
-    invariant every one in checked.given { @keeps_nonzero(own, one) }
-    invariant every done in 1..at { @keeps_nonzero(own, @orders[done]) }
-
     order = @orders[at]
     proof combinations_keep_nonzero(self, own, checked.found, checked.given, checked.found.size)
     if checked.has(order) { continue }

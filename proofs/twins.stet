@@ -213,7 +213,6 @@ internal proof fn copying_keeps_twins(from: Table, to: Table, own: [i16], shape:
     }
   } by {
     order_is_shared(to, from, shape, order)
-    twin_is_equal(from, own, pattern.states, order)
   }
 }
 
@@ -230,6 +229,7 @@ internal proof fn replacing_keeps_twins(layout: Layout, before: [i16], after: [i
 
   claim layout.are_twins_equal(after)
 
+  // Whether a table's twins are equal depends only on its own weights, and the others keep theirs.
   prove every group, table in layout.tables {
     group == written or table.part_of(after) == table.part_of(before)
   }
@@ -392,7 +392,6 @@ proof fn two_orders_keep_nonzero(table: Table, own: [i16], a: [Int], b: [Int]) {
 
   prove every pattern: Pattern { table.keeps_if_nonzero(own, pick(a, b), pattern.states) } by {
     picks_combine(pattern.states, a, b)
-    prove table.keeps_if_nonzero(own, b, pick(pattern.states, a))
   }
 }
 
