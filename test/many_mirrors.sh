@@ -3,7 +3,7 @@
 set -e
 work=$(mktemp -d)
 trap 'rm -rf "$work"' EXIT
-stet build test/programs/many_mirrors.stet -o "$work/many_mirrors"
+stet build tests/programs/many_mirrors.stet -o "$work/many_mirrors"
 "$work/many_mirrors" > "$work/report"
 cat "$work/report"
 grep -qx 'the loaded network scores 1000' "$work/report"

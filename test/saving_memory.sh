@@ -3,7 +3,7 @@
 set -e
 work=$(mktemp -d)
 trap 'rm -rf "$work"' EXIT
-stet build test/programs/saving_memory.stet -o "$work/saving_memory"
+stet build tests/programs/saving_memory.stet -o "$work/saving_memory"
 
 # Takes the weights to set.
 check_memory() {
